@@ -1,0 +1,20 @@
+# Notes
+
+## Open questions about the spec
+- **How many wishes are "enough"?** Each shopper says, as a number from 1 to the length of their list.
+- **When is an item "known to be sold"?** From the moment that the broker has saved the seller's
+  report, which is before the seller is told OK. Shoppers buy from the seller, and not through the
+  broker, so an offer reserves nothing, and two shoppers may be offered the same garment.
+- **How is a discount rounded?** Once, on the whole bundle, to the nearest cent. Half a cent goes to
+  the shopper. Shipping isn't discounted.
+- **May a heavier parcel cost less to ship?** No, such a table is refused. The search relies on that.
+
+## Rules that must always hold
+1. No garment fills two of my wishes in the same bundle.
+2. The total that I'm quoted is the prices, less the discount, plus shipping, exact to the cent.
+3. I'm never offered a bundle that's over my budget, that fills too few of my wishes, or that has
+   something I didn't ask for.
+4. I'm never offered an item that's known to be sold, and a sold item never comes back.
+5. If a seller has a bundle for me, I hear of it, and it's the cheapest that they have.
+6. If my bundle stops being true, it's repaired or withdrawn.
+7. Nobody else can change my shop, and a change that was confirmed survives a crash.

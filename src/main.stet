@@ -1,0 +1,54 @@
+// SELLERS=name:token,… broker --listen HOST:PORT [--data DIR]
+//
+// Tells a shopper when one seller's listings add up to an affordable bundle from their wish list.
+// README.md describes the protocol.
+import cli
+import net
+import system
+import tasks
+import server/config
+import server/listener
+import server/saved_state
+import ./garments
+import ./market { database }
+import ./talk
+
+data Options is cli.Cli {
+  listen: net.Address,  // where shoppers and sellers connect
+  data: cli.File?,      // the folder that holds the shops (data by default)
+}
+
+fn read_sellers() -> config.Tokens {
+  sellers = config.tokens_from_env("SELLERS")
+
+  // A seller's name is a word in the lines that the broker sends.
+  if not sellers.names().all(name => garments.is_word(name, 32)) {
+    fail config.exit_error(2, "a name in SELLERS has to be 1 to 32 of a-z 0-9 - _ . /")
+  }
+
+  sellers
+}
+
+fn run_listener(address: net.Address, sellers: config.Tokens) {
+  has_listened = listener.serve(
+    address.host,
+    address.port,
+    talk.options,
+    port => Console.line("listening on {address.line_with_port(port)}"),
+    connection => talk.handle_connection(edit connection, sellers),
+    talk.send_goodbye,
+  )
+  if not has_listened { tasks.quit(1) }
+}
+
+// The exit code is 2 for a bad setting, 3 if the data is in use, 4 if it's damaged, and 1 for any
+// other failure.
+fn main() {
+  system.private_file_modes()  // so that this machine's other users can't read what it saves
+  options = cli.read<Options>("broker")
+  sellers = read_sellers()
+  data: Path = options.data?.path() else "data"
+  with saved_state.Store = database.open_in(data, saved_state.Options {}) {
+    database.upkeep().run(() => run_listener(options.listen, sellers))
+  }
+}

@@ -1,0 +1,15 @@
+// Why a request was rejected. The client gets "ERR", the case's name and its explanation.
+pub table Rejection | explanation: Str {
+  unknown           | "that isn't a command here"
+  token             | "no seller has that token"
+  later             | "too many wrong tokens, so try again later"
+  args              | "the command has the wrong number of arguments"
+  item              | "an item's id is 1 to 64 of a-z 0-9 - _ . /"
+  label             | "a size or a tag is 1 to 32 of A-Z a-z 0-9 - _ . /"
+  tags              | "give 1 to 10 tags, joined by +"
+  amount            | "an amount is from 0 to 1000000.00, in whole cents"
+  grams             | "a weight is from 1 to 20000 grams"
+  full              | "a shop has room for 1000 listings"
+  unsaved           | "the change wasn't saved, so send it again later"
+  unsure            | "the change may not have been saved, so send it again later"
+}

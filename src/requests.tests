@@ -1,0 +1,31 @@
+fn seller_rejection(line: Str) -> Rejection? {
+  _ = parse_seller(line) catch reason { return reason }
+  none
+}
+
+test "a bad listing is told why" {
+  for (line, reason) in [
+    ("", Rejection.unknown),
+    ("list a 5 90 m hat", :unknown),
+    ("LIST a 5 90 m", :args),
+    ("STOCK all", :args),
+    ("LIST A 5 90 m hat", :item),
+    ("LIST a:b 5 90 m hat", :item),
+    ("LIST {"a".repeat(65)} 5 90 m hat", :item),
+    ("LIST a -0.01 90 m hat", :amount),
+    ("LIST a 5.001 90 m hat", :amount),
+    ("LIST a 1000000.01 90 m hat", :amount),
+    ("LIST a 99999999999999999999 90 m hat", :amount),
+    ("LIST a 5 0 m hat", :grams),
+    ("LIST a 5 20001 m hat", :grams),
+    ("LIST a 5 90 m,l hat", :label),
+    ("LIST a 5 90 m hat+", :label),
+    ("LIST a 5 90 m béret", :label),
+    ("LIST a 5 90 m a+b+c+d+e+f+g+h+i+j+k", :tags),
+  ] {
+    expect seller_rejection(line) == reason
+  }
+}
+
+expect seller_rejection("LIST a 0 1 m hat") is none
+expect seller_rejection("LIST a 1000000.00 20000 m a+b+c+d+e+f+g+h+i+j") is none

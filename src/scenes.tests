@@ -1,0 +1,31 @@
+// Helpers for the tests that run the real main on a simulated network, disk and clock.
+import server/scenarios { write_bytes }
+import ./main
+
+pub fn token_of(seller: Str) -> Text { "{seller}-0123456789abcdef" }
+
+// Starts a broker whose sellers are ann and bo, and runs `scene` against it.
+pub fn with_broker(scene: fn()) {
+  sellers = "SELLERS=ann:{token_of("ann")},bo:{token_of("bo")}"
+  scenarios.run(main.main, settings: [sellers, "--listen", "127.0.0.1:8090"], scene)
+}
+
+// Sends a line on the named connection, which stays open. Returns the lines that come back.
+pub fn send(connection: Str, line: Str) -> Text {
+  write_bytes(connection, "{line}\n", 10s).bytes().utf8_lossy().trim_end()
+}
+
+pub fn sign_in(connection: Str, seller: Str) {
+  expect send(connection, "SELLER {token_of(seller)}") == "OK {seller}"
+}
+
+// Makes changes that all have to be accepted.
+pub fn publish(connection: Str, lines: [Str]) {
+  for line in lines { expect send(connection, line).starts_with("OK") }
+}
+
+// Returns the word that says why a request was rejected.
+pub fn reason(reply: Str) -> Text {
+  ["ERR", word, ..] = reply.words().list()[..] else return "not rejected: {reply}"
+  word
+}

@@ -1,0 +1,47 @@
+import server/scenarios { power_loss, set_disk_fault, start, write_bytes }
+import ./scenes { publish, reason, send, sign_in, with_broker }
+
+with scenarios
+
+test "a listing can be replaced, and each seller has their own" {
+  with_broker(() => {
+    sign_in("ann", "ann")
+    sign_in("bo", "bo")
+    publish("ann", ["LIST b 12 300 M Shirt+flannel", "LIST a 5 90 os hat", "LIST a 4.5 90 os hat"])
+    publish("bo", ["LIST a 20.00 700 32/34 jeans"])
+    expect send("ann", "STOCK") == "OK 2\na 4.50 90 os hat\nb 12.00 300 m shirt+flannel"
+    expect send("bo", "STOCK") == "OK 1\na 20.00 700 32/34 jeans"
+  })
+}
+
+test "a bad argument leaves the connection open, and a line that isn't a command closes it" {
+  with_broker(() => {
+    sign_in("ann", "ann")
+    expect reason(send("ann", "LIST a free 90 os hat")) == "amount"
+    expect send("ann", "STOCK") == "OK 0"
+    expect write_bytes("ann", "HELLO\nLIST a 5 90 os hat\n", 1s).is_closed()
+
+    sign_in("again", "ann")
+    expect send("again", "STOCK") == "OK 0"
+  })
+}
+
+test "a confirmed listing survives a power failure" {
+  with_broker(() => {
+    sign_in("before", "ann")
+    publish("before", ["LIST a 5 90 os hat"])
+    power_loss()
+    start([])
+    sign_in("after", "ann")
+    expect send("after", "STOCK") == "OK 1\na 5.00 90 os hat"
+  })
+}
+
+test "a seller is told when a change can't be saved" {
+  with_broker(() => {
+    sign_in("ann", "ann")
+    set_disk_fault(:full)
+    expect reason(send("ann", "LIST a 5 90 os hat")) == "unsaved"
+    expect send("ann", "STOCK") == "OK 0"
+  })
+}

@@ -7,13 +7,17 @@ pub const max_line_size = 8_192
 
 pub type SellerRequest = stock | change(Change)
 
-pub type Change = list(item: ItemId, listing: Listing)
+pub type Change =
+  | list(item: ItemId, listing: Listing)
+  | unlist(item: ItemId)
+  | sold(items: List<ItemId>)
 
 // Returns the token, if the line is a seller's sign-in.
 pub fn parse_sign_in(line: Str) -> Str? { line.strip_prefix("SELLER ") }
 
 pub fn parse_seller(line: Str) -> SellerRequest {
-  match line.words().list()[..] {
+  words = line.words().list()
+  match words[..] {
     ["STOCK"] => :stock
     ["LIST", item, price, grams, size, tags] => {
       listing = Listing {
@@ -25,7 +29,9 @@ pub fn parse_seller(line: Str) -> SellerRequest {
 
       :change(:list(parse_item(item), listing))
     }
-    ["STOCK" | "LIST", ..] => fail Rejection.args
+    ["UNLIST", item] => :change(:unlist(parse_item(item)))
+    ["SOLD", _, ..] => :change(:sold(words[1..].map(item => parse_item(item))))
+    ["STOCK" | "LIST" | "UNLIST" | "SOLD", ..] => fail Rejection.args
     else => fail Rejection.unknown
   }
 }

@@ -3,12 +3,15 @@ fn seller_rejection(line: Str) -> Rejection? {
   none
 }
 
-test "a bad listing is told why" {
+test "a seller's bad request is told why" {
   for (line, reason) in [
     ("", Rejection.unknown),
     ("list a 5 90 m hat", :unknown),
     ("LIST a 5 90 m", :args),
     ("STOCK all", :args),
+    ("UNLIST a b", :args),
+    ("SOLD", :args),
+    ("SOLD a B", :item),
     ("LIST A 5 90 m hat", :item),
     ("LIST a:b 5 90 m hat", :item),
     ("LIST {"a".repeat(65)} 5 90 m hat", :item),

@@ -30,10 +30,11 @@ fn respond(seller: Seller, line: Str) -> Text {
 }
 
 fn save(seller: Seller, change: Change) -> Text {
-  database.change(
-    rules.no_caller(),
-    (market, _) => apply(edit market, seller, change),
-  ) catch error.Error(failure) {
+  database.change(rules.no_caller(), (market, tx) => {
+    // A server that's short of room mustn't go on offering what has gone.
+    if change is :sold(_) | :unlist(_) { tx.allow_when_full() }
+    apply(edit market, seller, change)
+  }) catch error.Error(failure) {
     Log.line("can't save a change: {failure}")
     fail if failure.had_no_effect() { Rejection.unsaved } else { Rejection.unsure }
   }
@@ -43,6 +44,8 @@ fn save(seller: Seller, change: Change) -> Text {
 fn apply(edit market: Market, seller: Seller, change: Change) -> Text {
   match change {
     :list(item, listing) => market.list(seller, item, listing)
+    :unlist(item) => return "OK {if market.unlist(seller, item) { 1 } else { 0 }}\n"
+    :sold(items) => return "OK {market.mark_sold(seller, items)}\n"
   }
 
   "OK\n"

@@ -1,3 +1,4 @@
+import tasks
 import server/scenarios { power_loss, set_disk_fault, start, write_bytes }
 import ./scenes { publish, reason, send, sign_in, with_broker }
 
@@ -43,5 +44,56 @@ test "a seller is told when a change can't be saved" {
     set_disk_fault(:full)
     expect reason(send("ann", "LIST a 5 90 os hat")) == "unsaved"
     expect send("ann", "STOCK") == "OK 0"
+  })
+}
+
+test "an unlisted item may come back, but a sold one can't, even if it was never listed" {
+  with_broker(() => {
+    sign_in("ann", "ann")
+    publish("ann", ["LIST a 5 90 os hat", "LIST b 5 90 os hat"])
+    expect send("ann", "UNLIST a") == "OK 1"
+    expect send("ann", "UNLIST a") == "OK 0"
+    expect send("ann", "SOLD b b c") == "OK 1"
+    expect send("ann", "SOLD b") == "OK 0"
+    expect send("ann", "STOCK") == "OK 0"
+
+    expect send("ann", "LIST a 5 90 os hat") == "OK"
+    for item in ["b", "c"] {
+      expect reason(send("ann", "LIST {item} 5 90 os hat")) == "sold"
+    }
+  })
+}
+
+test "a seller can't take another's item off sale" {
+  with_broker(() => {
+    sign_in("ann", "ann")
+    sign_in("bo", "bo")
+    publish("ann", ["LIST a 5 90 os hat"])
+    for line in ["UNLIST a", "SOLD a"] { expect send("bo", line) == "OK 0" }
+    expect send("ann", "STOCK") == "OK 1\na 5.00 90 os hat"
+  })
+}
+
+test "if an item is listed and sold at the same time, it ends up sold" {
+  with_broker(() => {
+    for connection in ["desk", "till"] { sign_in(connection, "ann") }
+    _ = simulate(only: [], () => {
+      tasks.all(() => send("desk", "LIST a 5 90 os hat"), () => send("till", "SOLD a"))
+    })
+
+    expect send("desk", "STOCK") == "OK 0"
+  })
+}
+
+test "whatever fails, a sale happens whole or not at all, and a confirmed one is kept" {
+  with_broker(() => {
+    sign_in("before", "ann")
+    publish("before", ["LIST a 5 90 os hat", "LIST b 5 90 os hat"])
+    reply = simulate(() => send("before", "SOLD a b"))
+
+    sign_in("after", "ann")
+    stock = send("after", "STOCK")
+    was_dropped = stock == "OK 2\na 5.00 90 os hat\nb 5.00 90 os hat"
+    expect stock == "OK 0" or (was_dropped and reply != "OK 2")
   })
 }

@@ -3,6 +3,7 @@ import server/saved_state
 import server/store
 import ./garments { ItemId, Listing }
 import ./rejection { Rejection }
+import ./terms { Bands, Terms, Tiers }
 
 pub const max_listings_per_seller = 1_000
 
@@ -12,9 +13,12 @@ pub type Seller = Text
 // This is kept for good, so that a late or repeated LIST can't bring a sold item back.
 pub data Sale {}
 
+pub data Shop { terms: Terms = Terms {} }
+
 pub type Market {
   pub readonly listings: store.Table<(Seller, ItemId), Listing> = store.Table(),
   pub readonly sales: store.Table<(Seller, ItemId), Sale> = store.Table(),
+  pub readonly shops: store.Table<Seller, Shop> = store.Table(),
 }
 
 pub Market is store.Tables
@@ -40,6 +44,26 @@ pub Market is saved_state.Stored {
 fn Market.agrees_on(self, key: (Seller, ItemId)) -> Bool {
   not (@sales.has(key) and @listings.has(key))
 }
+
+// ## Terms
+
+pub fn Market.shop(self, seller: Seller) -> Shop { @shops.get(seller) else Shop {} }
+
+pub fn Market.set_discounts(edit self, seller: Seller, tiers: Tiers) {
+  @edit_shop(seller, shop => { shop.terms.tiers = tiers })
+}
+
+pub fn Market.set_shipping(edit self, seller: Seller, bands: Bands) {
+  @edit_shop(seller, shop => { shop.terms.bands = bands })
+}
+
+fn Market.edit_shop(edit self, seller: Seller, make_edit: fn(edit Shop)) {
+  var shop = @shop(seller)
+  make_edit(edit shop)
+  @shops.put(seller, shop)
+}
+
+// ## Listings
 
 // Returns what a seller has for sale, in the order of the ids.
 pub fn Market.stock(self, seller: Seller) -> List<(ItemId, Listing)> {

@@ -9,6 +9,8 @@ pub table Rejection | explanation: Str {
   tags              | "give 1 to 10 tags, joined by +"
   amount            | "an amount is from 0 to 1000000.00, in whole cents"
   grams             | "a weight is from 1 to 20000 grams"
+  discounts         | "give up to 50 of COUNT:PERCENT, with rising counts from 1 to 100"
+  shipping          | "give up to 50 of GRAMS:PRICE, with rising weights and no fall in price"
   sold              | "that item has been sold, so a new one needs a new id"
   full              | "a shop has room for 1000 listings"
   unsaved           | "the change wasn't saved, so send it again later"

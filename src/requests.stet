@@ -2,15 +2,18 @@
 import ./garments { Grams, ItemId, Label, Listing }
 import ./money { Money, Price }
 import ./rejection { Rejection }
+import ./terms { Band, Bands, ItemCount, Percent, Tier, Tiers }
 
 pub const max_line_size = 8_192
 
-pub type SellerRequest = stock | change(Change)
+pub type SellerRequest = stock | terms | change(Change)
 
 pub type Change =
   | list(item: ItemId, listing: Listing)
   | unlist(item: ItemId)
   | sold(items: List<ItemId>)
+  | discounts(tiers: Tiers)
+  | shipping(bands: Bands)
 
 // Returns the token, if the line is a seller's sign-in.
 pub fn parse_sign_in(line: Str) -> Str? { line.strip_prefix("SELLER ") }
@@ -19,6 +22,7 @@ pub fn parse_seller(line: Str) -> SellerRequest {
   words = line.words().list()
   match words[..] {
     ["STOCK"] => :stock
+    ["TERMS"] => :terms
     ["LIST", item, price, grams, size, tags] => {
       listing = Listing {
         price: parse_price(price),
@@ -31,9 +35,30 @@ pub fn parse_seller(line: Str) -> SellerRequest {
     }
     ["UNLIST", item] => :change(:unlist(parse_item(item)))
     ["SOLD", _, ..] => :change(:sold(words[1..].map(item => parse_item(item))))
-    ["STOCK" | "LIST" | "UNLIST" | "SOLD", ..] => fail Rejection.args
+    ["DISCOUNTS", ..] => {
+      tiers = words[1..].map(word => parse_tier(word) else fail Rejection.discounts)
+      :change(:discounts(Tiers.of(tiers) else fail Rejection.discounts))
+    }
+    ["SHIPPING", ..] => {
+      bands = words[1..].map(word => parse_band(word))
+      :change(:shipping(Bands.of(bands) else fail Rejection.shipping))
+    }
+    ["STOCK" | "TERMS" | "LIST" | "UNLIST" | "SOLD", ..] => fail Rejection.args
     else => fail Rejection.unknown
   }
+}
+
+fn parse_tier(word: Str) -> Tier? {
+  (count, percent) = word.cut(':')
+  Tier {
+    min_items: try ItemCount.of(try count.parse_digits(10)),
+    percent: try Percent.of(try (try percent).parse_digits(10)),
+  }
+}
+
+fn parse_band(word: Str) -> Band {
+  (grams, some(price)) = word.cut(':') else fail Rejection.shipping
+  Band { max_grams: parse_grams(grams), price: parse_price(price) }
 }
 
 fn parse_item(word: Str) -> ItemId { ItemId.of(word) else fail Rejection.item }

@@ -25,6 +25,17 @@ test "a seller's bad request is told why" {
     ("LIST a 5 90 m hat+", :label),
     ("LIST a 5 90 m béret", :label),
     ("LIST a 5 90 m a+b+c+d+e+f+g+h+i+j+k", :tags),
+    ("DISCOUNTS 2", :discounts),
+    ("DISCOUNTS 0:5", :discounts),
+    ("DISCOUNTS 2:101", :discounts),
+    ("DISCOUNTS 3:10 2:5", :discounts),
+    ("DISCOUNTS 2:5 2:10", :discounts),
+    ("SHIPPING 500", :shipping),
+    ("SHIPPING 20001:4", :grams),
+    ("SHIPPING 500:-4", :amount),
+    ("SHIPPING 500:4 500:5", :shipping),
+    ("SHIPPING 500:4 2000:3.99", :shipping),
+    ("SHIPPING {List.filled_by(51, i => "{i + 1}:4").join(" ")}", :shipping),
   ] {
     expect seller_rejection(line) == reason
   }

@@ -25,6 +25,7 @@ pub fn serve(edit connection: listener.Connection, seller: Seller) {
 fn respond(seller: Seller, line: Str) -> Text {
   match requests.parse_seller(line) {
     :stock => replies.stock(database.state().stock(seller))
+    :terms => replies.shop_terms(database.state().shop(seller).terms)
     :change(change) => save(seller, change)
   }
 }
@@ -46,6 +47,8 @@ fn apply(edit market: Market, seller: Seller, change: Change) -> Text {
     :list(item, listing) => market.list(seller, item, listing)
     :unlist(item) => return "OK {if market.unlist(seller, item) { 1 } else { 0 }}\n"
     :sold(items) => return "OK {market.mark_sold(seller, items)}\n"
+    :discounts(tiers) => market.set_discounts(seller, tiers)
+    :shipping(bands) => market.set_shipping(seller, bands)
   }
 
   "OK\n"

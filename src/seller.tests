@@ -97,3 +97,14 @@ test "whatever fails, a sale happens whole or not at all, and a confirmed one is
     expect stock == "OK 0" or (was_dropped and reply != "OK 2")
   })
 }
+
+test "discounts and shipping are each replaced as a whole" {
+  with_broker(() => {
+    sign_in("ann", "ann")
+    expect send("ann", "TERMS") == "OK 2\nDISCOUNTS\nSHIPPING"
+    publish("ann", ["DISCOUNTS 2:10 3:15", "SHIPPING 500:4 2000:6.5"])
+    expect send("ann", "TERMS") == "OK 2\nDISCOUNTS 2:10 3:15\nSHIPPING 500:4.00 2000:6.50"
+    publish("ann", ["DISCOUNTS", "SHIPPING 900:5"])
+    expect send("ann", "TERMS") == "OK 2\nDISCOUNTS\nSHIPPING 900:5.00"
+  })
+}

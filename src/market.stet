@@ -13,12 +13,20 @@ pub type Seller = Text
 // This is kept for good, so that a late or repeated LIST can't bring a sold item back.
 pub data Sale {}
 
-pub data Shop { terms: Terms = Terms {} }
+// `revision` is the market's revision at the last change to the shop's terms or listings.
+pub data Shop { terms: Terms = Terms {}, revision: Int = 0 }
+
+pub data ShopIndexes { revision: store.Index<Int> }
+
+pub ShopIndexes is store.Indexes<Seller, Shop> {
+  fn add_keys(edit self, _seller: Seller, shop: Shop) { @revision.add(shop.revision) }
+}
 
 pub type Market {
   pub readonly listings: store.Table<(Seller, ItemId), Listing> = store.Table(),
   pub readonly sales: store.Table<(Seller, ItemId), Sale> = store.Table(),
-  pub readonly shops: store.Table<Seller, Shop> = store.Table(),
+  pub readonly shops: store.Table<Seller, Shop, store.InMemory, ShopIndexes> = store.Table(),
+  pub readonly revision: Int = 0,
 }
 
 pub Market is store.Tables
@@ -38,6 +46,13 @@ pub Market is saved_state.Stored {
       and after.listings.all_changes(before.listings, (key, _, _) => after.agrees_on(key))
     kept_sold_is_unlisted = tx.keeps_rule("a sold item isn't listed", sold_is_unlisted)
     proved require kept_sold_is_unlisted
+
+    is_announced = after.shops.all_changes(
+      before.shops,
+      (seller, _, _) => after.is_news(seller, before),
+    ) and after.listings.all_changes(before.listings, (key, _, _) => after.is_news(key.0, before))
+    kept_is_announced = tx.keeps_rule("a shop that changes gets a new revision", is_announced)
+    proved require kept_is_announced
   }
 }
 
@@ -45,23 +60,33 @@ fn Market.agrees_on(self, key: (Seller, ItemId)) -> Bool {
   not (@sales.has(key) and @listings.has(key))
 }
 
-// ## Terms
+fn Market.is_news(self, seller: Seller, before: Market) -> Bool {
+  before.revision < @shop(seller).revision <= @revision
+}
+
+// ## Shops
+
+// Returns the sellers whose shops have changed since the market had this revision.
+pub fn Market.changed_since(self, revision: Int) -> List<Seller> {
+  @shops.all_by(it => it.revision).after(revision).keys()
+}
 
 pub fn Market.shop(self, seller: Seller) -> Shop { @shops.get(seller) else Shop {} }
 
 pub fn Market.set_discounts(edit self, seller: Seller, tiers: Tiers) {
-  @edit_shop(seller, shop => { shop.terms.tiers = tiers })
+  @revise(seller, Terms { ..@shop(seller).terms, tiers })
 }
 
 pub fn Market.set_shipping(edit self, seller: Seller, bands: Bands) {
-  @edit_shop(seller, shop => { shop.terms.bands = bands })
+  @revise(seller, Terms { ..@shop(seller).terms, bands })
 }
 
-fn Market.edit_shop(edit self, seller: Seller, make_edit: fn(edit Shop)) {
-  var shop = @shop(seller)
-  make_edit(edit shop)
-  @shops.put(seller, shop)
+fn Market.revise(edit self, seller: Seller, take new_terms: Terms) {
+  @revision += 1
+  @shops.put(seller, Shop { terms: new_terms, revision: @revision })
 }
+
+fn Market.announce_listings(edit self, seller: Seller) { @revise(seller, @shop(seller).terms) }
 
 // ## Listings
 
@@ -76,13 +101,15 @@ pub fn Market.list(edit self, seller: Seller, item: ItemId, listing: Listing) {
   is_new = not @listings.has((seller, item))
   if is_new and @listings.count_under(seller) >= max_listings_per_seller { fail Rejection.full }
   @listings.put((seller, item), listing)
+  @announce_listings(seller)
 }
 
 // Takes an item off sale, though it may be listed again. Returns whether it was listed.
 pub fn Market.unlist(edit self, seller: Seller, item: ItemId) -> Bool {
-  was_listed = @listings.has((seller, item))
+  if not @listings.has((seller, item)) { return false }
   @listings.remove((seller, item))
-  was_listed
+  @announce_listings(seller)
+  true
 }
 
 // Records that these items are sold, and returns how many of them were listed. One that wasn't is
@@ -102,9 +129,15 @@ pub fn Market.mark_sold(edit self, seller: Seller, items: [ItemId]) -> Size {
       }
     }
 
+    // Nor has any other seller's listing.
+    invariant every key: (Seller, ItemId) {
+      key.0 == seller or @listings.row(key) == (old self).listings.row(key)
+    }
+
     @listings.remove((seller, item))
     @sales.put((seller, item), Sale {})
   }
 
+  @announce_listings(seller)
   listed_before - @listings.size()
 }

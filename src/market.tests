@@ -9,8 +9,21 @@ test "a full shop can still change a listing, and doesn't hold up another" {
   market.list("bo", "one-more", hat())
 }
 
-// Returns whether the rules allow this edit, where Ann has listed a hat and sold a cap.
-fn is_allowed(make_edit: fn(edit Market)) -> Bool {
+test "a shop that has changed is reported once, however often it changed" {
+  var market = Market.new()
+  market.list("bo", "hat", hat())
+  market.list("ann", "hat", hat())
+  expect market.changed_since(0) == ["bo", "ann"]
+
+  seen = market.revision
+  expect market.changed_since(seen).is_empty()
+  market.set_discounts("bo", [])
+  _ = market.mark_sold("bo", ["hat"])
+  expect market.changed_since(seen) == ["bo"]
+}
+
+// Returns the rule that this edit breaks, where Ann has listed a hat and sold a cap.
+fn broken_rule(make_edit: fn(edit Market)) -> Text {
   var before = Market.new()
   before.listings.put(("ann", "hat"), hat())
   _ = before.mark_sold("ann", ["cap"])
@@ -18,12 +31,19 @@ fn is_allowed(make_edit: fn(edit Market)) -> Bool {
   var after = copy before, tx = saved_state.fake_tx("", Moment.epoch())
   make_edit(edit after)
   saved_state.run_rules(before, after, edit tx)
-  tx.broken_rule is none
+  "{tx.broken_rule else return "none"}"
 }
 
 test "the rules refuse a change that would bring back a sold item, or leave one listed" {
-  expect is_allowed(market => { _ = market.mark_sold("ann", ["hat", "cap"]) })
-  expect not is_allowed(market => market.sales.remove(("ann", "cap")))
-  expect not is_allowed(market => market.listings.put(("ann", "cap"), hat()))
-  expect not is_allowed(market => market.sales.put(("ann", "hat"), Sale {}))
+  expect broken_rule(market => { _ = market.mark_sold("ann", ["hat", "cap"]) }) == "none"
+  expect broken_rule(market => market.sales.remove(("ann", "cap"))) == "a sale is never forgotten"
+  rule = "a sold item isn't listed"
+  expect broken_rule(market => market.listings.put(("ann", "cap"), hat())) == rule
+  expect broken_rule(market => market.sales.put(("ann", "hat"), Sale {})) == rule
+}
+
+test "the rules refuse a change that shoppers wouldn't hear of" {
+  rule = "a shop that changes gets a new revision"
+  expect broken_rule(market => market.listings.remove(("ann", "hat"))) == rule
+  expect broken_rule(market => market.shops.put("bo", Shop {})) == rule
 }

@@ -9,6 +9,9 @@ pub table Rejection | explanation: Str {
   tags              | "give 1 to 10 tags, joined by +"
   amount            | "an amount is from 0 to 1000000.00, in whole cents"
   grams             | "a weight is from 1 to 20000 grams"
+  sizes             | "a wish has up to 10 sizes, joined by commas"
+  wishes            | "a wish list has 1 to 6 wishes"
+  enough            | "how many wishes are enough is from 1 to the number of wishes"
   discounts         | "give up to 50 of COUNT:PERCENT, with rising counts from 1 to 100"
   shipping          | "give up to 50 of GRAMS:PRICE, with rising weights and no fall in price"
   sold              | "that item has been sold, so a new one needs a new id"

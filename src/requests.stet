@@ -3,8 +3,11 @@ import ./garments { Grams, ItemId, Label, Listing }
 import ./money { Money, Price }
 import ./rejection { Rejection }
 import ./terms { Band, Bands, ItemCount, Percent, Tier, Tiers }
+import ./wishes { Wish, WishList }
 
 pub const max_line_size = 8_192
+
+pub type ShopperRequest = want(WishList) | sync
 
 pub type SellerRequest = stock | terms | change(Change)
 
@@ -17,6 +20,26 @@ pub type Change =
 
 // Returns the token, if the line is a seller's sign-in.
 pub fn parse_sign_in(line: Str) -> Str? { line.strip_prefix("SELLER ") }
+
+pub fn parse_shopper(line: Str) -> ShopperRequest {
+  words = line.words().list()
+  match words[..] {
+    ["WANT", budget, count, _, ..] => {
+      wish_words = words[3..]
+      if wish_words.size > wishes.max_wishes { fail Rejection.wishes }
+      enough = count.parse_digits(10) else fail Rejection.enough
+      if not 1 <= enough <= wish_words.size { fail Rejection.enough }
+      :want(WishList {
+        wishes: wish_words.map(word => parse_wish(word)),
+        enough,
+        budget: parse_price(budget),
+      })
+    }
+    ["SYNC"] => :sync
+    ["WANT" | "SYNC", ..] => fail Rejection.args
+    else => fail Rejection.unknown
+  }
+}
 
 pub fn parse_seller(line: Str) -> SellerRequest {
   words = line.words().list()
@@ -46,6 +69,13 @@ pub fn parse_seller(line: Str) -> SellerRequest {
     ["STOCK" | "TERMS" | "LIST" | "UNLIST" | "SOLD", ..] => fail Rejection.args
     else => fail Rejection.unknown
   }
+}
+
+fn parse_wish(word: Str) -> Wish {
+  (tags, some(size_list)) = word.cut(':') else return Wish { tags: parse_tags(word) }
+  sizes = size_list.split(',').list()
+  if sizes.size > wishes.max_sizes { fail Rejection.sizes }
+  Wish { tags: parse_tags(tags), sizes: sizes.map(size => parse_label(size)) }
 }
 
 fn parse_tier(word: Str) -> Tier? {

@@ -43,3 +43,34 @@ test "a seller's bad request is told why" {
 
 expect seller_rejection("LIST a 0 1 m hat") is none
 expect seller_rejection("LIST a 1000000.00 20000 m a+b+c+d+e+f+g+h+i+j") is none
+
+test "a shopper's bad request is told why" {
+  for (line, reason) in [
+    ("STOCK", Rejection.unknown),
+    ("SYNC now", :args),
+    ("WANT 30 1", :args),
+    ("WANT lots 1 hat", :amount),
+    ("WANT 30 0 hat", :enough),
+    ("WANT 30 2 hat", :enough),
+    ("WANT 30 all hat", :enough),
+    ("WANT 30 1 a b c d e f g", :wishes),
+    ("WANT 30 1 hat:", :label),
+    ("WANT 30 1 :m", :label),
+    ("WANT 30 1 hat:m:l", :label),
+    ("WANT 30 1 hat:1,2,3,4,5,6,7,8,9,10,11", :sizes),
+  ] {
+    _ = parse_shopper(line) catch found {
+      expect found == reason
+      continue
+    }
+
+    panic("accepted: {line}")
+  }
+}
+
+test "no line makes a parser panic" (command: u8, words: List<Text>) {
+  names = ["WANT 30 1", "WANT", "LIST a", "SOLD", "UNLIST", "DISCOUNTS", "SHIPPING"]
+  line = "{names[command % 7]} {words.join(" ")}"
+  _ = seller_rejection(line)
+  _ = parse_shopper(line) catch _ { return }
+}

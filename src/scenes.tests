@@ -15,6 +15,11 @@ pub fn send(connection: Str, line: Str) -> Text {
   write_bytes(connection, "{line}\n", 10s).bytes().utf8_lossy().trim_end()
 }
 
+// Returns the lines that a connection has been sent, or is sent within a second.
+pub fn receive(connection: Str) -> Text {
+  write_bytes(connection, "", 1s).bytes().utf8_lossy().trim_end()
+}
+
 pub fn sign_in(connection: Str, seller: Str) {
   expect send(connection, "SELLER {token_of(seller)}") == "OK {seller}"
 }

@@ -6,6 +6,7 @@ import server/listener
 import ./replies
 import ./requests
 import ./seller
+import ./shopper
 
 pub const options: listener.Options = listener.Options {
   idle_timeout: 5m,
@@ -17,7 +18,7 @@ pub const options: listener.Options = listener.Options {
 pub fn handle_connection(edit connection: listener.Connection, sellers: config.Tokens) {
   connection.mark_idle()
   line = connection.read_line(requests.max_line_size).utf8_lossy()
-  token = requests.parse_sign_in(line) else return connection.send(replies.rejection(:unknown))
+  token = requests.parse_sign_in(line) else return shopper.serve(edit connection, sellers, line)
   match auth_throttle.verify_token_text(connection.socket, token, sellers) {
     :valid(name) => seller.serve(edit connection, name)
     :invalid => connection.send(replies.rejection(:token))

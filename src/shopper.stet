@@ -1,0 +1,106 @@
+// A shopper's connection, which is their subscription. It searches each shop that changes, and
+// sends what follows from that. A shopper who falls behind skips to each shop's latest state, so
+// nothing queues up for them, and no seller waits for them.
+import cores
+import server/config
+import server/listener { Connection, EndReason }
+import ./market { database, Seller }
+import ./rejection { Rejection }
+import ./replies
+import ./requests
+import ./search
+import ./subscription { Notice, Subscription }
+
+type Shopper {
+  subscription: Subscription,
+  seen_revision: Int = 0,  // Every change up to this one has been searched.
+}
+
+pub fn serve(edit connection: Connection, sellers: config.Tokens, first_line: Str) {
+  var shopper: Shopper? = none, line = copy first_line
+  loop {
+    respond(edit connection, edit shopper, sellers, line) catch Rejection(reason) {
+      connection.send(replies.rejection(reason))
+
+      // The client may be speaking another protocol, so its later lines mustn't run as commands.
+      if reason is :unknown { return }
+    }
+
+    connection.mark_idle()
+    line = if edit shopper is some(subscribed) {
+      subscribed.follow_market(edit connection, sellers).utf8_lossy()
+    } else {
+      connection.read_line(requests.max_line_size).utf8_lossy()
+    }
+  }
+}
+
+fn respond(edit connection: Connection, edit shopper: Shopper?, sellers: config.Tokens, line: Str) {
+  match requests.parse_shopper(line) {
+    :want(wanted) => {
+      if shopper is some(earlier) {
+        for seller, _ in earlier.subscription.held { notify(edit connection, :withdraw(seller)) }
+      }
+
+      shopper = Shopper { subscription: Subscription(wanted) }
+
+      // A shopper may only listen. TCP keepalive drops a dead one.
+      connection.idle_timeout = forever
+    }
+    :sync => if edit shopper is some(subscribed) { subscribed.catch_up(edit connection, sellers) }
+  }
+
+  connection.send("OK\n")
+}
+
+// Keeps the shopper's offers up to date until they send a line, and returns that.
+fn Shopper.follow_market(
+  edit self,
+  edit connection: Connection,
+  sellers: config.Tokens,
+) -> List<u8> {
+  loop {
+    @catch_up(edit connection, sellers)
+    seen = @seen_revision
+    news = database.watch(market => market.revision > seen) catch failure {
+      Log.line("can't watch the market: {failure}")
+      fail EndReason.aborted
+    }
+
+    connection.mark_idle()
+    return connection.read_line_or(requests.max_line_size, news.key, () => news.is_due())
+      else continue
+  }
+}
+
+fn Shopper.catch_up(edit self, edit connection: Connection, sellers: config.Tokens) {
+  connection.flush()
+  market = database.state()
+  changed = market.changed_since(@seen_revision)
+  @seen_revision = market.revision
+  for seller in changed {
+    // A seller who has lost their token can't report a sale, so their shop is closed.
+    if sellers.has(seller) { @search_shop(edit connection, seller) }
+  }
+}
+
+fn Shopper.search_shop(edit self, edit connection: Connection, seller: Seller) {
+  wanted = @subscription.wanted
+  market = database.state()
+  (items, terms) = (search.candidates(market, seller, wanted), market.shop(seller).terms)
+  proposal = cores.compute(() => search.cheapest(items, terms, wanted))
+    else fail EndReason.draining  // With no deadline, only a shutdown cuts it short.
+
+  // Something may have sold during the search, so read the market again. Nothing may wait between
+  // this read and the send.
+  if @subscription.review(database.state(), seller, proposal) is some(notice) {
+    notify(edit connection, notice)
+  }
+}
+
+// A notice isn't held back to go with later ones, since it could be out of date by then.
+fn notify(edit connection: Connection, notice: Notice) {
+  connection.send(replies.notice(notice))
+  connection.flush()
+  connection.mark_idle()
+}

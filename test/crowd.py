@@ -1,0 +1,45 @@
+#!/usr/bin/env python3
+"""500 shoppers with the longest wish lists follow a full shop, where everything suits every wish."""
+import random
+
+from support.broker import Client, items_in, running, seller, timed
+
+random.seed(1)
+TAGS = "+".join(f"{n:032}" for n in range(10))
+SIZES = [f"{n:032}" for n in range(10)]
+WISH = f"{TAGS}:{','.join(SIZES)}"
+ITEMS = [f"{n:064}" for n in range(1000)]
+
+with running(["ann"]):
+    ann = seller("ann")
+    with timed("1,000 listings are published"):
+        ann.send("DISCOUNTS " + " ".join(f"{n}:{n}" for n in range(1, 51)))
+        ann.send("SHIPPING " + " ".join(f"{400 * n}:{2 * n}" for n in range(1, 51)))
+        for item in ITEMS:
+            price, grams = random.randint(300, 6000) / 100, random.randint(50, 1500)
+            ann.send(f"LIST {item} {price:.2f} {grams} {SIZES[-1]} {TAGS}")
+
+    with timed("STOCK lists them"):
+        assert ann.send("STOCK") == "OK 1000"
+        assert [ann.read().split()[0] for _ in ITEMS] == ITEMS
+
+    with timed("500 shoppers subscribe, and each gets an offer"):
+        shoppers = [Client() for _ in range(500)]
+        for shopper in shoppers:
+            shopper.send("WANT 1000000 6 " + " ".join([WISH] * 6))
+        (offer,) = {shopper.read() for shopper in shoppers}
+        assert offer.startswith("OFFER ann ") and len(set(items_in(offer))) == 6, offer
+
+    with timed("an item sells, and each gets a repair"):
+        sold = items_in(offer)[0]
+        ann.send(f"SOLD {sold}")
+        (repair,) = {shopper.read() for shopper in shoppers}
+        assert repair.startswith("REPAIR ann ") and sold not in items_in(repair), repair
+
+    with timed("the longest SOLD is confirmed"):
+        others = [item for item in ITEMS if item != sold and item not in items_in(repair)]
+        assert ann.send("SOLD " + " ".join(others[:125])) == "OK 125"
+
+    with timed("the shop stops shipping, and each gets a withdrawal"):
+        ann.send("SHIPPING")
+        assert {shopper.read() for shopper in shoppers} == {"WITHDRAW ann"}

@@ -1,0 +1,63 @@
+"""Starts the built broker for a script, and talks to it over real sockets."""
+import contextlib
+import os
+import socket
+import subprocess
+import time
+
+PORT = int(os.environ["PORT"])
+
+
+def token_of(seller):
+    return f"{seller}-0123456789abcdef"
+
+
+@contextlib.contextmanager
+def running(sellers):
+    tokens = ",".join(f"{name}:{token_of(name)}" for name in sellers)
+    process = subprocess.Popen(
+        [os.environ["PROGRAM"], "--listen", f"127.0.0.1:{PORT}"],
+        env={**os.environ, "SELLERS": tokens},
+        stdout=subprocess.PIPE,
+    )
+    try:
+        assert process.stdout.readline().startswith(b"listening"), "the broker didn't start"
+        yield process
+        process.terminate()
+        assert process.wait(20) == 0, "the broker didn't stop cleanly"
+    finally:
+        process.kill()
+
+
+@contextlib.contextmanager
+def timed(what):
+    start = time.monotonic()
+    yield
+    print(f"{time.monotonic() - start:6.2f} s  {what}", flush=True)
+
+
+class Client:
+    def __init__(self):
+        self.socket = socket.create_connection(("127.0.0.1", PORT), timeout=240)
+        self.lines = self.socket.makefile()
+
+    def read(self):
+        return self.lines.readline().rstrip("\n")
+
+    def send(self, *lines):
+        """Sends lines that all have to be accepted, and returns the last reply."""
+        self.socket.sendall("".join(line + "\n" for line in lines).encode())
+        for line in lines:
+            reply = self.read()
+            assert reply.startswith("OK"), f"{line[:80]}: {reply}"
+        return reply
+
+
+def seller(name):
+    client = Client()
+    client.send(f"SELLER {token_of(name)}")
+    return client
+
+
+def items_in(notice):
+    return [word.split(":")[1] for word in notice.split()[6:]]

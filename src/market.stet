@@ -1,7 +1,7 @@
 // The stored data: every seller's shop, and the rules that each change to it has to follow.
 import server/saved_state
 import server/store
-import ./garments { ItemId, Listing }
+import ./garments { Grams, ItemId, Listing }
 import ./rejection { Rejection }
 import ./terms { Bands, Terms, Tiers }
 
@@ -22,8 +22,17 @@ pub ShopIndexes is store.Indexes<Seller, Shop> {
   fn add_keys(edit self, _seller: Seller, shop: Shop) { @revision.add(shop.revision) }
 }
 
+pub data ListingIndexes { weight: store.Index<(Seller, Grams)> }
+
+pub ListingIndexes is store.Indexes<(Seller, ItemId), Listing> {
+  fn add_keys(edit self, key: (Seller, ItemId), listing: Listing) {
+    @weight.add((key.0, listing.grams))
+  }
+}
+
 pub type Market {
-  pub readonly listings: store.Table<(Seller, ItemId), Listing> = store.Table(),
+  pub readonly listings: store.Table<(Seller, ItemId), Listing, store.InMemory, ListingIndexes> =
+    store.Table(),
   pub readonly sales: store.Table<(Seller, ItemId), Sale> = store.Table(),
   pub readonly shops: store.Table<Seller, Shop, store.InMemory, ShopIndexes> = store.Table(),
   pub readonly revision: Int = 0,
@@ -93,6 +102,13 @@ fn Market.announce_listings(edit self, seller: Seller) { @revise(seller, @shop(s
 // Returns what a seller has for sale, in the order of the ids.
 pub fn Market.stock(self, seller: Seller) -> List<(ItemId, Listing)> {
   @listings.all().under(seller).map(row => (row.key().1, row.value()))
+}
+
+pub fn Market.lightest_first(
+  self,
+  seller: Seller,
+) -> store.Iter<(Seller, ItemId), Listing, store.InMemory, store.ByIndex<(Seller, Grams)>> {
+  @listings.all_by(it => it.weight).under(seller)
 }
 
 // Puts an item up for sale, or replaces its listing.

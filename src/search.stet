@@ -11,7 +11,7 @@ import ./offers { Pick }
 import ./terms { Terms }
 import ./wishes { max_wishes, WishList }
 
-// A listing that fills some of the wishes, with whether it fills each one.
+// A listing, with whether it's worth trying for each wish.
 pub data Candidate { item: ItemId, grams: Grams, cents: Int, fills: [Bool; max_wishes] }
 
 // One way to fill a set of wishes. For each wish in the set, `chosen` has a candidate's position.
@@ -23,13 +23,28 @@ type Front = List<Filling>
 // A set of wishes is a number, with one bit for each.
 fn has_wish(set: Int, wish: Int) -> Bool { ((set >> wish) & 1) == 1 }
 
+// Returns the listings that the best bundle may need. A listing isn't needed for a wish if the wish
+// has as many others as there are wishes, each as light and as cheap. In any bundle, one of those
+// would be free to take its place.
 pub fn candidates(market: Market, seller: Seller, wanted: WishList) -> List<Candidate> {
+  wish_count = wanted.wishes.size
   var found = List<Candidate>()
-  for (item, listing) in market.stock(seller) {
+  var lowest_cents = List.filled(wish_count, List<Int>())  // For each wish, in order.
+  for row in market.lightest_first(seller) {
+    listing = row.value()
+    cents = listing.price.units
     var fills = [false; max_wishes]
-    for wish, wished in wanted.wishes { fills[wish] = wished.is_filled_by(listing) }
+    for wish, wished in wanted.wishes {
+      edit lowest = lowest_cents[wish]
+      rank = lowest.count(other => other <= cents)
+      if rank == wish_count or not wished.is_filled_by(listing) { continue }
+      lowest.insert(rank, cents)
+      lowest.truncate(wish_count)
+      fills[wish] = true
+    }
+
     if fills.has(true) {
-      found.push(Candidate { item, grams: listing.grams, cents: listing.price.units, fills })
+      found.push(Candidate { item: row.key().1, grams: listing.grams, cents, fills })
     }
   }
 

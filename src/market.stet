@@ -1,7 +1,7 @@
 // The stored data: every seller's shop, and the rules that each change to it has to follow.
 import server/saved_state
 import server/store
-import ./garments { Grams, ItemId, Listing }
+import ./garments { Grams, ItemId, Label, Listing }
 import ./rejection { Rejection }
 import ./terms { Bands, Terms, Tiers }
 
@@ -22,18 +22,22 @@ pub ShopIndexes is store.Indexes<Seller, Shop> {
   fn add_keys(edit self, _seller: Seller, shop: Shop) { @revision.add(shop.revision) }
 }
 
-pub data ListingIndexes { weight: store.Index<(Seller, Grams)> }
+pub type ListingKey = (Seller, ItemId)
+pub type TagKey = (Seller, Label, Grams)
+pub type TagWalk = store.Iter<ListingKey, Listing, store.InMemory, store.ByIndex<TagKey>>
 
-pub ListingIndexes is store.Indexes<(Seller, ItemId), Listing> {
-  fn add_keys(edit self, key: (Seller, ItemId), listing: Listing) {
-    @weight.add((key.0, listing.grams))
+pub data ListingIndexes { tag: store.Index<TagKey> }
+
+pub ListingIndexes is store.Indexes<ListingKey, Listing> {
+  fn add_keys(edit self, key: ListingKey, listing: Listing) {
+    for tag in listing.tags { @tag.add((key.0, tag, listing.grams)) }
   }
 }
 
 pub type Market {
-  pub readonly listings: store.Table<(Seller, ItemId), Listing, store.InMemory, ListingIndexes> =
+  pub readonly listings: store.Table<ListingKey, Listing, store.InMemory, ListingIndexes> =
     store.Table(),
-  pub readonly sales: store.Table<(Seller, ItemId), Sale> = store.Table(),
+  pub readonly sales: store.Table<ListingKey, Sale> = store.Table(),
   pub readonly shops: store.Table<Seller, Shop, store.InMemory, ShopIndexes> = store.Table(),
   pub readonly revision: Int = 0,
 }
@@ -65,9 +69,7 @@ pub Market is saved_state.Stored {
   }
 }
 
-fn Market.agrees_on(self, key: (Seller, ItemId)) -> Bool {
-  not (@sales.has(key) and @listings.has(key))
-}
+fn Market.agrees_on(self, key: ListingKey) -> Bool { not (@sales.has(key) and @listings.has(key)) }
 
 fn Market.is_news(self, seller: Seller, before: Market) -> Bool {
   before.revision < @shop(seller).revision <= @revision
@@ -104,11 +106,9 @@ pub fn Market.stock(self, seller: Seller) -> List<(ItemId, Listing)> {
   @listings.all().under(seller).map(row => (row.key().1, row.value()))
 }
 
-pub fn Market.lightest_first(
-  self,
-  seller: Seller,
-) -> store.Iter<(Seller, ItemId), Listing, store.InMemory, store.ByIndex<(Seller, Grams)>> {
-  @listings.all_by(it => it.weight).under(seller)
+// Walks a seller's listings that have this tag, from the lightest to the heaviest.
+pub fn Market.tagged(self, seller: Seller, tag: Label) -> TagWalk {
+  @listings.all_by(it => it.tag).under((seller, tag))
 }
 
 // Puts an item up for sale, or replaces its listing.
@@ -134,11 +134,11 @@ pub fn Market.mark_sold(edit self, seller: Seller, items: [ItemId]) -> Size {
   listed_before = @listings.size()
   for item in items {
     // No sale is lost, and whatever is still listed hasn't been touched.
-    invariant every key: (Seller, ItemId) {
+    invariant every key: ListingKey {
       if (old self).sales.row(key) is not none { @sales.row(key) is not none }
     }
 
-    invariant every key: (Seller, ItemId) {
+    invariant every key: ListingKey {
       if @listings.row(key) is not none {
         @listings.row(key) == (old self).listings.row(key)
           and @sales.row(key) == (old self).sales.row(key)
@@ -146,7 +146,7 @@ pub fn Market.mark_sold(edit self, seller: Seller, items: [ItemId]) -> Size {
     }
 
     // Nor has any other seller's listing.
-    invariant every key: (Seller, ItemId) {
+    invariant every key: ListingKey {
       key.0 == seller or @listings.row(key) == (old self).listings.row(key)
     }
 

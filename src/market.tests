@@ -47,3 +47,14 @@ test "the rules refuse a change that shoppers wouldn't hear of" {
   expect broken_rule(market => market.listings.remove(("ann", "hat"))) == rule
   expect broken_rule(market => market.shops.put("bo", Shop {})) == rule
 }
+
+test "a listing is found once by each of its current tags, and only in its own shop" {
+  var market = Market.new()
+  market.list("ann", "a", Listing { ..hat(), tags: ["cap"] })
+  market.list("ann", "a", Listing { ..hat(), grams: 300, tags: ["hat", "red", "hat"] })
+  market.list("ann", "b", hat())
+  market.list("ann", "c", Listing { ..hat(), tags: ["hats"] })
+  market.list("anna", "d", hat())
+  expect market.tagged("ann", "hat").map(row => row.key().1) == ["b", "a"]
+  expect market.tagged("ann", "cap").count() == 0
+}

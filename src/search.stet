@@ -12,7 +12,12 @@ import ./terms { Terms }
 import ./wishes { max_wishes, WishList }
 
 // A listing, with whether it's worth trying for each wish.
-pub data Candidate { item: ItemId, grams: Grams, cents: Int, fills: [Bool; max_wishes] }
+pub data Candidate {
+  item: ItemId,
+  grams: Grams,
+  cents: Int,
+  fills: [Bool; max_wishes] = [false; max_wishes],
+}
 
 // One way to fill a set of wishes. For each wish in the set, `chosen` has a candidate's position.
 data Filling { grams: Int, cents: Int, chosen: [u16; max_wishes] }
@@ -28,27 +33,24 @@ fn has_wish(set: Int, wish: Int) -> Bool { ((set >> wish) & 1) == 1 }
 // would be free to take its place.
 pub fn candidates(market: Market, seller: Seller, wanted: WishList) -> List<Candidate> {
   wish_count = wanted.wishes.size
-  var found = List<Candidate>()
-  var lowest_cents = List.filled(wish_count, List<Int>())  // For each wish, in order.
-  for row in market.lightest_first(seller) {
-    listing = row.value()
-    cents = listing.price.units
-    var fills = [false; max_wishes]
-    for wish, wished in wanted.wishes {
-      edit lowest = lowest_cents[wish]
-      rank = lowest.count(other => other <= cents)
-      if rank == wish_count or not wished.is_filled_by(listing) { continue }
-      lowest.insert(rank, cents)
-      lowest.truncate(wish_count)
-      fills[wish] = true
-    }
+  var found = Map<ItemId, Candidate>()
+  for wish, wished in wanted.wishes {
+    rarest_tag =
+      wished.tags.min_by(tag => market.tagged(seller, tag).count()) else panic("a wish has a tag")
+    var lowest_cents = List<Int>()  // In order.
+    for row in market.tagged(seller, rarest_tag) {
+      (cents, grams) = row.read(listing => (listing.price.units, listing.grams))
+      rank = lowest_cents.count(other => other <= cents)
+      if rank == wish_count or not row.read(listing => wished.is_filled_by(listing)) { continue }
+      lowest_cents.insert(rank, cents)
+      lowest_cents.truncate(wish_count)
 
-    if fills.has(true) {
-      found.push(Candidate { item: row.key().1, grams: listing.grams, cents, fills })
+      item = row.key().1
+      found.get_or_insert(item, Candidate { item, grams, cents }).fills[wish] = true
     }
   }
 
-  found
+  found.values()
 }
 
 // Returns the bundle with the lowest total that fills enough wishes within the budget. If several

@@ -2,6 +2,7 @@
 // sends what follows from that. A shopper who falls behind skips to each shop's latest state, so
 // nothing queues up for them, and no seller waits for them.
 import cores
+import tasks
 import server/config
 import server/listener { Connection, EndReason }
 import ./market { database, Seller }
@@ -10,6 +11,9 @@ import ./replies
 import ./requests
 import ./search
 import ./subscription { Notice, Subscription }
+
+// After catching up, a shopper lets this long go by, so that a burst of changes takes few searches.
+const rest_time = 100ms
 
 type Shopper {
   subscription: Subscription,
@@ -61,6 +65,7 @@ fn Shopper.follow_market(
 ) -> List<u8> {
   loop {
     @catch_up(edit connection, sellers)
+    rested_at = Clock.monotonic() + rest_time
     seen = @seen_revision
     news = database.watch(market => market.revision > seen) catch failure {
       Log.line("can't watch the market: {failure}")
@@ -68,8 +73,9 @@ fn Shopper.follow_market(
     }
 
     connection.mark_idle()
-    return connection.read_line_or(requests.max_line_size, news.key, () => news.is_due())
-      else continue
+    line = connection.read_line_or(requests.max_line_size, news.key, () => news.is_due())
+    if line is some(request) { return request }
+    if tasks.sleep(rested_at - Clock.monotonic()) is not :woke { fail EndReason.draining }
   }
 }
 

@@ -149,6 +149,7 @@ test "a shopper who stops reading holds up nobody, and later skips to the latest
     backlog = receive("sleeper")
     expect backlog.lines().size < 300
     sleeper.read_notices(backlog)
+    sleeper.read_notices(receive("sleeper"))  // The broker rests before it catches up.
     expect sleeper.held.is_empty()
   })
 }

@@ -40,6 +40,10 @@ with running(["ann"]):
         others = [item for item in ITEMS if item != sold and item not in items_in(repair)]
         assert ann.send("SOLD " + " ".join(others[:125])) == "OK 125"
 
+    with timed("20 more listings are published, one at a time"):
+        for n in range(20):
+            ann.send(f"LIST hat-{n} 5 90 os hat")
+
     with timed("the shop stops shipping, and each gets a withdrawal"):
         ann.send("SHIPPING")
         assert {shopper.read() for shopper in shoppers} == {"WITHDRAW ann"}

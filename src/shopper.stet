@@ -6,6 +6,7 @@ import tasks
 import server/config
 import server/listener { Connection, EndReason }
 import ./market { database, Seller }
+import ./offers { Pick }
 import ./rejection { Rejection }
 import ./replies
 import ./requests
@@ -15,9 +16,13 @@ import ./subscription { Notice, Subscription }
 // After catching up, a shopper lets this long go by, so that a burst of changes takes few searches.
 const rest_time = 100ms
 
+// A shopper who is busy searching still checks this often for offers that have broken.
+const sweep_interval = 1s
+
 type Shopper {
   subscription: Subscription,
   seen_revision: Int = 0,  // Every change up to this one has been searched.
+  next_sweep: MonotonicTime,
 }
 
 pub fn serve(edit connection: Connection, sellers: config.Tokens, first_line: Str) {
@@ -46,7 +51,7 @@ fn respond(edit connection: Connection, edit shopper: Shopper?, sellers: config.
         for seller, _ in earlier.subscription.held { notify(edit connection, :withdraw(seller)) }
       }
 
-      shopper = Shopper { subscription: Subscription(wanted) }
+      shopper = Shopper { subscription: Subscription(wanted), next_sweep: Clock.monotonic() }
 
       // A shopper may only listen. TCP keepalive drops a dead one.
       connection.idle_timeout = forever
@@ -81,9 +86,11 @@ fn Shopper.follow_market(
 
 fn Shopper.catch_up(edit self, edit connection: Connection, sellers: config.Tokens) {
   connection.flush()
+  connection.mark_idle()
   market = database.state()
   changed = market.changed_since(@seen_revision)
   @seen_revision = market.revision
+  @next_sweep = Clock.monotonic() + sweep_interval
   for seller in changed {
     // A seller who has lost their token can't report a sale, so their shop is closed.
     if sellers.has(seller) { @search_shop(edit connection, seller) }
@@ -94,11 +101,37 @@ fn Shopper.search_shop(edit self, edit connection: Connection, seller: Seller) {
   wanted = @subscription.wanted
   market = database.state()
   (items, terms) = (search.candidates(market, seller, wanted), market.shop(seller).terms)
-  proposal = cores.compute(() => search.cheapest(items, terms, wanted))
-    else fail EndReason.draining  // With no deadline, only a shutdown cuts it short.
+  (ending, proposal) = tasks.race(
+    () => @sweep_until_canceled(edit connection),
+    () => cores.compute(() => search.cheapest(items, terms, wanted)),
+  )
+  if ending is some(reason) { fail reason }
 
-  // Something may have sold during the search, so read the market again. Nothing may wait between
-  // this read and the send.
+  // With no deadline, only a shutdown cuts a search short.
+  @review(edit connection, seller, proposal else fail EndReason.draining)
+}
+
+// A search can take seconds, and a sale mustn't wait for it. So this withdraws each offer that
+// breaks meanwhile. If the connection has to end, it returns why.
+fn Shopper.sweep_until_canceled(edit self, edit connection: Connection) -> EndReason? {
+  while tasks.sleep(@next_sweep - Clock.monotonic()) is :woke {
+    if listener.is_draining() { return :draining }
+    @next_sweep = Clock.monotonic() + sweep_interval
+
+    // The end of the search mustn't cut a line in two. The listener limits how long a write takes.
+    tasks.uncanceled(forever, () => {
+      for seller in @subscription.held.keys() { @review(edit connection, seller, none) }
+    }) catch reason {
+      return reason
+    }
+  }
+
+  none
+}
+
+// Something may have sold since the proposal was made, so this reads the market again. Nothing may
+// wait between that read and the send.
+fn Shopper.review(edit self, edit connection: Connection, seller: Seller, proposal: List<Pick>?) {
   if @subscription.review(database.state(), seller, proposal) is some(notice) {
     notify(edit connection, notice)
   }

@@ -60,17 +60,17 @@ pub Market is saved_state.Stored {
     kept_sold_is_unlisted = tx.keeps_rule("a sold item isn't listed", sold_is_unlisted)
     proved require kept_sold_is_unlisted
 
-    is_announced = after.shops.all_changes(
-      before.shops,
-      (seller, _, _) => after.is_news(seller, before),
-    ) and after.listings.all_changes(before.listings, (key, _, _) => after.is_news(key.0, before))
+    is_announced = after.shops.all_changes(before.shops, (key, _, _) => after.is_news(key, before))
+      and after.listings.all_changes(before.listings, (key, _, _) => after.is_news(key.0, before))
     kept_is_announced = tx.keeps_rule("a shop that changes gets a new revision", is_announced)
     proved require kept_is_announced
   }
 }
 
+// Whether the tables of sales and of listings agree about this item.
 fn Market.agrees_on(self, key: ListingKey) -> Bool { not (@sales.has(key) and @listings.has(key)) }
 
+// Whether a shopper who had caught up with `before` would search this shop again.
 fn Market.is_news(self, seller: Seller, before: Market) -> Bool {
   before.revision < @shop(seller).revision <= @revision
 }
@@ -145,7 +145,7 @@ pub fn Market.mark_sold(edit self, seller: Seller, items: [ItemId]) -> Size {
       }
     }
 
-    // Nor has any other seller's listing.
+    // Other sellers' listings all stay.
     invariant every key: ListingKey {
       key.0 == seller or @listings.row(key) == (old self).listings.row(key)
     }

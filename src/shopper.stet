@@ -87,9 +87,8 @@ fn Shopper.follow_market(
 fn Shopper.catch_up(edit self, edit connection: Connection, sellers: config.Tokens) {
   connection.flush()
   connection.mark_idle()
-  market = database.state()
-  changed = market.changed_since(@seen_revision)
-  @seen_revision = market.revision
+  changed = database.state().changed_since(@seen_revision)
+  @seen_revision = database.state().revision  // Nothing waits in between, so no change is missed.
   @next_sweep = Clock.monotonic() + sweep_interval
   for seller in changed {
     // A seller who has lost their token can't report a sale, so their shop is closed.
@@ -99,8 +98,8 @@ fn Shopper.catch_up(edit self, edit connection: Connection, sellers: config.Toke
 
 fn Shopper.search_shop(edit self, edit connection: Connection, seller: Seller) {
   wanted = @subscription.wanted
-  market = database.state()
-  (items, terms) = (search.candidates(market, seller, wanted), market.shop(seller).terms)
+  items = search.candidates(database.state(), seller, wanted)
+  terms = database.state().shop(seller).terms
   (ending, proposal) = tasks.race(
     () => @sweep_until_canceled(edit connection),
     () => cores.compute(() => search.cheapest(items, terms, wanted)),

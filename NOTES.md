@@ -1,13 +1,15 @@
 # Notes
 
 ## Open questions about the spec
-- **How many wishes are "enough"?** Each shopper says, as a number from 1 to the length of their list.
+- **How many wishes are "enough"?** Each shopper says, as a number from 1 to the length of their
+  list.
 - **When is an item "known to be sold"?** From the moment that the broker has saved the seller's
   report, which is before the seller is told OK. Shoppers buy from the seller, and not through the
   broker, so an offer reserves nothing, and two shoppers may be offered the same garment.
 - **How is a discount rounded?** Once, on the whole bundle, to the nearest cent. Half a cent goes to
   the shopper. Shipping isn't discounted.
-- **May a heavier parcel cost less to ship?** No, such a table is refused. The search relies on that.
+- **May a heavier parcel cost less to ship?** No, such a table is refused. The search relies on
+  that.
 
 ## Rules that must always hold
 1. No garment fills two of my wishes in the same bundle.
@@ -18,3 +20,22 @@
 5. If a seller has a bundle for me, I hear of it, and it's the cheapest that they have.
 6. If my bundle stops being true, it's repaired or withdrawn.
 7. Nobody else can change my shop, and a change that was confirmed survives a crash.
+
+## Other rules that a user would notice
+- A bundle may fill more wishes than are enough, if a discount makes it no dearer. Among bundles
+  with the same total, one that fills the most wishes wins. Beyond that, an offer that stands is
+  kept.
+- A shopper holds at most one offer from each seller, and may hold one from every seller.
+- Changes within 100 ms of a shopper's last search are searched together, so a short-lived bundle
+  may never be offered.
+- A notice that's already on its way can't be called back. A shopper who reads slowly may read of an
+  item that has since sold, and its repair or withdrawal follows. One who reads nothing for a minute
+  while the broker waits to write is disconnected.
+- If searches keep a shopper busy for over a second, a broken offer is withdrawn first, and its
+  replacement comes later as an OFFER.
+- SOLD records an id even if it isn't listed, and that id can never be listed again. Sales are kept
+  for good, with no quota.
+- A sale whose reply is an ERR isn't known, so the item may be offered until SOLD is sent again.
+- Nothing is offered from a seller with no shipping prices, or from one who's no longer in SELLERS,
+  though their shop is kept.
+- A connection that's silent for five minutes is closed, unless it has subscribed.

@@ -1,6 +1,6 @@
 import tasks
-import server/scenarios { power_loss, set_disk_fault, start, write_bytes }
-import ./scenes { publish, reason, send, sign_in, with_broker }
+import server/scenarios { kill, power_loss, send_sigterm, set_disk_fault, start, wait, write_bytes }
+import ./scenes { publish, reason, receive, send, sign_in, with_broker }
 
 with scenarios
 
@@ -38,12 +38,52 @@ test "a confirmed listing survives a power failure" {
   })
 }
 
+test "after any restart, each kind of change is still there, and a sold id is still refused" {
+  with_broker(() => {
+    sign_in("before", "ann")
+    publish("before", ["LIST a 5 90 os hat", "LIST b 5 90 os hat", "LIST c 5 90 os hat"])
+    publish("before", ["DISCOUNTS 2:10", "SHIPPING 500:4", "UNLIST b", "SOLD a never-listed"])
+    match each(0..3) {
+      0 => power_loss()
+      1 => kill()
+      else => send_sigterm()
+    }
+
+    start([])
+    sign_in("after", "ann")
+    for item in ["a", "never-listed"] {
+      expect reason(send("after", "LIST {item} 5 90 os hat")) == "sold"
+    }
+
+    expect send("after", "STOCK") == "OK 1\nc 5.00 90 os hat"
+    expect send("after", "TERMS") == "OK 2\nDISCOUNTS 2:10\nSHIPPING 500:4.00"
+    expect send("after", "LIST b 5 90 os hat") == "OK"
+  })
+}
+
 test "a seller is told when a change can't be saved" {
   with_broker(() => {
     sign_in("ann", "ann")
     set_disk_fault(:full)
     expect reason(send("ann", "LIST a 5 90 os hat")) == "unsaved"
     expect send("ann", "STOCK") == "OK 0"
+  })
+}
+
+test "a sale that may have reached the disk is unsure, and counts once it's sent again" {
+  with_broker(() => {
+    sign_in("ann", "ann")
+    publish("ann", ["SHIPPING 500:5", "LIST a 5 90 os hat"])
+    expect send("cy", "WANT 20 1 hat").starts_with("OK\nOFFER ann ")
+
+    set_disk_fault(:error)  // The write goes through, and the sync fails.
+    expect reason(send("ann", "SOLD a")) == "unsure"
+    expect receive("cy") == ""
+
+    set_disk_fault(:ok)
+    wait(1m)
+    expect send("ann", "SOLD a") == "OK 1"
+    expect receive("cy") == "WITHDRAW ann"
   })
 }
 
@@ -95,6 +135,11 @@ test "whatever fails, a sale happens whole or not at all, and a confirmed one is
     stock = send("after", "STOCK")
     was_dropped = stock == "OK 2\na 5.00 90 os hat\nb 5.00 90 os hat"
     expect stock == "OK 0" or (was_dropped and reply != "OK 2")
+    if reason(reply) == "unsaved" { expect was_dropped }
+    for item in ["a", "b"] {
+      relisted = send("after", "LIST {item} 5 90 os hat")
+      expect if was_dropped { relisted == "OK" } else { reason(relisted) == "sold" }
+    }
   })
 }
 

@@ -13,11 +13,11 @@ def token_of(seller):
 
 
 @contextlib.contextmanager
-def running(sellers):
+def running(sellers, **settings):
     tokens = ",".join(f"{name}:{token_of(name)}" for name in sellers)
     process = subprocess.Popen(
         [os.environ["PROGRAM"], "--listen", f"127.0.0.1:{PORT}"],
-        env={**os.environ, "SELLERS": tokens},
+        env={**os.environ, **settings, "SELLERS": tokens},
         stdout=subprocess.PIPE,
     )
     try:
@@ -43,6 +43,11 @@ class Client:
 
     def read(self):
         return self.lines.readline().rstrip("\n")
+
+    def ask(self, line):
+        """Sends a line that may be rejected, and returns the reply."""
+        self.socket.sendall(f"{line}\n".encode())
+        return self.read()
 
     def send(self, *lines):
         """Sends lines that all have to be accepted, and returns the last reply."""

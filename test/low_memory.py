@@ -1,0 +1,46 @@
+#!/usr/bin/env python3
+"""A broker that has no room for listings still takes items off sale. A scene has no memory limit."""
+from support.broker import Client, items_in, running, seller, timed
+
+TAGS = "+".join(f"{n:032}" for n in range(10))
+HOARDERS = [f"hoarder-{n}" for n in range(50)]
+HATS = [f"{n:064}" for n in range(128)]
+
+
+def hoard():
+    """Adds one large listing at a time, and yields each reply."""
+    for name in HOARDERS:
+        hoarder = seller(name)
+        for n in range(1000):
+            yield hoarder.ask(f"LIST {n:064} 5 90 m {TAGS}")
+    raise AssertionError("the broker never ran short of memory")
+
+
+def fill_memory(replies):
+    refusal = next(reply for reply in replies if reply != "OK")
+    assert refusal.startswith("ERR unsaved "), refusal
+
+
+with running(["ann", *HOARDERS], STET_MEMORY="32M"):
+    ann = seller("ann")
+    ann.send("SHIPPING 500:5", *(f"LIST {hat} {n} 90 os hat" for n, hat in enumerate(HATS)))
+    shopper = Client()
+    shopper.send("WANT 1000 1 hat")
+    assert items_in(shopper.read()) == HATS[:1]
+
+    hoarding = hoard()
+    with timed("memory fills up, and an item that isn't listed sells, which only adds data"):
+        fill_memory(hoarding)
+        assert ann.send("SOLD late") == "OK 0"
+
+    for command, gone, next_best in [("SOLD", HATS[0], HATS[1]), ("UNLIST", HATS[1], HATS[2])]:
+        with timed(f"{command} is confirmed, and the shopper gets a repair"):
+            fill_memory(hoarding)  # The last change may have made some room.
+            assert ann.send(f"{command} {gone}") == "OK 1"
+            repair = shopper.read()
+            assert repair.startswith("REPAIR ann ") and items_in(repair) == [next_best], repair
+
+    with timed("the longest SOLD is confirmed, and the shopper gets a repair"):
+        fill_memory(hoarding)
+        assert ann.send("SOLD " + " ".join(HATS[2:127])) == "OK 125"
+        assert items_in(shopper.read()) == HATS[127:]

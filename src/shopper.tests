@@ -1,4 +1,4 @@
-import server/scenarios { send_sigterm, start, wait }
+import server/scenarios { send_sigterm, start, wait, write_bytes }
 import ./scenes { publish, reason, receive, send, sign_in, token_of, with_broker }
 
 with scenarios
@@ -87,6 +87,20 @@ test "a subscriber may be silent for a day, but another client may not" {
     expect receive("di") == "BYE idle"
     open_hat_shop("ann")
     expect brief(receive("cy")) == "OFFER ann total=15.00"
+  })
+}
+
+test "a shopper who reads nothing for a minute, while the broker waits to write, is disconnected" {
+  with_broker(() => {
+    (silence, is_dropped) = each((59s, false), (61s, true))
+    open_hat_shop("ann")
+    expect send("cy", "WANT 20 1 coat") == "OK"
+
+    // The replies are more than the 64 KB that a connection holds.
+    _ = write_bytes("cy", "WANT\n".repeat(2_000), 0s)
+    wait(silence)
+    expect write_bytes("cy", "", 1s).is_closed() == is_dropped
+    expect send("ann", "STOCK") == "OK 1\nred 10.00 90 os hat"
   })
 }
 

@@ -8,9 +8,10 @@ from support.broker import Client, items_in, running, seller, timed
 random.seed(1)
 WANT = "WANT 1000000 6 " + " ".join(["shirt"] * 6)
 
-with running(["ann", "bo"]):
-    ann, bo = seller("ann"), seller("bo")
-    bo.send("SHIPPING 20000:5", *(f"LIST b{n} 1 100 m shirt" for n in range(6)))
+with running(["ann", "bo", "cy", "di"]):
+    ann, bo, cy, di = map(seller, ["ann", "bo", "cy", "di"])
+    for shop in [cy, bo, di]:
+        shop.send("SHIPPING 20000:5", *(f"LIST b{n} 1 100 m shirt" for n in range(6)))
     hard_items = [f"a{n}" for n in range(999)]
     for item in hard_items:
         grams = random.randint(1, 7000)
@@ -19,20 +20,26 @@ with running(["ann", "bo"]):
 
     shopper = Client()
     shopper.send(WANT)
-    assert shopper.read().startswith("OFFER bo ")
+    for name in ["cy", "bo", "di"]:
+        assert shopper.read().startswith(f"OFFER {name} ")
 
     with timed("the slowest search, and a second one after its answer has sold"):
         ann.send("SHIPPING 20000:5")
         time.sleep(0.5)
         ann.send("SOLD free")
-        bo.send("SOLD b0")
+        for shop in [bo, di]:
+            shop.send("SOLD b0")
 
-        with timed("meanwhile, the shopper hears of a sale in another shop"):
-            assert shopper.read() == "WITHDRAW bo"
+        # The first offer that the shopper holds still stands, so a sweep has to look past it.
+        with timed("meanwhile, the shopper hears of the sales in two other shops"):
+            sold_at = time.monotonic()
+            assert {shopper.read(), shopper.read()} == {"WITHDRAW bo", "WITHDRAW di"}
+            assert time.monotonic() - sold_at < 5, "the withdrawals waited for the search"
         with timed("and another shopper is served"):
             other = Client()
             other.send("WANT 10 1 shirt")
-            assert other.read().startswith("OFFER bo ")
+            for name in ["cy", "bo", "di"]:
+                assert other.read().startswith(f"OFFER {name} ")
 
         offer = shopper.read()
         assert offer.startswith("OFFER ann total=1005.00 "), offer

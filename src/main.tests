@@ -1,5 +1,5 @@
-import server/scenarios { checkpoint, send_sigterm, start, write_bytes }
-import ./scenes { reason, send, sign_in, token_of, with_broker }
+import server/scenarios { checkpoint, count_writes_containing, send_sigterm, start, write_bytes }
+import ./scenes { publish, reason, send, sign_in, token_of, with_broker }
 
 with scenarios
 
@@ -10,6 +10,36 @@ test "a client that isn't signed in is sent away, and its later lines aren't run
     expect reason(reply.bytes().utf8_lossy()) == expected
     expect reply.bytes().utf8_lossy().lines().size == 1
     expect reply.is_closed()
+  })
+}
+
+test "only the whole token signs a seller in, and a refusal says nothing of the real one" {
+  with_broker(() => {
+    token = token_of("ann")
+    guess = each("", "ann", token[..token.size - 1], "{token}0", token.upper_ascii(), "ann:{token}")
+    expect send("stranger", "SELLER {guess}") == "ERR token no seller has that token"
+  })
+}
+
+test "a token is never logged, printed, saved or sent back" {
+  with_broker(() => {
+    token = token_of("ann")
+    send_sigterm()
+    since = checkpoint()
+    start([])
+    sign_in("ann", "ann")
+    publish("ann", ["LIST saved-hat 5 90 os hat"])
+
+    // These are the ways to send a token by mistake.
+    for connection, line in ["SELLER {token}x", "seller {token}", "WANT {token} 1 hat"] {
+      reply = send("mistake-{connection}", line)
+      expect reply.starts_with("ERR ") and not reply.contains(token)
+    }
+
+    expect send("ann", "SELLER {token}") == "ERR unknown that isn't a command here"
+    expect since.places_reached(token).is_empty()
+    expect since.output().contains("listening") and not since.output().contains(token)
+    expect count_writes_containing("saved-hat") > 0 and count_writes_containing(token) == 0
   })
 }
 

@@ -6,12 +6,21 @@ import cli
 import net
 import system
 import tasks
+import server/auth_throttle
 import server/config
 import server/listener
 import server/saved_state
 import ./garments
 import ./market { database }
+import ./seller
 import ./talk
+
+// A shop is only changed on a connection that gave its seller's token.
+claim before seller.save(name, _) inside talk.handle_connection {
+  any auth_throttle.verify_token_text(_, _, _) returned outcome { outcome == :valid(name) }
+}
+
+claim never uses saved_state.Database.change except [seller.save]
 
 data Options is cli.Cli {
   listen: net.Address,  // where shoppers and sellers connect

@@ -75,6 +75,11 @@ fn Market.is_news(self, seller: Seller, before: Market) -> Bool {
   before.revision < @shop(seller).revision <= @revision
 }
 
+// Whether this item is listed, or sold, just as it was in `earlier`.
+pub spec fn Market.has_same_item(self, earlier: Market, key: ListingKey) -> Bool {
+  @listings.row(key) == earlier.listings.row(key) and @sales.row(key) == earlier.sales.row(key)
+}
+
 // ## Shops
 
 // Returns the sellers whose shops have changed since the market had this revision.
@@ -83,6 +88,10 @@ pub fn Market.changed_since(self, revision: Int) -> List<Seller> {
 }
 
 pub fn Market.shop(self, seller: Seller) -> Shop { @shops.get(seller) else Shop {} }
+
+pub spec fn Market.terms_of(self, seller: Seller) -> Terms {
+  if @shops.row(seller) is some(shop) { shop.terms } else { Terms { tiers: [], bands: [] } }
+}
 
 pub fn Market.set_discounts(edit self, seller: Seller, tiers: Tiers) {
   @revise(seller, Terms { ..@shop(seller).terms, tiers })
@@ -131,8 +140,24 @@ pub fn Market.unlist(edit self, seller: Seller, item: ItemId) -> Bool {
 // Records that these items are sold, and returns how many of them were listed. One that wasn't is
 // recorded too, since its LIST may still be on the way.
 pub fn Market.mark_sold(edit self, seller: Seller, items: [ItemId]) -> Size {
+  claim every key: ListingKey {
+    if key.0 == seller and items.has(key.1) {
+      @sales.row(key) is not none and @listings.row(key) is none
+    } else {
+      @has_same_item(old self, key)
+    }
+  }
+
   listed_before = @listings.size()
-  for item in items {
+  for done, item in items {
+    invariant every key: ListingKey {
+      if key.0 == seller and items[..done].has(key.1) {
+        @sales.row(key) is not none and @listings.row(key) is none
+      } else {
+        @has_same_item(old self, key)
+      }
+    }
+
     // No sale is lost, and whatever is still listed hasn't been touched.
     invariant every key: ListingKey {
       if (old self).sales.row(key) is not none { @sales.row(key) is not none }

@@ -42,6 +42,14 @@ pub fn parse_shopper(line: Str) -> ShopperRequest {
 }
 
 pub fn parse_seller(line: Str) -> SellerRequest {
+  // A SOLD line is read as a sale of each id in it, or else it's rejected whole.
+  spec said = line.bytes.word_list()
+  claim if succeeds and said.size > 0 and said[0] == "SOLD" {
+    result is :change(:sold(items))
+      and items.size == said.size - 1
+      and every i, item in items { item == said[i + 1] }
+  }
+
   words = line.words().list()
   match words[..] {
     ["STOCK"] => :stock

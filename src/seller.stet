@@ -2,7 +2,9 @@
 import error
 import server/listener
 import server/rules
-import ./market { database, Market, Seller }
+import server/saved_state
+import ./garments { ItemId }
+import ./market { database, ListingKey, Market, Seller }
 import ./rejection { Rejection }
 import ./replies
 import ./requests { Change }
@@ -23,6 +25,13 @@ pub fn serve(edit connection: listener.Connection, seller: Seller) {
 }
 
 fn respond(seller: Seller, line: Str) -> Text {
+  // The change that's saved is the one that the line asks for.
+  claim before save(name, saved) {
+    name == seller and requests.parse_seller(line) returns :change(asked) and saved == asked
+  }
+
+  claim if succeeds and requests.parse_seller(line) returns :change(_) { save returned _ }
+
   match requests.parse_seller(line) {
     :stock => replies.stock(database.state().stock(seller))
     :terms => replies.shop_terms(database.state().shop(seller).terms)
@@ -31,6 +40,16 @@ fn respond(seller: Seller, line: Str) -> Text {
 }
 
 fn save(seller: Seller, change: Change) -> Text {
+  // A change is only confirmed once it has been applied, as it was given, and the store has saved
+  // it.
+  claim before apply(_, name, applied) { name == seller and applied == change }
+  claim if succeeds { saved_state.Database.change returned _ and apply returned _ }
+
+  // A lack of room isn't a reason to refuse a sale.
+  claim before apply(_, _, _) {
+    if change is :sold(_) | :unlist(_) { saved_state.Tx.allow_when_full called }
+  }
+
   database.change(rules.no_caller(), (market, tx) => {
     // A server that's short of room mustn't go on offering what has gone.
     if change is :sold(_) | :unlist(_) { tx.allow_when_full() }
@@ -43,6 +62,20 @@ fn save(seller: Seller, change: Change) -> Text {
 
 // Returns the reply.
 fn apply(edit market: Market, seller: Seller, change: Change) -> Text {
+  claim if succeeds { is_done(change, seller, old market, market) }
+
+  // Only a listing is ever refused, and only if its id has sold or the shop is full.
+  claim fails == (change is :list(item, _) and cannot_list(old market, seller, item))
+
+  // An item that the change doesn't name is left alone, and so is every other seller's shop.
+  claim every key: ListingKey {
+    (key.0 == seller and names(change, key.1)) or market.has_same_item(old market, key)
+  }
+
+  claim every other: Seller {
+    other == seller or market.shops.row(other) == (old market).shops.row(other)
+  }
+
   match change {
     :list(item, listing) => market.list(seller, item, listing)
     :unlist(item) => return "OK {if market.unlist(seller, item) { 1 } else { 0 }}\n"
@@ -52,4 +85,33 @@ fn apply(edit market: Market, seller: Seller, change: Change) -> Text {
   }
 
   "OK\n"
+}
+
+// Whether `after` shows what the seller asked for.
+spec fn is_done(change: Change, seller: Seller, before: Market, after: Market) -> Bool {
+  (was, now) = (before.terms_of(seller), after.terms_of(seller))
+  match change {
+    :list(item, listing) => after.listings.row((seller, item)) == some(listing) and now == was
+    :unlist(item) => after.listings.row((seller, item)) is none
+      and after.sales.row((seller, item)) == before.sales.row((seller, item))
+      and now == was
+    :sold(items) => now == was
+      and every item in items { after.sales.row((seller, item)) is not none }
+    :discounts(tiers) => now.tiers == tiers and now.bands == was.bands
+    :shipping(bands) => now.bands == bands and now.tiers == was.tiers
+  }
+}
+
+spec fn cannot_list(market: Market, seller: Seller, item: ItemId) -> Bool {
+  market.sales.row((seller, item)) is not none
+    or (market.listings.row((seller, item)) is none
+      and market.listings.count_under(seller) >= 1_000)
+}
+
+spec fn names(change: Change, item: ItemId) -> Bool {
+  match change {
+    :list(named, _) | :unlist(named) => item == named
+    :sold(items) => items.has(item)
+    :discounts(_) | :shipping(_) => false
+  }
 }

@@ -26,10 +26,26 @@ pub type Offer {
 pub fn quote(market: Market, seller: Seller, wanted: WishList, picks: [Pick]) -> Offer? {
   claim if result is some(offer) { offer.seller == seller and is_true(offer, market, wanted) }
 
+  // Every bundle that may be offered is, just as it was picked.
+  claim (result is not none) == may_offer(market, seller, wanted, picks)
+  claim if result is some(offer) {
+    offer.is_of(picks) and offer.bill.total.units == total_of(market, seller, picks)
+  }
+
   if picks.size < wanted.enough { return none }
 
   var lines = List<Line>()
-  for pick in picks {
+  for done, pick in picks {
+    invariant lines.size == done
+      and every i, line in lines { line.wish == picks[i].wish and line.item == picks[i].item }
+    invariant every line in lines {
+      market.listings.row((seller, line.item)) == some(line.listing)
+    }
+
+    invariant every i in 0..done { is_on_sale_for(market, seller, wanted, picks[i]) }
+    invariant lines.sum(line => line.listing.price.units) == cents_of(market, seller, picks[..done])
+    invariant lines.sum(line => line.listing.grams) == grams_of(market, seller, picks[..done])
+
     listing = try market.listings.get((seller, pick.item))
     if market.sales.has((seller, pick.item)) { return none }
     if not (try wanted.wishes.get(pick.wish)).is_filled_by(listing) { return none }
@@ -46,9 +62,17 @@ pub fn quote(market: Market, seller: Seller, wanted: WishList, picks: [Pick]) ->
 
 // Returns whether the same offer would be made now.
 pub fn Offer.still_stands(self, market: Market, wanted: WishList) -> Bool {
-  claim if result { is_true(self, market, wanted) }
+  claim result == is_true(self, market, wanted)
 
   picks = @lines.map(line => Pick { wish: line.wish, item: line.item })
+  spec cents = @lines.sum(line => line.listing.price.units)
+  spec grams = @lines.sum(line => line.listing.grams)
+  proof terms.one_bill_is_exact(market.terms_of(@seller), @lines.size, cents, grams)
+  prove if is_available(self, market) {
+    cents == cents_of(market, @seller, picks) and grams == grams_of(market, @seller, picks)
+  }
+
+  prove if is_true(self, market, wanted) { may_offer(market, @seller, wanted, picks) }
   quote(market, @seller, wanted, picks) == some(self)
 }
 
@@ -79,4 +103,48 @@ spec fn is_billed_exactly(offer: Offer, market: Market) -> Bool {
   grams = offer.lines.sum(line => line.listing.grams)
   market.shops.row(offer.seller) is some(shop)
     and terms.is_exact(offer.bill, shop.terms, offer.lines.size, cents, grams)
+}
+
+// ## Bundles that haven't been quoted
+
+pub spec fn Offer.is_of(self, picks: [Pick]) -> Bool {
+  @lines.size == picks.size
+    and every i, line in @lines { line.wish == picks[i].wish and line.item == picks[i].item }
+}
+
+// Whether the shopper would take these picks, and the seller has them and can ship them.
+pub spec fn may_offer(market: Market, seller: Seller, wanted: WishList, picks: [Pick]) -> Bool {
+  picks.size >= wanted.enough
+    and has_no_repeats(picks)
+    and every pick in picks { is_on_sale_for(market, seller, wanted, pick) }
+    and market.terms_of(seller).ships(grams_of(market, seller, picks))
+    and total_of(market, seller, picks) <= wanted.budget.units
+}
+
+pub spec fn has_no_repeats(picks: [Pick]) -> Bool {
+  every j in 0..picks.size {
+    every i in 0..j {
+      picks[i].item != picks[j].item and picks[i].wish != picks[j].wish
+    }
+  }
+}
+
+pub spec fn is_on_sale_for(market: Market, seller: Seller, wanted: WishList, pick: Pick) -> Bool {
+  market.sales.row((seller, pick.item)) is none
+    and market.listings.row((seller, pick.item)) is some(listing)
+    and pick.wish < wanted.wishes.size
+    and wishes.fills(listing, wanted.wishes[pick.wish])
+}
+
+pub spec fn total_of(market: Market, seller: Seller, picks: [Pick]) -> Int {
+  market.terms_of(seller)
+    .total(picks.size, cents_of(market, seller, picks), grams_of(market, seller, picks))
+}
+
+pub spec fn cents_of(market: Market, seller: Seller, picks: [Pick]) -> Int {
+  picks.sum(pick => market.listings.row((seller, pick.item))?.price.units else 0)
+}
+
+pub spec fn grams_of(market: Market, seller: Seller, picks: [Pick]) -> Int {
+  picks.sum(pick => market.listings.row((seller, pick.item))?.grams else 0)
 }

@@ -1,7 +1,7 @@
 // One shopper's wish list, and the offer that they hold from each seller. It decides what they have
 // to be told.
 import ./market { Market, Seller }
-import ./offers { is_true, Offer, Pick }
+import ./offers { is_true, may_offer, Offer, Pick, total_of }
 import ./wishes { WishList }
 
 pub type Notice =
@@ -13,6 +13,7 @@ pub type Subscription {
   pub readonly wanted: WishList,
   pub readonly held: Map<Seller, Offer> = Map(),
 }
+  claim every seller, offer in @held { offer.seller == seller }
 
 pub fn Subscription.new(wanted: WishList) -> Subscription { Subscription { wanted } }
 
@@ -24,6 +25,28 @@ pub fn Subscription.review(
   seller: Seller,
   proposal: List<Pick>?,
 ) -> Notice? {
+  spec was_held = (old @held).get(seller)
+  spec has_broken = was_held is some(offer) and not is_true(offer, market, old @wanted)
+  spec is_good = proposal is some(picks) and may_offer(market, seller, old @wanted, picks)
+  spec is_an_improvement = proposal is some(picks) and improves_on(was_held, market, seller, picks)
+
+  // Each kind of notice is sent when it's due, and only then.
+  claim match result {
+    some(:offer(_)) => not has_broken and is_good and is_an_improvement
+    some(:repair(_)) => has_broken and is_good
+    some(:withdraw(_)) => has_broken and not is_good
+    none => not has_broken and not (is_good and is_an_improvement)
+  }
+
+  claim if result is some(:offer(offer) | :repair(offer)) {
+    proposal is some(picks) and offer.is_of(picks)
+  }
+
+  // The shopper never misses out on a good proposal, or is left with an offer that costs more.
+  claim if proposal is some(picks) and is_good {
+    @held.get(seller) is some(offer) and offer.bill.total.units <= total_of(market, seller, picks)
+  }
+
   // Whatever was proposed, the shopper is left with a true offer or with none.
   claim if @held.get(seller) is some(offer) { is_true(offer, market, old @wanted) }
 
@@ -57,4 +80,12 @@ pub fn Subscription.review(
 fn is_better(offer: Offer, earlier: read Offer?) -> Bool {
   held = earlier else return true
   (offer.bill.total, -offer.lines.size) < (held.bill.total, -held.lines.size)
+}
+
+// Whether these picks are the first bundle, or cost less, or cost the same and fill more wishes.
+spec fn improves_on(held: Offer?, market: Market, seller: Seller, picks: [Pick]) -> Bool {
+  offer = held else return true
+  total = total_of(market, seller, picks)
+  total < offer.bill.total.units
+    or (total == offer.bill.total.units and picks.size > offer.lines.size)
 }

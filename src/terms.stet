@@ -35,6 +35,9 @@ pub data Bill { subtotal: Money, discount: Money, shipping: Money, total: Money 
 pub fn Terms.bill(self, item_count: Int, subtotal: Money, grams: Int) -> Bill? {
   claim (result is none) == every band in @bands { band.max_grams < grams }
   claim if result is some(bill) { is_exact(bill, self, item_count, subtotal.units, grams) }
+  claim if result is some(bill) {
+    bill.total.units == @total(item_count, subtotal.units, grams)
+  }
 
   // Whatever the terms are, nobody is paid to take a bundle, and a discount never adds to its cost.
   claim if result is some(bill) and subtotal >= 0 { 0 <= bill.total <= subtotal + bill.shipping }
@@ -43,6 +46,18 @@ pub fn Terms.bill(self, item_count: Int, subtotal: Money, grams: Int) -> Bill? {
   percent = @tiers.last_where(tier => tier.min_items <= item_count)?.percent else 0
   discount = Money.units((subtotal.units * percent + 50).floor_div(100))
   Bill { subtotal, discount, shipping, total: subtotal - discount + shipping }
+}
+
+pub spec fn Terms.ships(self, grams: Int) -> Bool {
+  any band in @bands { grams <= band.max_grams }
+}
+
+// The total in cents of a bundle that ships. With it, a claim can speak of one that isn't billed.
+pub spec fn Terms.total(self, item_count: Int, cents: Int, grams: Int) -> Int {
+  opaque
+  percent = @tiers.last_where(tier => tier.min_items <= item_count)?.percent else 0
+  shipping = @bands.first_where(band => grams <= band.max_grams)?.price.units else 0
+  cents - (cents * percent + 50).floor_div(100) + shipping
 }
 
 // Whether this is the right bill for that many items, whose prices add up to `cents`.
@@ -71,5 +86,23 @@ spec fn is_shipping(shipping: Money, bands: [Band], grams: Int) -> Bool {
     grams <= band.max_grams
       and every other in bands { band.max_grams <= other.max_grams or other.max_grams < grams }
       and shipping == band.price
+  }
+}
+
+// The rules above leave no choice, so a bundle has just one right bill.
+pub proof fn one_bill_is_exact(terms: Terms, item_count: Int, cents: Int, grams: Int) {
+  claim every a: Bill {
+    every b: Bill {
+      if is_exact(a, terms, item_count, cents, grams)
+          and is_exact(b, terms, item_count, cents, grams) {
+        a == b
+      }
+    }
+  }
+
+  claim every bill: Bill {
+    if is_exact(bill, terms, item_count, cents, grams) {
+      terms.ships(grams) and bill.total.units == terms.total(item_count, cents, grams)
+    }
   }
 }

@@ -1,6 +1,9 @@
 // Writes the lines that the broker sends.
+part proofs/replies
+
 import ./garments { ItemId, Listing }
-import ./offers { Offer }
+import ./money { Money }
+import ./offers { Line, Offer }
 import ./rejection { Rejection }
 import ./subscription { Notice }
 import ./terms { Terms }
@@ -24,6 +27,8 @@ pub fn shop_terms(current: Terms) -> Text {
 }
 
 pub fn notice(news: Notice) -> Text {
+  claim result == line_of(news)
+
   match news {
     :offer(offer) => "OFFER {describe(offer)}\n"
     :repair(offer) => "REPAIR {describe(offer)}\n"
@@ -32,14 +37,98 @@ pub fn notice(news: Notice) -> Text {
 }
 
 fn describe(offer: Offer) -> Text {
+  claim result == offer_words(offer).join(" ")
+
   bill = offer.bill
   var text = "{offer.seller} total={bill.total} subtotal={bill.subtotal}"
   text.add(" discount={bill.discount} shipping={bill.shipping}")
-  for line in offer.lines {
-    listing = line.listing
-    text.add(" {line.wish + 1}:{line.item}:{listing.price}:{listing.grams}:{listing.size}")
-    text.add(":{listing.tags.join("+")}")
+  prove text == bill_words(offer).join(" ") by { unfold bill_words(offer).join(" ") 6 }
+  for done, line in offer.lines {
+    invariant text
+      == (bill_words(offer) + offer.lines[..done].map(each => item_word(each))).join(" ")
+
+    spec earlier = bill_words(offer) + offer.lines[..done].map(each => item_word(each))
+    prove bill_words(offer) + offer.lines[..done + 1].map(each => item_word(each))
+      == earlier + [item_word(line)]
+    prove (earlier + [item_word(line)]).join(" ") == earlier.join(" ") + " " + item_word(line)
+    text.add(" {describe_item(line)}")
   }
 
   text
+}
+
+fn describe_item(line: Line) -> Text {
+  claim result == item_word(line) by { unfold item_fields(line).join(":") 7 }
+
+  listing = line.listing
+  tags = listing.tags.join("+")
+  prove tags == tag_words(line).join("+")
+  "{line.wish + 1}:{line.item}:{listing.price}:{listing.grams}:{listing.size}:{tags}"
+}
+
+// ## A notice, as README.md describes it
+
+pub spec fn line_of(news: Notice) -> [u8] { words_of(news).join(" ") + "\n" }
+
+spec fn words_of(news: Notice) -> [[u8]] {
+  match news {
+    :offer(offer) => ["OFFER".bytes] + offer_words(offer)
+    :repair(offer) => ["REPAIR".bytes] + offer_words(offer)
+    :withdraw(seller) => ["WITHDRAW".bytes, seller.bytes]
+  }
+}
+
+spec fn offer_words(offer: Offer) -> [[u8]] {
+  bill_words(offer) + offer.lines.map(line => item_word(line))
+}
+
+spec fn bill_words(offer: Offer) -> [[u8]] {
+  [
+    offer.seller.bytes,
+    "total=".bytes + amount(offer.bill.total),
+    "subtotal=".bytes + amount(offer.bill.subtotal),
+    "discount=".bytes + amount(offer.bill.discount),
+    "shipping=".bytes + amount(offer.bill.shipping),
+  ]
+}
+
+spec fn item_word(line: Line) -> [u8] { item_fields(line).join(":") }
+
+spec fn item_fields(line: Line) -> [[u8]] {
+  [
+    decimal(line.wish + 1),
+    line.item.bytes,
+    amount(line.listing.price),
+    decimal(line.listing.grams),
+    line.listing.size.bytes,
+    tag_words(line).join("+"),
+  ]
+}
+
+spec fn tag_words(line: Line) -> [[u8]] { line.listing.tags.map(tag => tag.bytes) }
+
+spec fn amount(money: Money) -> [u8] { fixed_point_text(money.units, 2) }
+
+// No id, size or tag can pass for a separator, so a client that splits the line finds just those
+// words, fields and tags. The broker only starts if each seller's name is a word.
+pub proof fn a_notice_reads_back(news: Notice) {
+  require garments.is_word(news.seller(), 32)
+
+  claim line_of(news).parts('\n') == [words_of(news).join(" "), []]
+  claim words_of(news).join(" ").parts(' ') == words_of(news)
+
+  words_are_plain(news)
+  splitting_undoes_joining(words_of(news), ' ')
+  joining_adds_only(words_of(news), ' ', '\n')
+  parts_join(words_of(news).join(" "), '\n', [])
+}
+
+pub proof fn an_item_reads_back(line: Line) {
+  claim item_word(line).parts(':') == item_fields(line)
+  claim tag_words(line).join("+").parts('+') == tag_words(line)
+
+  fields_lack(line, ':')
+  splitting_undoes_joining(item_fields(line), ':')
+  tags_lack(line, '+')
+  splitting_undoes_joining(tag_words(line), '+')
 }

@@ -9,6 +9,13 @@ pub type Notice =
   | repair(Offer)     // The seller's last bundle no longer stands, and this replaces it.
   | withdraw(Seller)  // The seller's last bundle no longer stands, and nothing replaces it.
 
+pub spec fn Notice.seller(self) -> Seller {
+  match self {
+    :offer(offer) | :repair(offer) => offer.seller
+    :withdraw(seller) => seller
+  }
+}
+
 pub type Subscription {
   pub readonly wanted: WishList,
   pub readonly held: Map<Seller, Offer> = Map(),

@@ -12,7 +12,10 @@ import server/listener
 import server/saved_state
 import ./garments
 import ./market { database }
+import ./replies
 import ./seller
+import ./shopper
+import ./subscription
 import ./talk
 
 // A shop is only changed on a connection that gave its seller's token.
@@ -21,6 +24,11 @@ claim before seller.save(name, _) inside talk.handle_connection {
 }
 
 claim never uses saved_state.Database.change except [seller.save]
+
+// A notice is only written after a review, or to withdraw an offer, and no review goes untold.
+claim never uses replies.notice except [shopper.notify]
+claim never uses shopper.notify except [shopper.Shopper.review, shopper.Shopper.withdraw_all]
+claim never uses subscription.Subscription.review except [shopper.Shopper.review]
 
 data Options is cli.Cli {
   listen: net.Address,  // where shoppers and sellers connect

@@ -5,7 +5,8 @@ import cores
 import tasks
 import server/config
 import server/listener { Connection, EndReason }
-import ./market { database, Seller }
+import server/saved_state { Database }
+import ./market { database, Market, Seller }
 import ./offers { Pick }
 import ./rejection { Rejection }
 import ./replies
@@ -47,10 +48,7 @@ pub fn serve(edit connection: Connection, sellers: config.Tokens, first_line: St
 fn respond(edit connection: Connection, edit shopper: Shopper?, sellers: config.Tokens, line: Str) {
   match requests.parse_shopper(line) {
     :want(wanted) => {
-      if shopper is some(earlier) {
-        for seller, _ in earlier.subscription.held { notify(edit connection, :withdraw(seller)) }
-      }
-
+      if shopper is some(earlier) { earlier.withdraw_all(edit connection) }
       shopper = Shopper { subscription: Subscription(wanted), next_sweep: Clock.monotonic() }
 
       // A shopper may only listen. TCP keepalive drops a dead one.
@@ -60,6 +58,15 @@ fn respond(edit connection: Connection, edit shopper: Shopper?, sellers: config.
   }
 
   connection.send("OK\n")
+}
+
+fn Shopper.withdraw_all(self, edit connection: Connection) {
+  claim before notify(_, notice) { notice is :withdraw(_) }
+  claim if succeeds {
+    every seller, _ in @subscription.held { notify(notice: :withdraw(seller)) returned _ }
+  }
+
+  for seller, _ in @subscription.held { notify(edit connection, :withdraw(seller)) }
 }
 
 // Keeps the shopper's offers up to date until they send a line, and returns that.
@@ -118,19 +125,50 @@ fn Shopper.sweep_until_canceled(edit self, edit connection: Connection) -> EndRe
     @next_sweep = Clock.monotonic() + sweep_interval
 
     // The end of the search mustn't cut a line in two. The listener limits how long a write takes.
-    tasks.uncanceled(forever, () => {
-      for seller in @subscription.held.keys() { @review(edit connection, seller, none) }
-    }) catch reason {
-      return reason
-    }
+    tasks.uncanceled(forever, () => @sweep(edit connection)) catch reason { return reason }
   }
 
   none
 }
 
+fn Shopper.sweep(edit self, edit connection: Connection) {
+  claim if succeeds {
+    every held, _ in old @subscription.held { Shopper.review(seller: held) returned _ }
+  }
+
+  for seller in @subscription.held.keys() { @review(edit connection, seller, none) }
+}
+
 // Something may have sold since the proposal was made, so this reads the market again. Nothing may
 // wait between that read and the send.
 fn Shopper.review(edit self, edit connection: Connection, seller: Seller, proposal: List<Pick>?) {
+  // What's sent is true of the market that was just read.
+  claim before Connection.send(_, bytes) {
+    last Database<Market>.state returned market
+      and last Subscription.review returned some(notice)
+      and bytes == replies.line_of(notice)
+      and notice.seller() == seller
+      and if notice is :offer(offer) | :repair(offer) {
+        offers.is_true(offer, market, old @subscription.wanted)
+      }
+  }
+
+  // Only that one send can wait, so no other task has changed the market since.
+  claim notify.calls.size <= 1
+  claim never uses tasks except [Database.state, notify]
+  claim never uses Timer except [notify]
+  claim never uses network except [notify]
+
+  // The shopper is told of any change to their offer, and one that they still hold is true.
+  claim if succeeds and @subscription.held.get(seller) != (old @subscription.held).get(seller) {
+    notify returned _
+  }
+
+  claim if @subscription.held.get(seller) is some(offer) {
+    last Database<Market>.state returned market
+      and offers.is_true(offer, market, @subscription.wanted)
+  }
+
   if @subscription.review(database.state(), seller, proposal) is some(notice) {
     notify(edit connection, notice)
   }
@@ -138,6 +176,15 @@ fn Shopper.review(edit self, edit connection: Connection, seller: Seller, propos
 
 // A notice isn't held back to go with later ones, since it could be out of date by then.
 fn notify(edit connection: Connection, notice: Notice) {
+  claim before Connection.send(_, bytes) {
+    bytes == replies.line_of(notice) and not Connection.send called and not Connection.flush called
+  }
+
+  claim if succeeds { Connection.send returned _ and Connection.flush returned _ }
+  claim never uses tasks except [Connection.send, Connection.flush, Connection.mark_idle]
+  claim never uses Timer except [Connection.send, Connection.flush]
+  claim never uses network except [Connection.send, Connection.flush]
+
   connection.send(replies.notice(notice))
   connection.flush()
   connection.mark_idle()

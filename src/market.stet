@@ -84,7 +84,13 @@ pub spec fn Market.has_same_item(self, earlier: Market, key: ListingKey) -> Bool
 
 // Returns the sellers whose shops have changed since the market had this revision.
 pub fn Market.changed_since(self, revision: Int) -> List<Seller> {
+  claim every seller: Seller { result.has(seller) == @has_changed_since(revision, seller) }
+
   @shops.all_by(it => it.revision).after(revision).keys()
+}
+
+pub spec fn Market.has_changed_since(self, revision: Int, seller: Seller) -> Bool {
+  @shops.row(seller) is some(shop) and shop.revision > revision
 }
 
 pub fn Market.shop(self, seller: Seller) -> Shop { @shops.get(seller) else Shop {} }

@@ -92,15 +92,42 @@ fn Shopper.follow_market(
 }
 
 fn Shopper.catch_up(edit self, edit connection: Connection, sellers: config.Tokens) {
+  // Every open shop that has changed is searched, up to the revision that's then counted as seen.
+  claim if succeeds {
+    any Shopper.take_changes(_) returned changed {
+      every name in changed {
+        if sellers.has(name) { Shopper.search_shop(seller: name) returned _ }
+      }
+    }
+  }
+
   connection.flush()
   connection.mark_idle()
-  changed = database.state().changed_since(@seen_revision)
-  @seen_revision = database.state().revision  // Nothing waits in between, so no change is missed.
+  changed = @take_changes()
   @next_sweep = Clock.monotonic() + sweep_interval
-  for seller in changed {
+  for done, seller in changed {
+    invariant any Shopper.take_changes(_) returned taken { taken == changed }
+    invariant every name in changed[..done] {
+      if sellers.has(name) { Shopper.search_shop(seller: name) returned _ }
+    }
+
     // A seller who has lost their token can't report a sale, so their shop is closed.
     if sellers.has(seller) { @search_shop(edit connection, seller) }
   }
+}
+
+// Returns the sellers whose shops have changed, and counts those changes as seen.
+fn Shopper.take_changes(edit self) -> List<Seller> {
+  claim last Database<Market>.state returned market
+    and @seen_revision == market.revision
+    and every seller: Seller {
+      result.has(seller) == market.has_changed_since(old @seen_revision, seller)
+    }
+
+  latest = database.state()
+  changed = latest.changed_since(@seen_revision)
+  @seen_revision = latest.revision
+  changed
 }
 
 fn Shopper.search_shop(edit self, edit connection: Connection, seller: Seller) {

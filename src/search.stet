@@ -4,10 +4,12 @@
 // lighter band, one more item may earn a discount, and a garment may be the only one for two
 // wishes. So for each set of wishes, the search keeps every way of filling it that no other way
 // beats on both weight and price. That's at most one for each gram that a parcel may weigh.
+part proofs/fronts
+
 import ./garments { Grams, ItemId }
 import ./market { Market, Seller }
 import ./money { Money }
-import ./offers { Pick }
+import ./offers { has_no_repeats, Pick }
 import ./terms { Terms }
 import ./wishes { max_wishes, WishList }
 
@@ -26,7 +28,11 @@ data Filling { grams: Int, cents: Int, chosen: [u16; max_wishes] }
 type Front = List<Filling>
 
 // A set of wishes is a number, with one bit for each.
-fn has_wish(set: Int, wish: Int) -> Bool { ((set >> wish) & 1) == 1 }
+fn has_wish(set: Int, wish: Int) -> Bool {
+  claim if 0 <= set < 1 << max_wishes and 0 <= wish < max_wishes { result == is_in(set, wish) }
+
+  ((set >> wish) & 1) == 1
+}
 
 // Returns the listings that the best bundle may need. A listing isn't needed for a wish if the wish
 // has as many others as there are wishes, each as light and as cheap. In any bundle, one of those
@@ -76,26 +82,102 @@ pub fn cheapest(items: [Candidate], shop_terms: Terms, wanted: WishList) -> List
 }
 
 fn fronts_by_set(items: [Candidate], wish_count: Int, max_grams: Int) -> List<Front> {
+  proved require 1 <= wish_count <= max_wishes and max_grams >= 0
+  claim result.size == 1 << wish_count
+  claim are_sound(result, items, items.size)
+  claim are_complete(result, items, items.size, wish_count, max_grams)
+
   var fronts = List.filled(1 << wish_count, Front())
   fronts[0].push(Filling { grams: 0, cents: 0, chosen: [0; max_wishes] })
+  proof the_empty_filling_starts(fronts, items, wish_count, max_grams)
   for position, item in items {
-    // Going down, a set is extended before it gains this item, so no filling has the item twice.
-    for set in reverse 0..fronts.size {
-      for wish in 0..wish_count {
-        if has_wish(set, wish) or not item.fills[wish] { continue }
-        var extended = Front()
-        for filling in fronts[set] {
-          if filling.grams + item.grams > max_grams { break }
-          extended.push(filling.with_item(wish, u16(position), item))
-        }
+    invariant fronts.size == 1 << wish_count
+    invariant are_sound(fronts, items, position)
+    invariant are_complete(fronts, items, position, wish_count, max_grams)
 
-        larger = set | (1 << wish)
-        fronts[larger] = merge(fronts[larger], extended)
-      }
-    }
+    spec before = fronts
+    add_item(edit fronts, u16(position), item, wish_count, max_grams)
+    proof an_item_keeps_them_sound(before, fronts, items, u16(position), wish_count)
+    proof an_item_keeps_them_complete(before, fronts, items, position, wish_count, max_grams)
   }
 
   fronts
+}
+
+// Adds the fillings that have this item.
+fn add_item(
+  edit fronts: List<Front>,
+  position: u16,
+  item: Candidate,
+  wish_count: Int,
+  max_grams: Int,
+) {
+  proved require 1 <= wish_count <= max_wishes and fronts.size == 1 << wish_count
+  proved require every front in fronts { is_by_weight(front) }
+  claim fronts.size == old fronts.size
+  claim every front in fronts { is_by_weight(front) }
+  claim every set, front in fronts { comes_from(front, old fronts, set, position, item) }
+  claim every set, front in fronts { covers_all(front, (old fronts)[set]) }
+  claim every set in 0..fronts.size {
+    every wish in 0..wish_count {
+      has_tried(fronts, (old fronts)[set], set, wish, item, max_grams)
+    }
+  }
+
+  // Going down, a set is extended before it gains this item, so no filling has the item twice.
+  for set in reverse 0..fronts.size {
+    invariant fronts.size == old fronts.size
+    invariant every s in 0..set { fronts[s] == (old fronts)[s] }
+    invariant every front in fronts { is_by_weight(front) }
+    invariant every s, front in fronts { comes_from(front, old fronts, s, position, item) }
+    invariant every s, front in fronts { covers_all(front, (old fronts)[s]) }
+    invariant every s in set..fronts.size {
+      every w in 0..wish_count { has_tried(fronts, (old fronts)[s], s, w, item, max_grams) }
+    }
+
+    for wish in 0..wish_count {
+      invariant fronts.size == old fronts.size
+      invariant every s in 0..set + 1 { fronts[s] == (old fronts)[s] }
+      invariant every front in fronts { is_by_weight(front) }
+      invariant every s, front in fronts { comes_from(front, old fronts, s, position, item) }
+      invariant every s, front in fronts { covers_all(front, (old fronts)[s]) }
+      invariant every s in set + 1..fronts.size {
+        every w in 0..wish_count { has_tried(fronts, (old fronts)[s], s, w, item, max_grams) }
+      }
+
+      invariant every w in 0..wish {
+        has_tried(fronts, (old fronts)[set], set, w, item, max_grams)
+      }
+
+      if has_wish(set, wish) or not item.fills[wish] { continue }
+      extended = extend(fronts[set], wish, position, item, max_grams)
+      larger = set | (1 << wish)
+      proof adding_a_wish(set, wish, wish_count)
+      fronts[larger] = merge(fronts[larger], extended)
+    }
+  }
+}
+
+// Returns each filling with this item added for the wish, unless that makes it too heavy.
+fn extend(front: [Filling], wish: Int, position: u16, item: Candidate, max_grams: Int) -> Front {
+  proved require is_by_weight(front) and 0 <= wish < max_wishes
+  claim is_by_weight(result)
+  claim every longer in result {
+    any filling in front { extends(longer, filling, wish, position, item) }
+  }
+
+  claim covers_extended(result, front, item, max_grams)
+
+  var extended = Front()
+  for done, filling in front {
+    invariant extended.size == done
+    invariant every i in 0..done { extends(extended[i], front[i], wish, position, item) }
+
+    if filling.grams + item.grams > max_grams { break }
+    extended.push(filling.with_item(wish, position, item))
+  }
+
+  extended
 }
 
 fn Filling.with_item(self, wish: Int, position: u16, item: Candidate) -> Filling {
@@ -106,8 +188,24 @@ fn Filling.with_item(self, wish: Int, position: u16, item: Candidate) -> Filling
 
 // Returns the fillings of both fronts, without those that another one beats or equals.
 fn merge(first: [Filling], second: [Filling]) -> Front {
+  proved require is_by_weight(first) and is_by_weight(second)
+  claim is_by_weight(result)
+  claim every filling in result { first.has(filling) or second.has(filling) }
+  claim covers_all(result, first) and covers_all(result, second)
+
   var merged = Front(), i = 0, j = 0
   while i < first.size or j < second.size {
+    invariant 0 <= i <= first.size and 0 <= j <= second.size
+    invariant is_by_weight(merged)
+    invariant every filling in merged { first.has(filling) or second.has(filling) }
+    invariant every filling in merged {
+      (i == first.size or filling.grams <= first[i].grams)
+        and (j == second.size or filling.grams <= second[j].grams)
+    }
+
+    invariant every k in 0..i { covers(merged, first[k].grams, first[k].cents) }
+    invariant every k in 0..j { covers(merged, second[k].grams, second[k].cents) }
+
     takes_first = j == second.size
       or (i < first.size and (first[i].grams, first[i].cents) <= (second[j].grams, second[j].cents))
     next = if takes_first { first[i] } else { second[j] }
@@ -117,4 +215,35 @@ fn merge(first: [Filling], second: [Filling]) -> Front {
   }
 
   merged
+}
+
+// ## Bundles of candidates
+
+// Whether each pick is one of the first `count` candidates, and one that's worth trying for its
+// wish.
+spec fn is_choice(picks: [Pick], items: [Candidate], count: Int, wish_count: Int) -> Bool {
+  has_no_repeats(picks) and every pick in picks {
+    at = position_of(items, pick.item)
+    pick.wish < min(wish_count, max_wishes)
+      and at < min(count, items.size)
+      and items[at].fills[pick.wish]
+  }
+}
+
+spec fn position_of(items: [Candidate], item: ItemId) -> Int {
+  opaque
+
+  claim 0 <= result <= items.size
+  claim if result < items.size { items[result].item == item }
+  claim every i in 0..result { items[i].item != item }
+
+  items.find_where(candidate => candidate.item == item) else items.size
+}
+
+spec fn grams_in(items: [Candidate], picks: [Pick]) -> Int {
+  picks.sum(pick => items.get(position_of(items, pick.item))?.grams else 0)
+}
+
+spec fn cents_in(items: [Candidate], picks: [Pick]) -> Int {
+  picks.sum(pick => items.get(position_of(items, pick.item))?.cents else 0)
 }

@@ -4,7 +4,7 @@
 // lighter band, one more item may earn a discount, and a garment may be the only one for two
 // wishes. So for each set of wishes, the search keeps every way of filling it that no other way
 // beats on both weight and price. That's at most one for each gram that a parcel may weigh.
-part proofs/fronts
+part proofs/cheapest, proofs/fronts
 
 import ./garments { Grams, ItemId }
 import ./market { Market, Seller }
@@ -32,6 +32,21 @@ fn has_wish(set: Int, wish: Int) -> Bool {
   claim if 0 <= set < 1 << max_wishes and 0 <= wish < max_wishes { result == is_in(set, wish) }
 
   ((set >> wish) & 1) == 1
+}
+
+fn list_wishes(set: Int, wish_count: Int) -> List<Int> {
+  proved require 1 <= wish_count <= max_wishes and 0 <= set < 1 << wish_count
+  claim result == wishes_in(set) and result.size == size_of(set)
+
+  proof the_wishes_in_a_set(set, wish_count)
+  var listed = List<Int>()
+  for wish in 0..wish_count {
+    invariant listed == range_list(0, wish).filter(each => is_in(set, each))
+
+    if has_wish(set, wish) { listed.push(wish) }
+  }
+
+  listed
 }
 
 // Returns the listings that the best bundle may need. A listing isn't needed for a wish if the wish
@@ -62,20 +77,84 @@ pub fn candidates(market: Market, seller: Seller, wanted: WishList) -> List<Cand
 // Returns the bundle with the lowest total that fills enough wishes within the budget. If several
 // cost the same, it's one that fills the most wishes.
 pub fn cheapest(items: [Candidate], shop_terms: Terms, wanted: WishList) -> List<Pick>? {
+  claim if result is some(picks) and has_unique_items(items) {
+    is_affordable(picks, items, shop_terms, wanted)
+  }
+
+  claim every rival: List<Pick> {
+    if has_unique_items(items) and is_affordable(rival, items, shop_terms, wanted) {
+      result is some(picks)
+        and is_as_good(
+          total_in(items, shop_terms, picks),
+          picks.size,
+          total_in(items, shop_terms, rival),
+          rival.size,
+        )
+    }
+  }
+
   max_grams = (try shop_terms.bands.last()).max_grams
+  fronts = fronts_by_set(items, wanted.wishes.size, max_grams)
   var best: List<Pick>? = none, best_total: Money = wanted.budget
-  for set, front in fronts_by_set(items, wanted.wishes.size, max_grams) {
-    filled = List.filled_by(wanted.wishes.size, wish => wish).filter(wish => has_wish(set, wish))
+  for set, front in fronts {
+    invariant is_best_so_far(best, best_total.units, items, shop_terms, wanted)
+    invariant every s in 0..set {
+      size_of(s) < wanted.enough
+        or beats_all(best_total.units, best?.size else 0, fronts[s], size_of(s), shop_terms)
+    }
+
+    filled = list_wishes(set, wanted.wishes.size)
     if filled.size < wanted.enough { continue }
-    for filling in front {
+    for done, filling in front {
+      invariant is_best_so_far(best, best_total.units, items, shop_terms, wanted)
+      invariant every s in 0..set {
+        size_of(s) < wanted.enough
+          or beats_all(best_total.units, best?.size else 0, fronts[s], size_of(s), shop_terms)
+      }
+
+      invariant beats_all(
+        best_total.units,
+        best?.size else 0,
+        front[..done],
+        size_of(set),
+        shop_terms,
+      )
+
       bill = shop_terms.bill(filled.size, Money.units(filling.cents), filling.grams)
         else panic("a front has only parcels that can be shipped")
       if bill.total < best_total
           or (bill.total == best_total and filled.size > (best?.size else 0)) {
-        best = filled.map(wish => Pick { wish, item: items[Int(filling.chosen[wish])].item })
+        picks = filled.map(wish => Pick { wish, item: items[Int(filling.chosen[wish])].item })
+        proof if has_unique_items(items) {
+          a_filling_is_a_choice(picks, filling, items, set, wanted.wishes.size)
+        }
+
+        best = picks
         best_total = bill.total
       }
     }
+  }
+
+  prove every rival: List<Pick> {
+    if is_affordable(rival, items, shop_terms, wanted) {
+      is_as_good(
+        best_total.units,
+        best?.size else 0,
+        total_in(items, shop_terms, rival),
+        rival.size,
+      )
+    }
+  } by {
+    no_rival_is_better(
+      rival,
+      best_total.units,
+      best?.size else 0,
+      fronts,
+      items,
+      shop_terms,
+      wanted,
+      max_grams,
+    )
   }
 
   best
@@ -218,6 +297,34 @@ fn merge(first: [Filling], second: [Filling]) -> Front {
 }
 
 // ## Bundles of candidates
+
+// Whether a bundle with this total and size costs less than the other, or the same and is no
+// smaller.
+pub spec fn is_as_good(total: Int, size: Int, other_total: Int, other_size: Int) -> Bool {
+  total < other_total or (total == other_total and size >= other_size)
+}
+
+spec fn has_unique_items(items: [Candidate]) -> Bool {
+  every j in 0..items.size {
+    every i in 0..j { items[i].item != items[j].item }
+  }
+}
+
+spec fn is_affordable(
+  picks: [Pick],
+  items: [Candidate],
+  shop_terms: Terms,
+  wanted: WishList,
+) -> Bool {
+  picks.size >= wanted.enough
+    and is_choice(picks, items, items.size, wanted.wishes.size)
+    and shop_terms.ships(grams_in(items, picks))
+    and total_in(items, shop_terms, picks) <= wanted.budget.units
+}
+
+spec fn total_in(items: [Candidate], shop_terms: Terms, picks: [Pick]) -> Int {
+  shop_terms.total(picks.size, cents_in(items, picks), grams_in(items, picks))
+}
 
 // Whether each pick is one of the first `count` candidates, and one that's worth trying for its
 // wish.

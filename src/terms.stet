@@ -106,3 +106,22 @@ pub proof fn one_bill_is_exact(terms: Terms, item_count: Int, cents: Int, grams:
     }
   }
 }
+
+// A lighter bundle with lower prices never costs more, however the discount is rounded.
+pub proof fn less_never_costs_more(
+  terms: Terms,
+  item_count: Int,
+  cents: Int,
+  grams: Int,
+  more_cents: Int,
+  more_grams: Int,
+) {
+  require cents <= more_cents, grams <= more_grams, terms.ships(more_grams)
+  claim terms.ships(grams)
+  claim terms.total(item_count, cents, grams) <= terms.total(item_count, more_cents, more_grams)
+
+  unfold terms.total(item_count, cents, grams)
+  unfold terms.total(item_count, more_cents, more_grams)
+  percent = terms.tiers.last_where(tier => tier.min_items <= item_count)?.percent else 0
+  prove more_cents * percent <= cents * percent + 100 * (more_cents - cents)
+}

@@ -1,0 +1,95 @@
+// Why the best filling in the fronts is the best bundle of candidates.
+part of search
+
+spec fn is_best_so_far(
+  best: List<Pick>?,
+  total: Int,
+  items: [Candidate],
+  shop_terms: Terms,
+  wanted: WishList,
+) -> Bool {
+  picks = best else return total == wanted.budget.units
+  total <= wanted.budget.units
+    and (not has_unique_items(items)
+      or (is_affordable(picks, items, shop_terms, wanted)
+        and total == total_in(items, shop_terms, picks)))
+}
+
+// Whether a bundle with this total and size is as good as each filling of `count` wishes.
+spec fn beats_all(total: Int, size: Int, front: [Filling], count: Int, shop_terms: Terms) -> Bool {
+  every filling in front {
+    is_as_good(total, size, shop_terms.total(count, filling.cents, filling.grams), count)
+  }
+}
+
+spec fn wishes_in(set: Int) -> [Int] { range_list(0, max_wishes).filter(wish => is_in(set, wish)) }
+
+proof fn the_wishes_in_a_set(set: Int, wish_count: Int) {
+  require 1 <= wish_count <= max_wishes, 0 <= set < 1 << wish_count
+  claim every wish in wish_count..max_wishes { not is_in(set, wish) } by {
+    cases wish
+    cases wish_count
+  }
+
+  claim wishes_in(set) == range_list(0, wish_count).filter(wish => is_in(set, wish))
+  claim wishes_in(set).size == size_of(set)
+}
+
+proof fn a_filling_is_a_choice(
+  picks: [Pick],
+  filling: Filling,
+  items: [Candidate],
+  set: Int,
+  wish_count: Int,
+) {
+  require 1 <= wish_count <= max_wishes, 0 <= set < 1 << wish_count
+  require has_unique_items(items), is_filling(filling, items, items.size, set)
+  require picks.size == wishes_in(set).size,
+    every i, pick in picks {
+      pick.wish == wishes_in(set)[i]
+        and pick.wish < max_wishes
+        and pick.item == items.get(Int(filling.chosen[pick.wish]))?.item
+    }
+
+  claim is_choice(picks, items, items.size, wish_count)
+  claim grams_in(items, picks) == filling.grams and cents_in(items, picks) == filling.cents
+
+  unfold is_filling(filling, items, items.size, set)
+  the_wishes_in_a_set(set, wish_count)
+  prove every pick in picks { is_in(set, pick.wish) }
+  prove every pick in picks { position_of(items, pick.item) == filling.chosen[pick.wish] }
+  prove every j in 0..picks.size {
+    every i in 0..j { picks[i].wish < picks[j].wish }
+  }
+
+  prove grams_in(items, picks) == wishes_in(set).sum(wish => grams_for(filling, items, set, wish))
+  prove cents_in(items, picks) == wishes_in(set).sum(wish => cents_for(filling, items, set, wish))
+}
+
+proof fn no_rival_is_better(
+  rival: List<Pick>,
+  total: Int,
+  size: Int,
+  fronts: [Front],
+  items: [Candidate],
+  shop_terms: Terms,
+  wanted: WishList,
+  max_grams: Int,
+) {
+  require shop_terms.bands.last()?.max_grams == max_grams
+  require are_complete(fronts, items, items.size, wanted.wishes.size, max_grams)
+  require every set, front in fronts {
+    size_of(set) < wanted.enough or beats_all(total, size, front, size_of(set), shop_terms)
+  }
+
+  require is_affordable(rival, items, shop_terms, wanted)
+  claim is_as_good(total, size, total_in(items, shop_terms, rival), rival.size)
+
+  picks_make_a_set(rival, wanted.wishes.size)
+  prove is_covered(rival, fronts, items)
+  (grams, cents) = (grams_in(items, rival), cents_in(items, rival))
+  if fronts[set_of(rival)].first_where(each => each.grams <= grams and each.cents <= cents)
+      is some(filling) {
+    terms.less_never_costs_more(shop_terms, rival.size, filling.cents, filling.grams, cents, grams)
+  }
+}

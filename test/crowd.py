@@ -1,6 +1,7 @@
 #!/usr/bin/env python3
 """500 shoppers with the longest wish lists follow a full shop, where everything suits every wish."""
 import random
+import time
 
 from support.broker import Client, items_in, running, seller, timed
 
@@ -9,6 +10,17 @@ TAGS = "+".join(f"{n:032}" for n in range(10))
 SIZES = [f"{n:032}" for n in range(10)]
 WISH = f"{TAGS}:{','.join(SIZES)}"
 ITEMS = [f"{n:064}" for n in range(1000)]
+
+
+def read_replacement(shopper, sold_at):
+    """Returns the new bundle. After a second of searching, the old one is withdrawn first."""
+    notice, kind = shopper.read(), "REPAIR"
+    if notice == "WITHDRAW ann":
+        assert time.monotonic() - sold_at >= 1, "the offer was withdrawn, though a repair was due"
+        notice, kind = shopper.read(), "OFFER"
+    assert notice.startswith(f"{kind} ann "), notice
+    return notice.replace(kind, "REPAIR", 1)
+
 
 with running(["ann"]):
     ann = seller("ann")
@@ -32,9 +44,10 @@ with running(["ann"]):
 
     with timed("an item sells, and each gets a repair"):
         sold = items_in(offer)[0]
+        sold_at = time.monotonic()
         ann.send(f"SOLD {sold}")
-        (repair,) = {shopper.read() for shopper in shoppers}
-        assert repair.startswith("REPAIR ann ") and sold not in items_in(repair), repair
+        (repair,) = {read_replacement(shopper, sold_at) for shopper in shoppers}
+        assert sold not in items_in(repair), repair
 
     with timed("the longest SOLD is confirmed"):
         others = [item for item in ITEMS if item != sold and item not in items_in(repair)]

@@ -25,6 +25,7 @@ pub ShopIndexes is store.Indexes<Seller, Shop> {
 pub type ListingKey = (Seller, ItemId)
 pub type TagKey = (Seller, Label, Grams)
 pub type TagWalk = store.Iter<ListingKey, Listing, store.InMemory, store.ByIndex<TagKey>>
+pub type TagRow = store.IndexRow<TagKey, ListingKey, Listing>
 
 pub data ListingIndexes { tag: store.Index<TagKey> }
 
@@ -124,6 +125,37 @@ pub fn Market.stock(self, seller: Seller) -> List<(ItemId, Listing)> {
 // Walks a seller's listings that have this tag, from the lightest to the heaviest.
 pub fn Market.tagged(self, seller: Seller, tag: Label) -> TagWalk {
   @listings.all_by(it => it.tag).under((seller, tag))
+}
+
+pub fn Market.tagged_rows(self, seller: Seller, tag: Label) -> List<TagRow> {
+  @tagged(seller, tag).list()
+}
+
+// Whether these are the seller's listings that have the tag, once each and from the lightest up.
+pub spec fn Market.are_tagged(self, rows: [TagRow], seller: Seller, tag: Label) -> Bool {
+  (every row in rows { @listings.row((seller, row.key().1)) == some(row.value()) })
+    and are_lightest_first(rows)
+    and every item: ItemId {
+      if @listings.row((seller, item)) is some(listing) and listing.tags.has(tag) {
+        any row in rows { row.key().1 == item }
+      }
+    }
+}
+
+pub spec fn are_lightest_first(rows: [TagRow]) -> Bool {
+  every j in 0..rows.size {
+    every i in 0..j {
+      rows[i].key().1 != rows[j].key().1 and rows[i].value().grams <= rows[j].value().grams
+    }
+  }
+}
+
+// Whether the index of tags agrees with the listings. A proof can't see into an index that gives a
+// row several keys, so this is only tested.
+pub spec fn Market.is_indexed(self, seller: Seller) -> Bool {
+  every tag: Label {
+    if @tagged_rows(seller, tag) returns rows { @are_tagged(rows, seller, tag) }
+  }
 }
 
 // Puts an item up for sale, or replaces its listing.

@@ -58,3 +58,39 @@ test "a listing is found once by each of its current tags, and only in its own s
   expect market.tagged("ann", "hat").map(row => row.key().1) == ["b", "a"]
   expect market.tagged("ann", "cap").count() == 0
 }
+
+// There are few names, so that steps collide, and some of them begin with others.
+type Name = a | ab | b
+
+type Step =
+  | list(seller: Name, item: Name, grams: Grams, tag: Name, other_tag: Name)
+  | unlist(seller: Name, item: Name)
+  | sell(seller: Name, item: Name)
+
+fn Market.take_step(edit self, step: Step) {
+  match step {
+    :list(seller, item, grams, tag, other_tag) => {
+      listing = Listing { ..hat(), grams, tags: [tag.name, other_tag.name] }
+      @list(seller.name, item.name, listing) catch :sold {}
+    }
+    :unlist(seller, item) => _ = @unlist(seller.name, item.name)
+    :sell(seller, item) => _ = @mark_sold(seller.name, [item.name])
+  }
+}
+
+// The search's proofs take this for granted, as `is_indexed`.
+test "the index has each listing once under each of its tags, from the lightest up" (
+  steps: List<Step>,
+) {
+  var market = Market.new()
+  for step in steps {
+    market.take_step(step)
+    for seller in Name.all {
+      for tag in Name.all {
+        found = market.tagged_rows(seller.name, tag.name).map(row => (row.key().1, row.value()))
+        tagged = market.stock(seller.name).filter(((_, listing)) => listing.tags.has(tag.name))
+        expect found == tagged.sorted_by(((_, listing)) => listing.grams)
+      }
+    }
+  }
+}

@@ -4,14 +4,14 @@
 // lighter band, one more item may earn a discount, and a garment may be the only one for two
 // wishes. So for each set of wishes, the search keeps every way of filling it that no other way
 // beats on both weight and price. That's at most one for each gram that a parcel may weigh.
-part proofs/cheapest, proofs/fronts
+part proofs/candidates, proofs/cheapest, proofs/fronts
 
-import ./garments { Grams, ItemId }
-import ./market { Market, Seller }
+import ./garments { Grams, ItemId, Label }
+import ./market { are_lightest_first, Market, Seller, TagRow }
 import ./money { Money }
 import ./offers { has_no_repeats, Pick }
 import ./terms { Terms }
-import ./wishes { max_wishes, WishList }
+import ./wishes { max_wishes, Wish, WishList }
 
 // A listing, with whether it's worth trying for each wish.
 pub data Candidate {
@@ -49,29 +49,102 @@ fn list_wishes(set: Int, wish_count: Int) -> List<Int> {
   listed
 }
 
-// Returns the listings that the best bundle may need. A listing isn't needed for a wish if the wish
-// has as many others as there are wishes, each as light and as cheap. In any bundle, one of those
-// would be free to take its place.
+// Returns the listings that the best bundle may need.
 pub fn candidates(market: Market, seller: Seller, wanted: WishList) -> List<Candidate> {
-  wish_count = wanted.wishes.size
+  claim has_unique_items(result)
+  claim if market.is_indexed(seller) {
+    are_enough(result, wanted.wishes.size, market, seller, wanted)
+  }
+
   var found = Map<ItemId, Candidate>()
   for wish, wished in wanted.wishes {
+    invariant every item, candidate in found { candidate.item == item }
+    invariant if market.is_indexed(seller) {
+      are_enough(found.values(), wish, market, seller, wanted)
+    }
+
     rarest_tag =
       wished.tags.min_by(tag => market.tagged(seller, tag).count()) else panic("a wish has a tag")
-    var lowest_cents = List<Int>()  // In order.
-    for row in market.tagged(seller, rarest_tag) {
-      (cents, grams) = row.read(listing => (listing.price.units, listing.grams))
-      rank = lowest_cents.count(other => other <= cents)
-      if rank == wish_count or not row.read(listing => wished.is_filled_by(listing)) { continue }
-      lowest_cents.insert(rank, cents)
-      lowest_cents.truncate(wish_count)
-
-      item = row.key().1
-      found.get_or_insert(item, Candidate { item, grams, cents }).fills[wish] = true
+    rows = market.tagged_rows(seller, rarest_tag)
+    kept = shortlist(rows, wished, wanted.wishes.size)
+    spec before = found.values()
+    add_for_wish(edit found, kept, wish)
+    proof if market.is_indexed(seller) {
+      a_shortlist_is_enough(kept, rows, rarest_tag, wished, market, seller, wanted.wishes.size)
+      one_more_wish_has_enough(before, found.values(), kept, wish, market, seller, wanted)
     }
   }
 
   found.values()
+}
+
+// Returns the rows that a wish may need, given that they're in order of weight. A listing isn't
+// needed if the wish has as many others as there are wishes, each as light and as cheap. In any
+// bundle, one of those would be free to take its place.
+fn shortlist(rows: [TagRow], wished: Wish, wish_count: Int) -> List<Candidate> {
+  claim if are_lightest_first(rows) { is_shortlist(result, rows, rows.size, wished, wish_count) }
+
+  var kept = List<Candidate>(), lowest_cents = List<Int>()  // In order.
+  for done, row in rows {
+    invariant if are_lightest_first(rows) { is_shortlist(kept, rows, done, wished, wish_count) }
+    invariant every limit: Int {
+      lowest_cents.count(other => other <= limit) <= kept.count(other => other.cents <= limit)
+    }
+
+    (cents, grams) = row.read(listing => (listing.price.units, listing.grams))
+    rank = lowest_cents.count(other => other <= cents)
+    if rank == wish_count or not row.read(listing => wished.is_filled_by(listing)) {
+      proof if are_lightest_first(rows) {
+        leaving_a_row_out(kept, rows, done, cents, wished, wish_count)
+      }
+
+      continue
+    }
+
+    candidate = Candidate { item: row.key().1, grams, cents }
+    proof if are_lightest_first(rows) {
+      keeping_a_row(kept, candidate, rows, done, wished, wish_count)
+    }
+
+    kept.push(candidate)
+    spec before = lowest_cents
+    lowest_cents.insert(rank, cents)
+    prove every limit: Int {
+      lowest_cents.count(other => other <= limit)
+        == before.count(other => other <= limit) + if cents <= limit { 1 } else { 0 }
+    }
+
+    spec longer = lowest_cents
+    lowest_cents.truncate(wish_count)
+    prove every limit: Int {
+      lowest_cents.count(other => other <= limit) <= longer.count(other => other <= limit)
+    }
+  }
+
+  kept
+}
+
+fn add_for_wish(edit found: Map<ItemId, Candidate>, kept: [Candidate], wish: Int) {
+  proved require 0 <= wish < max_wishes
+  proved require every item, candidate in found { candidate.item == item }
+  claim every item, candidate in found { candidate.item == item }
+  claim is_merged(found.values(), (old found).values(), kept, wish)
+
+  for done, candidate in kept {
+    invariant every item, each in found { each.item == item }
+    invariant every item, was in old found {
+      found.get(item) is some(now) and is_marked(now, was, wish)
+    }
+
+    invariant every i in 0..done { found.get(kept[i].item) is some(now) and now.fills[wish] }
+    invariant every item, now in found {
+      (old found).get(item) == now
+        or ((any i in 0..done { kept[i].item == item })
+          and ((old found).has(item) or any i in 0..done { is_marked(now, kept[i], wish) }))
+    }
+
+    found.get_or_insert(candidate.item, candidate).fills[wish] = true
+  }
 }
 
 // Returns the bundle with the lowest total that fills enough wishes within the budget. If several

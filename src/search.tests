@@ -1,9 +1,8 @@
 import random
-import ./garments { Label, Listing }
+import ./garments { Listing }
 import ./model
 import ./money { Price }
 import ./terms { Band, Tier }
-import ./wishes { Wish }
 
 fn price(cents: Int) -> Price { Money.units(cents) }
 

@@ -2,11 +2,13 @@
 // with the model, by reading the lines as a client would.
 import random
 import tasks
-import server/scenarios { write_bytes }
+import server/scenarios { power_loss, start, write_bytes }
 import ./model { Garment, Shop, Shopper, Wish }
 import ./scenes { publish, receive, send, sign_in, with_broker }
 
 with scenarios
+
+const sellers: List<Text> = ["ann", "bo"]
 
 fn amount(cents: Int) -> Text { "{cents / 100}.{(cents % 100).zero_pad(2)}" }
 
@@ -45,12 +47,15 @@ fn change_shop(edit shop: Shop, edit rng: random.Rng, new_id: Str) -> Text {
 // What a shopper knows: the last offer from each seller, as the words of its line.
 type Client { name: Text, wants: Shopper, held: Map<Text, List<Text>> = Map() }
 
-fn Client.subscribe(self) {
+fn Client.subscribe(edit self) {
   words = @wants.wishes.map(wish => {
     wish.tags.join("+") + if wish.sizes.is_empty() { "" } else { ":{wish.sizes.join(",")}" }
   })
 
-  expect send(@name, "WANT {amount(@wants.budget_cents)} {@wants.enough} {words.join(" ")}") == "OK"
+  reply = send(@name, "WANT {amount(@wants.budget_cents)} {@wants.enough} {words.join(" ")}")
+  (first_line, notices) = reply.cut('\n')
+  expect first_line == "OK"
+  @read_notices(notices else "")
 }
 
 fn Client.read_notices(edit self, lines: Str) {
@@ -97,11 +102,13 @@ fn new_clients() -> List<Client> {
 }
 
 // In each round, both sellers send a few changes at once, while the shoppers listen.
-fn trade(seed: u64, rounds: Int) {
-  sellers = ["ann", "bo"]
+fn trade(seed: u64, rounds: Int) -> List<Shop> {
   var shops = List.filled(2, Shop {}), clients = new_clients(), rng = random.new(seed)
   for seller in sellers { sign_in(seller, seller) }
-  for client in clients { client.subscribe() }
+  for edit client in clients {
+    client.subscribe()
+    expect client.held.is_empty()
+  }
 
   for round in 0..rounds {
     var batches = List<Text>()
@@ -120,20 +127,36 @@ fn trade(seed: u64, rounds: Int) {
       for i, seller in sellers { client.expect_best_offer(seller, shops[i]) }
     }
   }
+
+  shops
 }
 
 test "after each burst of changes, every shopper holds each seller's best bundle" {
-  with_broker(() => trade(each(1, 2, 3, 4, 5), 25))
+  with_broker(() => { _ = trade(each(1, 2, 3, 4, 5), 25) })
 }
 
 test "that's so in whatever order the broker's tasks run" {
-  with_broker(() => simulate(only: [], () => trade(6, 4)))
+  with_broker(() => { _ = simulate(only: [], () => trade(6, 4)) })
+}
+
+test "after a power failure, the best bundles are found in the shops that were recovered" {
+  with_broker(() => {
+    shops = trade(each(7, 8), 15)
+    power_loss()
+    start([])
+    for earlier in new_clients() {
+      var client = Client { name: "later-{earlier.name}", wants: earlier.wants }
+      client.subscribe()
+      for i, seller in sellers { client.expect_best_offer(seller, shops[i]) }
+    }
+  })
 }
 
 test "a shopper who stops reading holds up nobody, and later skips to the latest offer" {
   with_broker(() => {
     var sleeper = Client { name: "sleeper", wants: new_clients()[0].wants }
     sleeper.subscribe()
+    expect sleeper.held.is_empty()
     expect send("awake", "WANT 5 1 t0") == "OK"
     sign_in("ann", "ann")
     publish("ann", ["SHIPPING 500:0"])

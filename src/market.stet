@@ -158,6 +158,13 @@ pub spec fn Market.is_indexed(self, seller: Seller) -> Bool {
   }
 }
 
+// Whether the search can rely on this shop. The rules above keep a sold item from being listed.
+pub spec fn Market.is_searchable(self, seller: Seller) -> Bool {
+  @is_indexed(seller) and every item: ItemId {
+    @sales.row((seller, item)) is none or @listings.row((seller, item)) is none
+  }
+}
+
 // Puts an item up for sale, or replaces its listing.
 pub fn Market.list(edit self, seller: Seller, item: ItemId, listing: Listing) {
   if @sales.has((seller, item)) { fail Rejection.sold }

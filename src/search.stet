@@ -4,14 +4,45 @@
 // lighter band, one more item may earn a discount, and a garment may be the only one for two
 // wishes. So for each set of wishes, the search keeps every way of filling it that no other way
 // beats on both weight and price. That's at most one for each gram that a parcel may weigh.
-part proofs/candidates, proofs/cheapest, proofs/fronts
+part proofs/candidates, proofs/cheapest, proofs/exchange, proofs/fronts
 
 import ./garments { Grams, ItemId, Label }
 import ./market { are_lightest_first, Market, Seller, TagRow }
 import ./money { Money }
-import ./offers { has_no_repeats, Pick }
+import ./offers { has_no_repeats, may_offer, Pick, total_of }
 import ./terms { Terms }
 import ./wishes { max_wishes, Wish, WishList }
+
+// The two steps of the search find a bundle whenever there is one, and no other is better.
+pub proof fn finds_the_best(
+  market: Market,
+  seller: Seller,
+  wanted: WishList,
+  items: List<Candidate>,
+  found: List<Pick>?,
+) {
+  require market.is_searchable(seller)
+  require candidates(market, seller, wanted) == items
+  require cheapest(items, market.terms_of(seller), wanted) == found
+  claim is_best(found, market, seller, wanted)
+
+  the_best_candidates_are_best(found, items, market, seller, wanted)
+}
+
+// Whether this bundle may be offered and is as good as any that may, or there's no such bundle.
+pub spec fn is_best(found: List<Pick>?, market: Market, seller: Seller, wanted: WishList) -> Bool {
+  picks = found else return every rival: List<Pick> { not may_offer(market, seller, wanted, rival) }
+  may_offer(market, seller, wanted, picks) and every rival: List<Pick> {
+    if may_offer(market, seller, wanted, rival) {
+      is_as_good(
+        total_of(market, seller, picks),
+        picks.size,
+        total_of(market, seller, rival),
+        rival.size,
+      )
+    }
+  }
+}
 
 // A listing, with whether it's worth trying for each wish.
 pub data Candidate {
@@ -150,21 +181,7 @@ fn add_for_wish(edit found: Map<ItemId, Candidate>, kept: [Candidate], wish: Int
 // Returns the bundle with the lowest total that fills enough wishes within the budget. If several
 // cost the same, it's one that fills the most wishes.
 pub fn cheapest(items: [Candidate], shop_terms: Terms, wanted: WishList) -> List<Pick>? {
-  claim if result is some(picks) and has_unique_items(items) {
-    is_affordable(picks, items, shop_terms, wanted)
-  }
-
-  claim every rival: List<Pick> {
-    if has_unique_items(items) and is_affordable(rival, items, shop_terms, wanted) {
-      result is some(picks)
-        and is_as_good(
-          total_in(items, shop_terms, picks),
-          picks.size,
-          total_in(items, shop_terms, rival),
-          rival.size,
-        )
-    }
-  }
+  claim if has_unique_items(items) { is_best_of(result, items, shop_terms, wanted) }
 
   max_grams = (try shop_terms.bands.last()).max_grams
   fronts = fronts_by_set(items, wanted.wishes.size, max_grams)
@@ -375,6 +392,27 @@ fn merge(first: [Filling], second: [Filling]) -> Front {
 // smaller.
 pub spec fn is_as_good(total: Int, size: Int, other_total: Int, other_size: Int) -> Bool {
   total < other_total or (total == other_total and size >= other_size)
+}
+
+// This is `is_best`, for bundles of these candidates.
+spec fn is_best_of(
+  found: List<Pick>?,
+  items: [Candidate],
+  shop_terms: Terms,
+  wanted: WishList,
+) -> Bool {
+  picks = found
+    else return every rival: List<Pick> { not is_affordable(rival, items, shop_terms, wanted) }
+  is_affordable(picks, items, shop_terms, wanted) and every rival: List<Pick> {
+    if is_affordable(rival, items, shop_terms, wanted) {
+      is_as_good(
+        total_in(items, shop_terms, picks),
+        picks.size,
+        total_in(items, shop_terms, rival),
+        rival.size,
+      )
+    }
+  }
 }
 
 spec fn has_unique_items(items: [Candidate]) -> Bool {

@@ -13,6 +13,8 @@ import ./replies
 import ./requests
 import ./search
 import ./subscription { Notice, Subscription }
+import ./terms { Terms }
+import ./wishes { WishList }
 
 // After catching up, a shopper lets this long go by, so that a burst of changes takes few searches.
 const rest_time = 100ms
@@ -131,17 +133,52 @@ fn Shopper.take_changes(edit self) -> List<Seller> {
 }
 
 fn Shopper.search_shop(edit self, edit connection: Connection, seller: Seller) {
+  // What's reviewed is the search's answer for this shop.
+  claim if succeeds {
+    any search_input(_, name, wanted) returned input {
+      name == seller
+        and wanted == old @subscription.wanted
+        and last Shopper.review(_, _, reviewed, proposal) returned _
+        and reviewed == seller
+        and proposal == search.cheapest(input.0, input.1, wanted)
+    }
+  }
+
+  (items, shop_terms) = search_input(database.state(), seller, @subscription.wanted)
+  proposal = @propose(edit connection, items, shop_terms)
+  @review(edit connection, seller, proposal)
+}
+
+fn search_input(
+  market: Market,
+  seller: Seller,
+  wanted: WishList,
+) -> (List<search.Candidate>, Terms) {
+  claim result.0 == search.candidates(market, seller, wanted)
+  claim result.1 == market.terms_of(seller)
+
+  (search.candidates(market, seller, wanted), market.shop(seller).terms)
+}
+
+fn Shopper.propose(
+  edit self,
+  edit connection: Connection,
+  items: [search.Candidate],
+  shop_terms: Terms,
+) -> List<Pick>? {
+  claim if succeeds {
+    result == search.cheapest(items, shop_terms, old @subscription.wanted)
+  }
+
   wanted = @subscription.wanted
-  items = search.candidates(database.state(), seller, wanted)
-  terms = database.state().shop(seller).terms
   (ending, proposal) = tasks.race(
     () => @sweep_until_canceled(edit connection),
-    () => cores.compute(() => search.cheapest(items, terms, wanted)),
+    () => cores.compute(() => search.cheapest(items, shop_terms, wanted)),
   )
   if ending is some(reason) { fail reason }
 
   // With no deadline, only a shutdown cuts a search short.
-  @review(edit connection, seller, proposal else fail EndReason.draining)
+  proposal else fail EndReason.draining
 }
 
 // A search can take seconds, and a sale mustn't wait for it. So this withdraws each offer that

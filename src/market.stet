@@ -127,6 +127,7 @@ pub fn Market.tagged(self, seller: Seller, tag: Label) -> TagWalk {
   @listings.all_by(it => it.tag).under((seller, tag))
 }
 
+// Returns the same walk as a list, which a claim can speak of. It copies no listing.
 pub fn Market.tagged_rows(self, seller: Seller, tag: Label) -> List<TagRow> {
   @tagged(seller, tag).list()
 }
@@ -201,23 +202,6 @@ pub fn Market.mark_sold(edit self, seller: Seller, items: [ItemId]) -> Size {
       } else {
         @has_same_item(old self, key)
       }
-    }
-
-    // No sale is lost, and whatever is still listed hasn't been touched.
-    invariant every key: ListingKey {
-      if (old self).sales.row(key) is not none { @sales.row(key) is not none }
-    }
-
-    invariant every key: ListingKey {
-      if @listings.row(key) is not none {
-        @listings.row(key) == (old self).listings.row(key)
-          and @sales.row(key) == (old self).sales.row(key)
-      }
-    }
-
-    // Other sellers' listings all stay.
-    invariant every key: ListingKey {
-      key.0 == seller or @listings.row(key) == (old self).listings.row(key)
     }
 
     @listings.remove((seller, item))

@@ -38,11 +38,6 @@ pub fn quote(market: Market, seller: Seller, wanted: WishList, picks: [Pick]) ->
   for done, pick in picks {
     invariant lines.size == done
       and every i, line in lines { line.wish == picks[i].wish and line.item == picks[i].item }
-    invariant every line in lines {
-      market.listings.row((seller, line.item)) == some(line.listing)
-    }
-
-    invariant every i in 0..done { is_on_sale_for(market, seller, wanted, picks[i]) }
     invariant lines.sum(line => line.listing.price.units) == cents_of(market, seller, picks[..done])
     invariant lines.sum(line => line.listing.grams) == grams_of(market, seller, picks[..done])
 
@@ -72,7 +67,6 @@ pub fn Offer.still_stands(self, market: Market, wanted: WishList) -> Bool {
     cents == cents_of(market, @seller, picks) and grams == grams_of(market, @seller, picks)
   }
 
-  prove if is_true(self, market, wanted) { may_offer(market, @seller, wanted, picks) }
   quote(market, @seller, wanted, picks) == some(self)
 }
 

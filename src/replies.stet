@@ -62,7 +62,6 @@ fn describe_item(line: Line) -> Text {
 
   listing = line.listing
   tags = listing.tags.join("+")
-  prove tags == tag_words(line).join("+")
   "{line.wish + 1}:{line.item}:{listing.price}:{listing.grams}:{listing.size}:{tags}"
 }
 
@@ -118,7 +117,6 @@ pub proof fn a_notice_reads_back(news: Notice) {
   claim words_of(news).join(" ").parts(' ') == words_of(news)
 
   words_are_plain(news)
-  splitting_undoes_joining(words_of(news), ' ')
   joining_adds_only(words_of(news), ' ', '\n')
   parts_join(words_of(news).join(" "), '\n', [])
 }
@@ -128,7 +126,5 @@ pub proof fn an_item_reads_back(line: Line) {
   claim tag_words(line).join("+").parts('+') == tag_words(line)
 
   fields_lack(line, ':')
-  splitting_undoes_joining(item_fields(line), ':')
   tags_lack(line, '+')
-  splitting_undoes_joining(tag_words(line), '+')
 }

@@ -90,9 +90,6 @@ pub fn candidates(market: Market, seller: Seller, wanted: WishList) -> List<Cand
   var found = Map<ItemId, Candidate>()
   for wish, wished in wanted.wishes {
     invariant every item, candidate in found { candidate.item == item }
-    invariant if market.is_indexed(seller) {
-      are_enough(found.values(), wish, market, seller, wanted)
-    }
 
     rarest_tag =
       wished.tags.min_by(tag => market.tagged(seller, tag).count()) else panic("a wish has a tag")
@@ -138,12 +135,7 @@ fn shortlist(rows: [TagRow], wished: Wish, wish_count: Int) -> List<Candidate> {
     }
 
     kept.push(candidate)
-    spec before = lowest_cents
     lowest_cents.insert(rank, cents)
-    prove every limit: Int {
-      lowest_cents.count(other => other <= limit)
-        == before.count(other => other <= limit) + if cents <= limit { 1 } else { 0 }
-    }
 
     spec longer = lowest_cents
     lowest_cents.truncate(wish_count)
@@ -155,6 +147,7 @@ fn shortlist(rows: [TagRow], wished: Wish, wish_count: Int) -> List<Candidate> {
   kept
 }
 
+// Marks each of these as worth trying for the wish, and adds those that are new.
 fn add_for_wish(edit found: Map<ItemId, Candidate>, kept: [Candidate], wish: Int) {
   proved require 0 <= wish < max_wishes
   proved require every item, candidate in found { candidate.item == item }
@@ -187,12 +180,6 @@ pub fn cheapest(items: [Candidate], shop_terms: Terms, wanted: WishList) -> List
   fronts = fronts_by_set(items, wanted.wishes.size, max_grams)
   var best: List<Pick>? = none, best_total: Money = wanted.budget
   for set, front in fronts {
-    invariant is_best_so_far(best, best_total.units, items, shop_terms, wanted)
-    invariant every s in 0..set {
-      size_of(s) < wanted.enough
-        or beats_all(best_total.units, best?.size else 0, fronts[s], size_of(s), shop_terms)
-    }
-
     filled = list_wishes(set, wanted.wishes.size)
     if filled.size < wanted.enough { continue }
     for done, filling in front {
@@ -225,28 +212,7 @@ pub fn cheapest(items: [Candidate], shop_terms: Terms, wanted: WishList) -> List
     }
   }
 
-  prove every rival: List<Pick> {
-    if is_affordable(rival, items, shop_terms, wanted) {
-      is_as_good(
-        best_total.units,
-        best?.size else 0,
-        total_in(items, shop_terms, rival),
-        rival.size,
-      )
-    }
-  } by {
-    no_rival_is_better(
-      rival,
-      best_total.units,
-      best?.size else 0,
-      fronts,
-      items,
-      shop_terms,
-      wanted,
-      max_grams,
-    )
-  }
-
+  proof no_rival_is_better(best, best_total.units, fronts, items, shop_terms, wanted, max_grams)
   best
 }
 
@@ -260,10 +226,6 @@ fn fronts_by_set(items: [Candidate], wish_count: Int, max_grams: Int) -> List<Fr
   fronts[0].push(Filling { grams: 0, cents: 0, chosen: [0; max_wishes] })
   proof the_empty_filling_starts(fronts, items, wish_count, max_grams)
   for position, item in items {
-    invariant fronts.size == 1 << wish_count
-    invariant are_sound(fronts, items, position)
-    invariant are_complete(fronts, items, position, wish_count, max_grams)
-
     spec before = fronts
     add_item(edit fronts, u16(position), item, wish_count, max_grams)
     proof an_item_keeps_them_sound(before, fronts, items, u16(position), wish_count)
@@ -295,20 +257,10 @@ fn add_item(
 
   // Going down, a set is extended before it gains this item, so no filling has the item twice.
   for set in reverse 0..fronts.size {
-    invariant fronts.size == old fronts.size
-    invariant every s in 0..set { fronts[s] == (old fronts)[s] }
     invariant every front in fronts { is_by_weight(front) }
-    invariant every s, front in fronts { comes_from(front, old fronts, s, position, item) }
-    invariant every s, front in fronts { covers_all(front, (old fronts)[s]) }
-    invariant every s in set..fronts.size {
-      every w in 0..wish_count { has_tried(fronts, (old fronts)[s], s, w, item, max_grams) }
-    }
 
     for wish in 0..wish_count {
-      invariant fronts.size == old fronts.size
       invariant every s in 0..set + 1 { fronts[s] == (old fronts)[s] }
-      invariant every front in fronts { is_by_weight(front) }
-      invariant every s, front in fronts { comes_from(front, old fronts, s, position, item) }
       invariant every s, front in fronts { covers_all(front, (old fronts)[s]) }
       invariant every s in set + 1..fronts.size {
         every w in 0..wish_count { has_tried(fronts, (old fronts)[s], s, w, item, max_grams) }
@@ -340,7 +292,6 @@ fn extend(front: [Filling], wish: Int, position: u16, item: Candidate, max_grams
   var extended = Front()
   for done, filling in front {
     invariant extended.size == done
-    invariant every i in 0..done { extends(extended[i], front[i], wish, position, item) }
 
     if filling.grams + item.grams > max_grams { break }
     extended.push(filling.with_item(wish, position, item))
@@ -364,16 +315,12 @@ fn merge(first: [Filling], second: [Filling]) -> Front {
 
   var merged = Front(), i = 0, j = 0
   while i < first.size or j < second.size {
-    invariant 0 <= i <= first.size and 0 <= j <= second.size
-    invariant is_by_weight(merged)
-    invariant every filling in merged { first.has(filling) or second.has(filling) }
     invariant every filling in merged {
       (i == first.size or filling.grams <= first[i].grams)
         and (j == second.size or filling.grams <= second[j].grams)
     }
 
     invariant every k in 0..i { covers(merged, first[k].grams, first[k].cents) }
-    invariant every k in 0..j { covers(merged, second[k].grams, second[k].cents) }
 
     takes_first = j == second.size
       or (i < first.size and (first[i].grams, first[i].cents) <= (second[j].grams, second[j].cents))

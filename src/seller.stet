@@ -40,8 +40,7 @@ fn respond(seller: Seller, line: Str) -> Text {
 }
 
 fn save(seller: Seller, change: Change) -> Text {
-  // A change is only confirmed once it has been applied, as it was given, and the store has saved
-  // it.
+  // A change is only confirmed once it has been applied as it was given, and saved.
   claim before apply(_, name, applied) { name == seller and applied == change }
   claim if succeeds { saved_state.Database.change returned _ and apply returned _ }
 

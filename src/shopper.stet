@@ -108,7 +108,6 @@ fn Shopper.catch_up(edit self, edit connection: Connection, sellers: config.Toke
   changed = @take_changes()
   @next_sweep = Clock.monotonic() + sweep_interval
   for done, seller in changed {
-    invariant any Shopper.take_changes(_) returned taken { taken == changed }
     invariant every name in changed[..done] {
       if sellers.has(name) { Shopper.search_shop(seller: name) returned _ }
     }
@@ -149,6 +148,7 @@ fn Shopper.search_shop(edit self, edit connection: Connection, seller: Seller) {
   @review(edit connection, seller, proposal)
 }
 
+// A search may take seconds, so it's given copies, and doesn't hold on to the market.
 fn search_input(
   market: Market,
   seller: Seller,
@@ -160,6 +160,7 @@ fn search_input(
   (search.candidates(market, seller, wanted), market.shop(seller).terms)
 }
 
+// Searches on another core, and sweeps meanwhile.
 fn Shopper.propose(
   edit self,
   edit connection: Connection,

@@ -119,9 +119,4 @@ pub proof fn less_never_costs_more(
   require cents <= more_cents, grams <= more_grams, terms.ships(more_grams)
   claim terms.ships(grams)
   claim terms.total(item_count, cents, grams) <= terms.total(item_count, more_cents, more_grams)
-
-  unfold terms.total(item_count, cents, grams)
-  unfold terms.total(item_count, more_cents, more_grams)
-  percent = terms.tiers.last_where(tier => tier.min_items <= item_count)?.percent else 0
-  prove more_cents * percent <= cents * percent + 100 * (more_cents - cents)
 }

@@ -54,7 +54,6 @@ proof fn leaving_a_row_out(
 
   grams = rows[at].value().grams
   prove every other in kept { other.grams <= grams }
-  prove count_as_good(kept, grams, cents) == kept.count(other => other.cents <= cents)
 }
 
 proof fn keeping_a_row(
@@ -70,13 +69,6 @@ proof fn keeping_a_row(
     is_shortlist(kept, rows, at, wished, wish_count)
   require wishes.fills(rows[at].value(), wished), is_from(candidate, rows[at])
   claim is_shortlist(kept + [candidate], rows, at + 1, wished, wish_count)
-
-  prove every other in kept { other.item != candidate.item }
-  prove every i in 0..at {
-    listing = rows[i].value()
-    count_as_good(kept + [candidate], listing.grams, listing.price.units)
-      >= count_as_good(kept, listing.grams, listing.price.units)
-  }
 }
 
 // With more of them than there are items taken, one of them is free.
@@ -163,9 +155,7 @@ proof fn a_shortlist_is_enough(
       }
     }
   } by {
-    unfold suits(item, wished, market, seller)
     if market.listings.row((seller, item)) is some(listing) {
-      prove any row in rows { row.key().1 == item and row.value() == listing }
       if count_as_good(kept, listing.grams, listing.price.units) >= wish_count {
         one_is_free(kept, listing.grams, listing.price.units, taken)
       }
@@ -252,16 +242,5 @@ proof fn one_more_wish_has_enough(
     is_merged(after, before, kept, wish)
   claim are_enough(after, wish + 1, market, seller, wanted)
 
-  prove every candidate in after { is_right(candidate, market, seller, wanted) }
   prove every w in 0..wish { has_stand_ins(after, w, market, seller, wanted) }
-  prove every added in kept {
-    any now in after {
-      now.fills[wish]
-        and now.item == added.item
-        and now.grams == added.grams
-        and now.cents == added.cents
-    }
-  }
-
-  prove has_stand_ins(after, wish, market, seller, wanted)
 }

@@ -66,30 +66,36 @@ proof fn a_filling_is_a_choice(
   prove cents_in(items, picks) == wishes_in(set).sum(wish => cents_for(filling, items, set, wish))
 }
 
+// A rival's set has a filling that's as light and as cheap, and the best is as good as that one.
 proof fn no_rival_is_better(
-  rival: List<Pick>,
+  best: List<Pick>?,
   total: Int,
-  size: Int,
   fronts: [Front],
   items: [Candidate],
   shop_terms: Terms,
   wanted: WishList,
   max_grams: Int,
 ) {
+  spec size = best?.size else 0
+
   require shop_terms.bands.last()?.max_grams == max_grams
   require are_complete(fronts, items, items.size, wanted.wishes.size, max_grams)
   require every set, front in fronts {
     size_of(set) < wanted.enough or beats_all(total, size, front, size_of(set), shop_terms)
   }
 
-  require is_affordable(rival, items, shop_terms, wanted)
-  claim is_as_good(total, size, total_in(items, shop_terms, rival), rival.size)
-
-  picks_make_a_set(rival, wanted.wishes.size)
-  prove is_covered(rival, fronts, items)
-  (grams, cents) = (grams_in(items, rival), cents_in(items, rival))
-  if fronts[set_of(rival)].first_where(each => each.grams <= grams and each.cents <= cents)
-      is some(filling) {
-    terms.less_never_costs_more(shop_terms, rival.size, filling.cents, filling.grams, cents, grams)
+  claim every rival: List<Pick> {
+    if is_affordable(rival, items, shop_terms, wanted) {
+      is_as_good(total, size, total_in(items, shop_terms, rival), rival.size)
+    }
+  } by {
+    picks_make_a_set(rival, wanted.wishes.size)
+    (grams, cents) = (grams_in(items, rival), cents_in(items, rival))
+    front = fronts[set_of(rival)]
+    if front.first_where(each => each.grams <= grams and each.cents <= cents) is some(filling) {
+      terms.less_never_costs_more(
+        shop_terms, rival.size, filling.cents, filling.grams, cents, grams,
+      )
+    }
   }
 }

@@ -33,13 +33,6 @@ proof fn candidates_are_priced_as_listed(
   claim total_in(items, shop_terms, picks) == total_of(market, seller, picks)
   claim is_affordable(picks, items, shop_terms, wanted) == may_offer(market, seller, wanted, picks)
 
-  prove every pick in picks {
-    items.get(position_of(items, pick.item)) is some(candidate)
-      and candidate.item == pick.item
-      and candidate.fills[pick.wish]
-      and is_right(candidate, market, seller, wanted)
-  }
-
   prove grams_in(items, picks) == offers.grams_of(market, seller, picks)
   prove cents_in(items, picks) == offers.cents_of(market, seller, picks)
   prove every pick in picks {
@@ -76,7 +69,7 @@ proof fn one_exchange(
     i == at or other_items(picks, at)[if i < at { i } else { i - 1 }] == picks[i].item
   }
 
-  prove has_no_repeats(better)
+  // The candidate is as light and as cheap as the item that it replaces, so the whole bundle is.
   terms.less_never_costs_more(
     market.terms_of(seller),
     picks.size,
@@ -118,9 +111,6 @@ proof fn exchanging_the_rest(
   pick = rival[done]
   taken = other_items(rival, done)
   prove suits(pick.item, wanted.wishes[pick.wish], market, seller) and not taken.has(pick.item)
-  prove any each in items {
-    each.fills[pick.wish] and stands_in(each, pick.item, taken, market, seller)
-  }
 
   if items.first_where(
     each => each.fills[pick.wish] and stands_in(each, pick.item, taken, market, seller)

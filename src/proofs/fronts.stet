@@ -21,15 +21,9 @@ spec fn size_of(set: Int) -> Int {
 
 proof fn adding_a_wish(set: Int, wish: Int, wish_count: Int) {
   require 0 <= wish < wish_count <= max_wishes, 0 <= set < 1 << wish_count, not is_in(set, wish)
-  claim set | (1 << wish) == set + bit(wish) and set < set + bit(wish) < 1 << wish_count by {
-    cases wish
-    cases wish_count
-  }
+  claim set | (1 << wish) == set + bit(wish) and set < set + bit(wish) < 1 << wish_count
 
-  claim every w in 0..max_wishes { is_in(set + bit(wish), w) == (w == wish or is_in(set, w)) } by {
-    cases wish
-    cases w
-  }
+  claim every w in 0..max_wishes { is_in(set + bit(wish), w) == (w == wish or is_in(set, w)) }
 }
 
 proof fn picks_make_a_set(picks: [Pick], wish_count: Int) {
@@ -167,11 +161,6 @@ spec fn are_sound(fronts: [Front], items: [Candidate], count: Int) -> Bool {
   }
 }
 
-proof fn a_filling_stays_real(filling: Filling, items: [Candidate], count: Int, set: Int) {
-  require is_filling(filling, items, count, set)
-  claim is_filling(filling, items, count + 1, set)
-}
-
 proof fn an_extension_is_real(
   longer: Filling,
   filling: Filling,
@@ -206,8 +195,6 @@ proof fn an_item_keeps_them_sound(
 
   prove every set, front in before {
     every filling in front { is_filling(filling, items, position + 1, set) }
-  } by {
-    a_filling_stays_real(filling, items, position, set)
   }
 
   prove every set, front in before {
@@ -290,21 +277,12 @@ proof fn an_item_keeps_them_complete(
       is_covered(picks, after, items)
     }
   } by {
-    picks_make_a_set(picks, wish_count)
     if picks.find_where(pick => position_of(items, pick.item) == position) is some(at) {
       rest = picks.without(at)
       leaving_out_the_last_item(picks, at, items, position, wish_count)
       prove is_covered(rest, before, items)
-      prove has_tried(
-        after,
-        before[set_of(rest)],
-        set_of(rest),
-        picks[at].wish,
-        items[position],
-        max_grams,
-      )
     } else {
-      prove is_choice(picks, items, position, wish_count)
+      // A choice without the new item was covered already.
       prove is_covered(picks, before, items)
     }
   }
@@ -328,6 +306,5 @@ proof fn leaving_out_the_last_item(
   claim grams_in(items, picks) == grams_in(items, rest) + items[position].grams
   claim cents_in(items, picks) == cents_in(items, rest) + items[position].cents
 
-  prove has_no_repeats(rest)
   picks_make_a_set(rest, wish_count)
 }

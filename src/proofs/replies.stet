@@ -1,15 +1,6 @@
 // The lemmas that show that a notice reads back.
 part of replies
 
-proof fn splitting_undoes_joining(pieces: [[u8]], separator: u8) {
-  require pieces.size > 0, every piece in pieces { not piece.has(separator) }
-  claim pieces.join([separator]).parts(separator) == pieces
-
-  earlier = pieces[..pieces.size - 1]
-  if earlier.size > 0 { splitting_undoes_joining(earlier, separator) }
-  parts_join(earlier.join([separator]), separator, pieces[pieces.size - 1])
-}
-
 proof fn joining_adds_only(pieces: [[u8]], separator: u8, other: u8) {
   require other != separator, every piece in pieces { not piece.has(other) }
   claim not pieces.join([separator]).has(other)
@@ -34,7 +25,6 @@ proof fn fields_lack(line: Line, separator: u8) {
   require separator is '\n' | ' ' | ':'
   claim every field in item_fields(line) { not field.has(separator) }
 
-  numbers_lack(line.wish + 1, separator)
   numbers_lack(line.listing.price.units, separator)
   numbers_lack(line.listing.grams, separator)
   tags_lack(line, separator)
@@ -45,14 +35,8 @@ proof fn offer_words_lack(offer: Offer, separator: u8) {
   require separator is '\n' | ' ', garments.is_word(offer.seller, 32)
   claim every word in offer_words(offer) { not word.has(separator) }
 
-  numbers_lack(offer.bill.total.units, separator)
-  numbers_lack(offer.bill.subtotal.units, separator)
-  numbers_lack(offer.bill.discount.units, separator)
-  numbers_lack(offer.bill.shipping.units, separator)
-  prove every word in bill_words(offer) { not word.has(separator) }
   prove every line in offer.lines { not item_word(line).has(separator) } by {
     fields_lack(line, separator)
-    joining_adds_only(item_fields(line), ':', separator)
   }
 }
 

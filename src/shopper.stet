@@ -207,6 +207,10 @@ fn Shopper.sweep(edit self, edit connection: Connection) {
 // Something may have sold since the proposal was made, so this reads the market again. Nothing may
 // wait between that read and the send.
 fn Shopper.review(edit self, edit connection: Connection, seller: Seller, proposal: List<Pick>?) {
+  claim any Subscription.review(_, _, name, given) returned _ {
+    name == seller and given == proposal
+  }
+
   // What's sent is true of the market that was just read.
   claim before Connection.send(_, bytes) {
     last Database<Market>.state returned market

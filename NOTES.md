@@ -37,7 +37,7 @@
   for good, with no quota.
 - A sale whose reply is an ERR isn't known, so the item may be offered until SOLD is sent again.
 - A broker that's short of room answers `ERR unsaved` to a change that adds data. It still takes
-  UNLIST and SOLD, except for a long SOLD of ids that aren't listed.
+  UNLIST and SOLD while the store's reserve lasts, except for a long SOLD of mostly unlisted ids.
 - Nothing is offered from a seller with no shipping prices, or from one who's no longer in SELLERS,
   though their shop is kept.
 - A connection that's silent for five minutes is closed, unless it has subscribed.

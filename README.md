@@ -66,29 +66,57 @@ tags, and a wish up to 10 sizes. Ids, tags and sizes are made of `a-z 0-9 - _ . 
 and sizes count as lower case.
 
 ## What's proved
-These hold of each bundle that the broker decides to offer, in the market that it's checked against:
+The proofs are about calls that return, so they don't rule out a panic. They take the libraries'
+word for how the store's tables, the token check and a connection work.
+
+**Offers.** These hold of each OFFER and REPAIR, in the market that was read just before it's handed
+to the connection. Nothing waits in between, though a slow reader can hold the line up after that.
 - No garment fills two wishes, and no wish is counted twice.
 - It fills enough wishes, and each garment has its wish's tags and one of its sizes.
 - Its total is the listed prices, less the seller's discount, plus the seller's shipping for that
   weight. It's exact to the cent, and within the budget.
 - Each garment is listed just as it's shown, and none is recorded as sold.
+- The line has that offer's seller, amounts and garments, in the form above. Splitting it gives them
+  back, given that the seller's name is a word, which is checked when the broker starts.
 
-The search isn't trusted with those: its every answer is checked as the broker runs, and what's
-proved is that the check lets nothing else through. It's also proved that:
-- Whenever a shopper's offer from a seller is reviewed, they're left with one for which all that
-  holds, or with none, and the review yields a notice if their offer changed.
+Every bundle is checked for the first four as the broker runs. What's proved is that the check lets
+through each bundle that meets them, and nothing else.
+
+**The cheapest bundle.** If a shop has a bundle that may be offered, the search finds one. No other
+has a lower total, or the same total and more wishes filled. That's of the shop as it was when the
+search began, and supposes two things: that no sold item is listed, which each change is proved to
+keep so, and that the store's index of tags agrees with the listings, which is only tested.
+
+**Notices.** A search's answer is reviewed against the latest market.
+- If it may still be offered, the shopper is left with it, or with a true offer that's no dearer.
+- An offer that's still true is only replaced by a better one, as an OFFER, and a review never
+  withdraws it. One that has broken gets a REPAIR if the answer may be offered, or else a WITHDRAW.
+- Unless the connection ends, a shopper who catches up has each open shop searched that has changed
+  since the last time, and a sweep during a slow search reviews every offer that they hold.
+
+**Shops.**
+- A change is only made in the name that the token check gave on that connection. It leaves other
+  sellers' shops alone, and any item that it doesn't name.
+- A change is only confirmed once it's made and the store says that it's saved. For SOLD, each id in
+  the line is then recorded as sold.
+- Once a request has been read, only a LIST of a sold id or to a full shop is refused, unless the
+  store fails. SOLD and UNLIST always ask for the room that the store keeps in reserve.
 - No change to the store forgets a sale, leaves a sold item listed, or alters a shop's listings or
-  terms without marking it as changed. That takes the store library's word for how its tables work.
+  terms without marking it as changed. That's also checked as each one is saved.
 
 ## What's only tested
-- That a bundle is found whenever there is one, and that it's the cheapest. The search is compared
-  with a model that tries every bundle, and so is the whole broker, with several clients at once.
-- That each change leads to a review, against the latest listings, just before a notice is sent.
-- Reading requests and writing notices, signing in, keeping each seller to their own shop, that
-  `SOLD` records the sale, and that a confirmed change survives a crash or a power failure.
+- That a change wakes each shopper to catch up, and that a slow search is swept every second. The
+  whole broker is compared with a model that tries every bundle, with several clients at once.
+- That the index of tags agrees with the listings, and that the search works after a restart.
+- Reading requests other than SOLD, and writing replies, including when `ERR unsaved` or
+  `ERR unsure` is due.
+- That only the right token signs a seller in, and that no token is logged, saved or sent back.
+- That a confirmed change survives a crash or a power failure, and a sold id is still refused.
+- That a broker that's short of memory takes SOLD and UNLIST. With a full disk, that isn't tested.
+- That a silent client, or a shopper who stops reading, is disconnected.
 
 ## Speed
-On four cores, a sale in a full shop reaches 500 shoppers with the longest wish lists in under a
+On four cores, a sale in a full shop reaches 500 shoppers with the longest wish lists in about a
 second. The search is exact, so a shop that's priced to defeat it, with 1,000 garments that each
 suit all six wishes and get cheaper by the gram, takes about 20 s and 40 MB for each such shopper.
 That shopper's new offers wait meanwhile, but their withdrawals don't, and other shoppers are still

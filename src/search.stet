@@ -1,4 +1,5 @@
-// Finds the cheapest bundle among one seller's listings. It only proposes: offers.quote decides.
+// Finds the cheapest bundle among one seller's listings. It only proposes, since the market may
+// change meanwhile: offers.quote decides.
 //
 // The cheapest item for each wish isn't always the answer. A dearer one may keep the parcel in a
 // lighter band, one more item may earn a discount, and a garment may be the only one for two

@@ -36,6 +36,8 @@
 - SOLD records an id even if it isn't listed, and that id can never be listed again. Sales are kept
   for good, with no quota.
 - A sale whose reply is an ERR isn't known, so the item may be offered until SOLD is sent again.
+- If a seller's connection ends before the reply, the change may still be saved, even after a STOCK
+  on a new connection has shown the shop without it.
 - A broker that's short of room answers `ERR unsaved` to a change that adds data. It still takes
   UNLIST and SOLD while the store's reserve lasts, except for a long SOLD of mostly unlisted ids.
 - Nothing is offered from a seller with no shipping prices, or from one who's no longer in SELLERS,

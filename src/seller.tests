@@ -125,11 +125,14 @@ test "if an item is listed and sold at the same time, it ends up sold" {
   })
 }
 
-test "whatever fails, a sale happens whole or not at all, and a confirmed one is kept" {
+fn sell_two_through_faults(replay: Str = "") {
   with_broker(() => {
     sign_in("before", "ann")
     publish("before", ["LIST a 5 90 os hat", "LIST b 5 90 os hat"])
-    reply = simulate(() => send("before", "SOLD a b"))
+    reply = simulate(replay: replay, () => send("before", "SOLD a b"))
+
+    // A sale that got no reply may still be on its way to the disk.
+    if reply.is_empty() { wait(1m) }
 
     sign_in("after", "ann")
     stock = send("after", "STOCK")
@@ -141,6 +144,17 @@ test "whatever fails, a sale happens whole or not at all, and a confirmed one is
       expect if was_dropped { relisted == "OK" } else { reason(relisted) == "sold" }
     }
   })
+}
+
+test "whatever fails, a sale happens whole or not at all, and a confirmed one is kept" {
+  sell_two_through_faults()
+}
+
+test "that's so if the connection is reset during a slow sync" {
+  sell_two_through_faults(
+    "random_fault(step, 1), random_fault(step, 2), random_fault(step, 6), order(3988161472),"
+      + " dice(191734)"
+  )
 }
 
 test "discounts and shipping are each replaced as a whole" {

@@ -1,17 +1,58 @@
 #!/usr/bin/env python3
 """Strangers crowd a small broker, and a seller still has to be able to report a sale."""
+import contextlib
+import random
+import time
+
 from support.broker import Client, items_in, running, seller, timed
 
-with running(["ann"], STET_MEMORY="16M"), timed("subscribers take every place that they can"):
-    seller("ann").send("SHIPPING 500:5", "LIST red 1 90 os hat", "LIST blue 2 90 os hat")
-    shopper = Client()
-    shopper.send("WANT 99 1 hat")
-    assert items_in(shopper.read()) == ["red"]
+random.seed(1)
 
-    crowd = [Client()]
+# What a client with no token can send, before it sits on its connection.
+OPENINGS = {
+    "nothing": "",
+    "half a line": "WANT " + "x" * 8000,
+    "SYNC": "SYNC\n",
+    "a rejected WANT": "WANT\n",
+    "a WANT that finds nothing": "WANT 1 1 coat\n",
+    "a WANT that gets offers": "WANT 99 1 hat\n",
+    "a wrong token": "SELLER guess\n",
+    "a line that isn't a command": "HELLO\n",
+}
+
+
+@contextlib.contextmanager
+def a_sale_gets_through(what, **limits):
+    """Yields a list for the crowd. Then Ann signs in and sells, and an earlier shopper is told."""
+    with running(["ann"], **limits), timed(what):
+        seller("ann").send("SHIPPING 500:5", "LIST red 1 90 os hat", "LIST blue 2 90 os hat")
+        shopper = Client()
+        shopper.send("WANT 99 1 hat")
+        assert items_in(shopper.read()) == ["red"]
+
+        crowd = []
+        yield crowd
+        assert seller("ann").send("SOLD red") == "OK 1"
+        assert items_in(shopper.read()) == ["blue"]
+        for client in crowd:
+            client.close()
+
+
+def join(crowd, opening):
+    crowd.append(Client())
+    with contextlib.suppress(ConnectionError):  # It may have been turned away already.
+        crowd[-1].socket.sendall(opening.encode())
+
+
+with a_sale_gets_through("subscribers take every place that they can", STET_MEMORY="16M") as crowd:
+    crowd.append(Client())
     while (reply := crowd[-1].ask("WANT 1 1 coat")) == "OK":
         crowd.append(Client())
     assert reply == "BYE full", reply
 
-    assert seller("ann").send("SOLD red") == "OK 1"
-    assert items_in(shopper.read()) == ["blue"]
+# Each crowd is twice what the broker can hold.
+for names in [[name] for name in OPENINGS] + [random.sample(list(OPENINGS), 3) for _ in range(4)]:
+    with a_sale_gets_through(f"a crowd sends {', or '.join(names)}", max_files=128) as crowd:
+        for _ in range(256):
+            join(crowd, OPENINGS[random.choice(names)])
+        time.sleep(0.5)

@@ -1,8 +1,10 @@
 """Starts the built broker for a script, and talks to it over real sockets."""
 import contextlib
 import os
+import resource
 import socket
 import subprocess
+import tempfile
 import time
 
 PORT = int(os.environ["PORT"])
@@ -13,12 +15,17 @@ def token_of(seller):
 
 
 @contextlib.contextmanager
-def running(sellers, **settings):
+def running(sellers, max_files=None, **settings):
+    def limit_files():
+        resource.setrlimit(resource.RLIMIT_NOFILE, (max_files, max_files))
+
     tokens = ",".join(f"{name}:{token_of(name)}" for name in sellers)
+    data = tempfile.mkdtemp(dir=os.getcwd())
     process = subprocess.Popen(
-        [os.environ["PROGRAM"], "--listen", f"127.0.0.1:{PORT}"],
+        [os.environ["PROGRAM"], "--listen", f"127.0.0.1:{PORT}", "--data", data],
         env={**os.environ, **settings, "SELLERS": tokens},
         stdout=subprocess.PIPE,
+        preexec_fn=limit_files if max_files else None,
     )
     try:
         assert process.stdout.readline().startswith(b"listening"), "the broker didn't start"
@@ -40,6 +47,10 @@ class Client:
     def __init__(self):
         self.socket = socket.create_connection(("127.0.0.1", PORT), timeout=240)
         self.lines = self.socket.makefile()
+
+    def close(self):
+        self.lines.close()
+        self.socket.close()
 
     def read(self):
         return self.lines.readline().rstrip("\n")

@@ -20,6 +20,7 @@
 5. If a seller has a bundle for me, I hear of it, and it's the cheapest that they have.
 6. If my bundle stops being true, it's repaired or withdrawn.
 7. Nobody else can change my shop, and a change that was confirmed survives a crash.
+8. However many shoppers there are, I can sign in and report a sale.
 
 ## Other rules that a user would notice
 - A bundle may fill more wishes than are enough, if a discount makes it no dearer. Among bundles
@@ -43,3 +44,5 @@
 - Nothing is offered from a seller with no shipping prices, or from one who's no longer in SELLERS,
   though their shop is kept.
 - A connection that's silent for five minutes is closed, unless it has subscribed.
+- Shoppers may have seven eighths of the connections that the machine has room for. The next one is
+  told `BYE full`, so that sellers can still get in.

@@ -113,6 +113,7 @@ keep so, and that the store's index of tags agrees with the listings, which is o
 - That only the right token signs a seller in, and that no token is logged, saved or sent back.
 - That a confirmed change survives a crash or a power failure, and a sold id is still refused.
 - That a broker that's short of memory takes SOLD and UNLIST. With a full disk, that isn't tested.
+- That a crowd of clients with no token doesn't keep a seller out.
 - That a silent client, or a shopper who stops reading, is disconnected.
 
 ## Speed

@@ -5,6 +5,7 @@ import server/config
 import server/listener
 import ./replies
 import ./requests
+import ./room
 import ./seller
 import ./shopper
 
@@ -18,7 +19,9 @@ pub const options: listener.Options = listener.Options {
 pub fn handle_connection(edit connection: listener.Connection, sellers: config.Tokens) {
   connection.mark_idle()
   line = connection.read_line(requests.max_line_size).utf8_lossy()
-  token = requests.parse_sign_in(line) else return shopper.serve(edit connection, sellers, line)
+  token = requests.parse_sign_in(line)
+    else return room.admit(options, () => shopper.serve(edit connection, sellers, line))
+
   match auth_throttle.verify_token_text(connection.socket, token, sellers) {
     :valid(name) => seller.serve(edit connection, name)
     :invalid => connection.send(replies.rejection(:token))

@@ -44,8 +44,8 @@ def timed(what):
 
 
 class Client:
-    def __init__(self):
-        self.socket = socket.create_connection(("127.0.0.1", PORT), timeout=240)
+    def __init__(self, timeout=240):
+        self.socket = socket.create_connection(("127.0.0.1", PORT), timeout=timeout)
         self.lines = self.socket.makefile()
 
     def close(self):

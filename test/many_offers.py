@@ -1,29 +1,37 @@
 #!/usr/bin/env python3
 """Strangers hold offers from every shop of a small broker, which take more memory than it has."""
 import contextlib
+import random
 
 from support.broker import Client, items_in, running, seller, timed
 
+random.seed(1)
 SELLERS = [f"seller-{n}" for n in range(60)]
 TAGS = "shirt+" + "+".join(f"{n:032}" for n in range(9))
 
 
-def want(wish_count):
-    return f"WANT 99 {wish_count}" + " shirt" * wish_count
+def is_served(client, offer_count):
+    """Reads the answer to a WANT. It has to be whole, or else end in a goodbye."""
+    for start in ["OK"] + ["OFFER "] * offer_count:
+        line = client.read()
+        while start == "OK" and line.startswith("WITHDRAW "):  # These are for an earlier WANT.
+            line = client.read()
+        if line == "BYE full":
+            return False
+        assert line.startswith(start), repr(line)
+    return True
 
 
-def subscribe(client, wish_count):
-    """Returns "OK" if the client got an offer from each shop, or else the line that came instead."""
-    try:
-        reply = client.ask(want(wish_count))
-        if reply != "OK":
-            return reply
-        for _ in SELLERS:
-            if not (notice := client.read()).startswith("OFFER "):
-                return notice
-        return "OK"
-    except ConnectionError:
-        return "a reset"
+def subscribe(clients, wish_count):
+    """They all ask at once. Returns those who were served. With no wishes, they ask for a coat."""
+    wishes = f"{wish_count}" + " shirt" * wish_count if wish_count else "1 coat"
+    for client in clients:
+        client.write(f"WANT 99 {wishes}")
+    return [client for client in clients if is_served(client, len(SELLERS) if wish_count else 0)]
+
+
+def newcomers(count):
+    return [Client(timeout=30) for _ in range(count)]
 
 
 @contextlib.contextmanager
@@ -33,7 +41,7 @@ def a_sale_gets_through(what):
         for name in SELLERS:
             seller(name).send("SHIPPING 900:5", *(f"LIST s{n} {n} 90 m {TAGS}" for n in range(7)))
         shopper = Client()
-        assert subscribe(shopper, 6) == "OK"
+        assert subscribe([shopper], 6)
 
         crowd = []
         yield crowd
@@ -44,11 +52,23 @@ def a_sale_gets_through(what):
 
 
 with a_sale_gets_through("large subscriptions, and then smaller ones in what's left") as crowd:
-    for wish_count, tries in [(6, 100), (1, 300)]:
+    for wish_count, tries in [(6, 100), (1, 300), (0, 400)]:
         for _ in range(tries):
-            crowd.append(Client(timeout=30))
-            subscribe(crowd[-1], wish_count)
-    for _ in range(400):
-        crowd.append(Client(timeout=30))
-        with contextlib.suppress(ConnectionError):
-            crowd[-1].ask("WANT 99 1 coat")
+            crowd += subscribe(newcomers(1), wish_count)
+        assert len(crowd) >= 30, "shoppers were turned away with two thirds of the memory free"
+
+for _ in range(8):
+    with a_sale_gets_through("groups come, go and change their wishes at random") as crowd:
+        for _ in range(20):
+            step = random.choice(["come", "come", "change", "go"])
+            if step == "come":
+                group = newcomers(random.randint(1, 200))
+            else:
+                random.shuffle(crowd)
+                group = [crowd.pop() for _ in range(random.randint(0, len(crowd)))]
+
+            if step == "go":
+                for client in group:
+                    client.close()
+            else:
+                crowd += subscribe(group, random.choice([0, 0, 1, 3, 6]))

@@ -55,9 +55,12 @@ class Client:
     def read(self):
         return self.lines.readline().rstrip("\n")
 
+    def write(self, line):
+        self.socket.sendall(f"{line}\n".encode())
+
     def ask(self, line):
         """Sends a line that may be rejected, and returns the reply."""
-        self.socket.sendall(f"{line}\n".encode())
+        self.write(line)
         return self.read()
 
     def send(self, *lines):

@@ -46,3 +46,5 @@
 - A connection that's silent for five minutes is closed, unless it has subscribed.
 - Shoppers may have seven eighths of the connections that the machine has room for. The next one is
   told `BYE full`, so that sellers can still get in.
+- A new shopper is also told `BYE full` once memory is half full. From 60%, so is one who gains an
+  offer from another seller. If the shops alone take that much, shoppers have a further 6 to 8%.

@@ -13,6 +13,10 @@ affordable bundle, the broker sends the cheapest one, and repairs or withdraws i
 There's no TLS, so put a TLS proxy in front of it on a network that you don't trust. Shops are saved
 in the data folder. A subscription lasts as long as its connection.
 
+`STET_MEMORY`, as in `STET_MEMORY=2G`, limits the broker to less than the machine's memory. Allow
+twice what the shops and the shoppers need together, or new shoppers are told `BYE full`. A shopper
+needs 64 KB, and up to 5 KB for each seller whose offer they hold.
+
 Connect with any line client, such as `nc 127.0.0.1 7400`. This shopper would pay up to 35.00 for
 any two of three wishes:
 
@@ -113,7 +117,8 @@ keep so, and that the store's index of tags agrees with the listings, which is o
 - That only the right token signs a seller in, and that no token is logged, saved or sent back.
 - That a confirmed change survives a crash or a power failure, and a sold id is still refused.
 - That a broker that's short of memory takes SOLD and UNLIST. With a full disk, that isn't tested.
-- That a crowd of clients with no token doesn't keep a seller out.
+- That a crowd of clients with no token doesn't keep a seller out, by taking every connection or
+  all of the memory.
 - That a silent client, or a shopper who stops reading, is disconnected.
 
 ## Speed

@@ -11,6 +11,7 @@ import ./offers { Pick }
 import ./rejection { Rejection }
 import ./replies
 import ./requests
+import ./room
 import ./search
 import ./subscription { Notice, Subscription }
 import ./terms { Terms }
@@ -113,7 +114,13 @@ fn Shopper.catch_up(edit self, edit connection: Connection, sellers: config.Toke
     }
 
     // A seller who has lost their token can't report a sale, so their shop is closed.
-    if sellers.has(seller) { @search_shop(edit connection, seller) }
+    if not sellers.has(seller) { continue }
+
+    held_before = @subscription.held.size
+    @search_shop(edit connection, seller)
+    if @subscription.held.size > held_before and not room.fits_another_offer() {
+      fail EndReason.full
+    }
   }
 }
 

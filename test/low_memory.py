@@ -44,3 +44,9 @@ with running(["ann", *HOARDERS], STET_MEMORY="32M"):
         fill_memory(hoarding)
         assert ann.send("SOLD " + " ".join(HATS[2:127])) == "OK 125"
         assert items_in(shopper.read()) == HATS[127:]
+
+    with timed("a new shopper is still served"):
+        fill_memory(hoarding)
+        newcomer = Client()
+        newcomer.send("WANT 1000 1 hat")
+        assert items_in(newcomer.read()) == HATS[127:]

@@ -44,8 +44,8 @@ def timed(what):
 
 
 class Client:
-    def __init__(self, timeout=240):
-        self.socket = socket.create_connection(("127.0.0.1", PORT), timeout=timeout)
+    def __init__(self, timeout=240, address="127.0.0.1"):
+        self.socket = socket.create_connection(("127.0.0.1", PORT), timeout, (address, 0))
         self.lines = self.socket.makefile()
 
     def close(self):

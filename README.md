@@ -119,11 +119,12 @@ keep so, and that the store's index of tags agrees with the listings, which is o
 - That a broker that's short of memory takes SOLD and UNLIST. With a full disk, that isn't tested.
 - That a crowd of clients with no token doesn't keep a seller out, by taking every connection or
   all of the memory.
+- That slow searches of one shop don't hold up sellers, or shoppers who want nothing from it.
 - That a silent client, or a shopper who stops reading, is disconnected.
 
 ## Speed
 On four cores, a sale in a full shop reaches 500 shoppers with the longest wish lists in about a
 second. The search is exact, so a shop that's priced to defeat it, with 1,000 garments that each
 suit all six wishes and get cheaper by the gram, takes about 20 s and 40 MB for each such shopper.
-That shopper's new offers wait meanwhile, but their withdrawals don't, and other shoppers are still
-served.
+That shopper's new offers wait meanwhile, but their withdrawals don't. Sellers and other shoppers are
+still served, except that shoppers at one address queue behind each other to search the same shop.

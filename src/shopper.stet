@@ -2,7 +2,9 @@
 // sends what follows from that. A shopper who falls behind skips to each shop's latest state, so
 // nothing queues up for them, and no seller waits for them.
 import cores
+import runtime
 import tasks
+import xxh
 import server/config
 import server/listener { Connection, EndReason }
 import server/saved_state { Database }
@@ -151,8 +153,17 @@ fn Shopper.search_shop(edit self, edit connection: Connection, seller: Seller) {
   }
 
   (items, shop_terms) = search_input(database.state(), seller, @subscription.wanted)
-  proposal = @propose(edit connection, items, shop_terms)
+  queue = search_queue(connection, seller, items)
+  proposal = runtime.with_source(queue, () => @propose(edit connection, items, shop_terms))
   @review(edit connection, seller, proposal)
+}
+
+// Searches with the same number wait in one queue, and the queues take turns. The address isn't
+// enough, since shoppers behind a proxy share one, and a slow shop would hold up all of them. With
+// nothing to search, there's no reason to join the shop's queue.
+fn search_queue(connection: Connection, seller: Seller, items: [search.Candidate]) -> Int {
+  if items.is_empty() { return 0 }
+  1 + Int(xxh.xxh32("{connection.source()} {seller}"))
 }
 
 // A search may take seconds, so it's given copies, and doesn't hold on to the market.

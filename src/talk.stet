@@ -13,6 +13,7 @@ pub const options: listener.Options = listener.Options {
   idle_timeout: 5m,
   request_read_timeout: 30s,
   shutdown_timeout: 4s,
+  queues_new_callers: false,  // or a seller's sign-in would wait for other clients' searches
   files_per_connection: 0,
   memory_per_connection: 64 << 10,  // during a search, but without any offers
 }

@@ -10,6 +10,19 @@
   the shopper. Shipping isn't discounted.
 - **May a heavier parcel cost less to ship?** No, such a table is refused. The search relies on
   that.
+- **Should a sale that can't be saved still stop offers?** It doesn't. While the disk fails, SOLD
+  gets an ERR and the item is still offered. The broker could instead hide it until a restart.
+- **Should sales have a quota?** They have none, and are kept in memory for good. One seller filled
+  a 32 MB broker with 1.3 million made-up ids. New listings are then refused for everyone, and a
+  crowd that floods it without reading can break rule 8, until it's given more memory. It could
+  instead limit the sales of ids that were never listed, or keep sales on disk.
+- **Should a search have a time limit?** It has none, so that it's exact. A seller who prices a shop
+  to defeat it costs each of its shoppers about 20 s at every change, and delays their offers from
+  other sellers. The search goes on even if the shopper has hung up. The broker could instead offer
+  the best bundle that it has found in a second.
+- **Should one client be able to take all of the shoppers' room?** Shoppers have no accounts, so one
+  on a private network or behind the proxy can, and new shoppers are then told `BYE full`. The proxy
+  could limit each address.
 
 ## Rules that must always hold
 1. No garment fills two of my wishes in the same bundle.
@@ -37,6 +50,8 @@
 - SOLD records an id even if it isn't listed, and that id can never be listed again. Sales are kept
   for good, with no quota.
 - A sale whose reply is an ERR isn't known, so the item may be offered until SOLD is sent again.
+- If something else cuts the store's log short, the broker logs that and starts with what's left, so
+  items whose sales were lost are offered again.
 - If a seller's connection ends before the reply, the change may still be saved, even after a STOCK
   on a new connection has shown the shop without it.
 - A broker that's short of room answers `ERR unsaved` to a change that adds data. It still takes

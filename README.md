@@ -103,8 +103,9 @@ keep so, and that the store's index of tags agrees with the listings, which is o
   sellers' shops alone, and any item that it doesn't name.
 - A change is only confirmed once it's made and the store says that it's saved. For SOLD, each id in
   the line is then recorded as sold.
-- Once a request has been read, only a LIST of a sold id or to a full shop is refused, unless the
-  store fails. SOLD and UNLIST always ask for the room that the store keeps in reserve.
+- A shop refuses no change but a LIST of a sold id, or one that it has no room for. That the broker
+  passes each valid request on to the shop is only tested. SOLD and UNLIST always ask for the room
+  that the store keeps in reserve.
 - No change to the store forgets a sale, leaves a sold item listed, or alters a shop's listings or
   terms without marking it as changed. That's also checked as each one is saved.
 
@@ -118,7 +119,7 @@ keep so, and that the store's index of tags agrees with the listings, which is o
 - That a confirmed change survives a crash or a power failure, and a sold id is still refused.
 - That a broker that's short of memory takes SOLD and UNLIST. With a full disk, that isn't tested.
 - That a crowd of clients with no token doesn't keep a seller out, by taking every connection or
-  all of the memory.
+  all of the memory. It still can if the shops have already filled the memory.
 - That slow searches of one shop don't hold up sellers, or shoppers who want nothing from it.
 - That a silent client, or a shopper who stops reading, is disconnected.
 

@@ -15,7 +15,7 @@ in the data folder. A subscription lasts as long as its connection.
 
 `STET_MEMORY`, as in `STET_MEMORY=2G`, limits the broker to less than the machine's memory. Allow
 twice what the shops and the shoppers need together, or new shoppers are told `BYE full`. A shopper
-needs 64 KB, and up to 5 KB for each seller whose offer they hold.
+needs 64 KB, and up to 5 KB for each seller whose offer they have.
 
 Connect with any line client, such as `nc 127.0.0.1 7400`. This shopper would pay up to 35.00 for
 any two of three wishes:
@@ -96,7 +96,7 @@ keep so, and that the store's index of tags agrees with the listings, which is o
 - An offer that's still true is only replaced by a better one, as an OFFER, and a review never
   withdraws it. One that has broken gets a REPAIR if the answer may be offered, or else a WITHDRAW.
 - Unless the connection ends, a shopper who catches up has each open shop searched that has changed
-  since the last time, and a sweep during a slow search reviews every offer that they hold.
+  since the last time, and a sweep during a slow search reviews every offer that they have.
 
 **Shops.**
 - A change is only made in the name that the token check gave on that connection. It leaves other

@@ -18,7 +18,7 @@ pub fn admit(options: listener.Options, serve: fn() fails EndReason) {
   slots.try_run(limit, "", () => serve()) else fail EndReason.full
 }
 
-// A shopper may hold an offer from every seller, so one who was admitted can still outgrow the
+// A shopper may have an offer from every seller, so one who was admitted can still outgrow the
 // room.
 pub fn fits_another_offer() -> Bool { has_memory(mark_for_offers) }
 

@@ -68,10 +68,10 @@ fn respond(edit connection: Connection, edit shopper: Shopper?, sellers: config.
 fn Shopper.withdraw_all(self, edit connection: Connection) {
   claim before notify(_, notice) { notice is :withdraw(_) }
   claim if succeeds {
-    every seller, _ in @subscription.held { notify(notice: :withdraw(seller)) returned _ }
+    every seller, _ in @subscription.offered { notify(notice: :withdraw(seller)) returned _ }
   }
 
-  for seller, _ in @subscription.held { notify(edit connection, :withdraw(seller)) }
+  for seller, _ in @subscription.offered { notify(edit connection, :withdraw(seller)) }
 }
 
 // Keeps the shopper's offers up to date until they send a line, and returns that.
@@ -118,9 +118,9 @@ fn Shopper.catch_up(edit self, edit connection: Connection, sellers: config.Toke
     // A seller who has lost their token can't report a sale, so their shop is closed.
     if not sellers.has(seller) { continue }
 
-    held_before = @subscription.held.size
+    offers_before = @subscription.offered.size
     @search_shop(edit connection, seller)
-    if @subscription.held.size > held_before and not room.fits_another_offer() {
+    if @subscription.offered.size > offers_before and not room.fits_another_offer() {
       fail EndReason.full
     }
   }
@@ -216,10 +216,10 @@ fn Shopper.sweep_until_canceled(edit self, edit connection: Connection) -> EndRe
 
 fn Shopper.sweep(edit self, edit connection: Connection) {
   claim if succeeds {
-    every held, _ in old @subscription.held { Shopper.review(seller: held) returned _ }
+    every name, _ in old @subscription.offered { Shopper.review(seller: name) returned _ }
   }
 
-  for seller in @subscription.held.keys() { @review(edit connection, seller, none) }
+  for seller in @subscription.offered.keys() { @review(edit connection, seller, none) }
 }
 
 // Something may have sold since the proposal was made, so this reads the market again. Nothing may
@@ -246,12 +246,13 @@ fn Shopper.review(edit self, edit connection: Connection, seller: Seller, propos
   claim never uses Timer except [notify]
   claim never uses network except [notify]
 
-  // The shopper is told of any change to their offer, and one that they still hold is true.
-  claim if succeeds and @subscription.held.get(seller) != (old @subscription.held).get(seller) {
+  // The shopper is told of any change to their offer, and one that they still have is true.
+  claim if succeeds
+      and @subscription.offered.get(seller) != (old @subscription.offered).get(seller) {
     notify returned _
   }
 
-  claim if @subscription.held.get(seller) is some(offer) {
+  claim if @subscription.offered.get(seller) is some(offer) {
     last Database<Market>.state returned market
       and offers.is_true(offer, market, @subscription.wanted)
   }

@@ -1,4 +1,4 @@
-// One shopper's wish list, and the offer that they hold from each seller. It decides what they have
+// One shopper's wish list, and the offer that they have from each seller. It decides what they have
 // to be told.
 import ./market { Market, Seller }
 import ./offers { is_true, may_offer, Offer, Pick, total_of }
@@ -18,9 +18,9 @@ pub spec fn Notice.seller(self) -> Seller {
 
 pub type Subscription {
   pub readonly wanted: WishList,
-  pub readonly held: Map<Seller, Offer> = Map(),
+  pub readonly offered: Map<Seller, Offer> = Map(),
 }
-  claim every seller, offer in @held { offer.seller == seller }
+  claim every seller, offer in @offered { offer.seller == seller }
 
 pub fn Subscription.new(wanted: WishList) -> Subscription { Subscription { wanted } }
 
@@ -32,10 +32,11 @@ pub fn Subscription.review(
   seller: Seller,
   proposal: List<Pick>?,
 ) -> Notice? {
-  spec was_held = (old @held).get(seller)
-  spec has_broken = was_held is some(offer) and not is_true(offer, market, old @wanted)
+  spec last_offer = (old @offered).get(seller)
+  spec has_broken = last_offer is some(offer) and not is_true(offer, market, old @wanted)
   spec is_good = proposal is some(picks) and may_offer(market, seller, old @wanted, picks)
-  spec is_an_improvement = proposal is some(picks) and improves_on(was_held, market, seller, picks)
+  spec is_an_improvement =
+    proposal is some(picks) and improves_on(last_offer, market, seller, picks)
 
   // Each kind of notice is sent when it's due, and only then.
   claim match result {
@@ -51,47 +52,49 @@ pub fn Subscription.review(
 
   // The shopper never misses out on a good proposal, or is left with an offer that costs more.
   claim if proposal is some(picks) and is_good {
-    @held.get(seller) is some(offer) and offer.bill.total.units <= total_of(market, seller, picks)
+    @offered.get(seller) is some(offer)
+      and offer.bill.total.units <= total_of(market, seller, picks)
   }
 
   // Whatever was proposed, the shopper is left with a true offer or with none.
-  claim if @held.get(seller) is some(offer) { is_true(offer, market, old @wanted) }
+  claim if @offered.get(seller) is some(offer) { is_true(offer, market, old @wanted) }
 
   // They're told of exactly what changed.
   claim match result {
-    some(:offer(offer) | :repair(offer)) => offer.seller == seller and @held.get(seller) == offer
-    some(:withdraw(name)) => name == seller and (old @held).has(seller) and not @held.has(seller)
-    none => @held.get(seller) == (old @held).get(seller)
+    some(:offer(offer) | :repair(offer)) => offer.seller == seller and @offered.get(seller) == offer
+    some(:withdraw(name)) =>
+      name == seller and (old @offered).has(seller) and not @offered.has(seller)
+    none => @offered.get(seller) == (old @offered).get(seller)
   }
 
   claim every other: Seller {
-    other == seller or @held.get(other) == (old @held).get(other)
+    other == seller or @offered.get(other) == (old @offered).get(other)
   }
 
   claim @wanted == old @wanted
 
   found = if proposal is some(picks) { offers.quote(market, seller, @wanted, picks) } else { none }
-  earlier: read Offer? = @held.get(seller)
+  earlier: read Offer? = @offered.get(seller)
   is_broken = earlier is some(offer) and not offer.still_stands(market, @wanted)
   if found is some(offer) and (is_broken or is_better(offer, earlier)) {
-    @held[seller] = offer
+    @offered[seller] = offer
     return if is_broken { :repair(offer) } else { :offer(offer) }
   }
 
   if not is_broken { return none }
-  @held.swap_remove(seller)
+  @offered.swap_remove(seller)
   :withdraw(seller)
 }
 
-// A bundle that's only as good as the one that's held isn't worth a notice.
+// A bundle that's only as good as the earlier one isn't worth a notice.
 fn is_better(offer: Offer, earlier: read Offer?) -> Bool {
-  held = earlier else return true
-  (offer.bill.total, -offer.lines.size) < (held.bill.total, -held.lines.size)
+  offered = earlier else return true
+  (offer.bill.total, -offer.lines.size) < (offered.bill.total, -offered.lines.size)
 }
 
 // Whether these picks are the first bundle, or cost less, or cost the same and fill more wishes.
-spec fn improves_on(held: Offer?, market: Market, seller: Seller, picks: [Pick]) -> Bool {
-  offer = held else return true
+spec fn improves_on(earlier: Offer?, market: Market, seller: Seller, picks: [Pick]) -> Bool {
+  offer = earlier else return true
   total = total_of(market, seller, picks)
   total < offer.bill.total.units
     or (total == offer.bill.total.units and picks.size > offer.lines.size)

@@ -45,7 +45,7 @@ fn change_shop(edit shop: Shop, edit rng: random.Rng, new_id: Str) -> Text {
 }
 
 // What a shopper knows: the last offer from each seller, as the words of its line.
-type Client { name: Text, wants: Shopper, held: Map<Text, List<Text>> = Map() }
+type Client { name: Text, wants: Shopper, offered: Map<Text, List<Text>> = Map() }
 
 fn Client.subscribe(edit self) {
   words = @wants.wishes.map(wish => {
@@ -61,14 +61,14 @@ fn Client.subscribe(edit self) {
 fn Client.read_notices(edit self, lines: Str) {
   for line in lines.lines() {
     words: List<Text> = line.words().map(word => copy word)
-    if words[0] is "REPAIR" | "WITHDRAW" { expect @held.swap_remove(words[1]) is not none }
-    if words[0] is "OFFER" | "REPAIR" { @held[words[1]] = words }
+    if words[0] is "REPAIR" | "WITHDRAW" { expect @offered.swap_remove(words[1]) is not none }
+    if words[0] is "OFFER" | "REPAIR" { @offered[words[1]] = words }
   }
 }
 
 fn Client.expect_best_offer(self, seller: Str, shop: Shop) {
   best = model.best(shop, @wants)
-  words = @held.get(seller) else {
+  words = @offered.get(seller) else {
     expect best is none
     return
   }
@@ -107,7 +107,7 @@ fn trade(seed: u64, rounds: Int) -> List<Shop> {
   for seller in sellers { sign_in(seller, seller) }
   for edit client in clients {
     client.subscribe()
-    expect client.held.is_empty()
+    expect client.offered.is_empty()
   }
 
   for round in 0..rounds {
@@ -131,7 +131,7 @@ fn trade(seed: u64, rounds: Int) -> List<Shop> {
   shops
 }
 
-test "after each burst of changes, every shopper holds each seller's best bundle" {
+test "after each burst of changes, every shopper has each seller's best bundle" {
   with_broker(() => { _ = trade(each(1, 2, 3, 4, 5), 25) })
 }
 
@@ -156,7 +156,7 @@ test "a shopper who stops reading holds up nobody, and later skips to the latest
   with_broker(() => {
     var sleeper = Client { name: "sleeper", wants: new_clients()[0].wants }
     sleeper.subscribe()
-    expect sleeper.held.is_empty()
+    expect sleeper.offered.is_empty()
     expect send("awake", "WANT 5 1 t0") == "OK"
     sign_in("ann", "ann")
     publish("ann", ["SHIPPING 500:0"])
@@ -173,6 +173,6 @@ test "a shopper who stops reading holds up nobody, and later skips to the latest
     expect backlog.lines().size < 300
     sleeper.read_notices(backlog)
     sleeper.read_notices(receive("sleeper"))  // The broker rests before it catches up.
-    expect sleeper.held.is_empty()
+    expect sleeper.offered.is_empty()
   })
 }

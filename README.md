@@ -63,7 +63,8 @@ rejected token. When the broker ends one for a reason of its own, it says `BYE r
 | `SOLD id…` | Takes them off sale for good, all at once. The reply says how many were listed. |
 | `DISCOUNTS count:percent…` | Replaces the discounts. The highest count that a bundle reaches applies. |
 | `SHIPPING grams:price…` | Replaces the shipping prices. The lightest band that a parcel fits in applies, and nothing ships beyond the last. |
-| `STOCK`, `TERMS` | Shows the listings, or the discounts and shipping, as `OK n` and n lines. |
+| `HOLDTIME seconds` | Sets how long a new hold lasts, from 0 to 86400. It starts at 0, which allows none. |
+| `STOCK`, `TERMS` | Shows the listings, or the discounts, shipping and any hold time, as `OK n` and n lines. |
 
 An amount is at most 1,000,000.00, and a parcel at most 20,000 g. A garment or a wish has up to 10
 tags, and a wish up to 10 sizes. Ids, tags and sizes are made of `a-z 0-9 - _ . /`. Capitals in tags

@@ -3,7 +3,7 @@ import server/saved_state
 import server/store
 import ./garments { Grams, ItemId, Label, Listing }
 import ./rejection { Rejection }
-import ./terms { Bands, Terms, Tiers }
+import ./terms { Bands, HoldSeconds, Terms, Tiers }
 
 pub const max_listings_per_seller = 1_000
 
@@ -97,7 +97,11 @@ pub spec fn Market.has_changed_since(self, revision: Int, seller: Seller) -> Boo
 pub fn Market.shop(self, seller: Seller) -> Shop { @shops.get(seller) else Shop {} }
 
 pub spec fn Market.terms_of(self, seller: Seller) -> Terms {
-  if @shops.row(seller) is some(shop) { shop.terms } else { Terms { tiers: [], bands: [] } }
+  if @shops.row(seller) is some(shop) {
+    shop.terms
+  } else {
+    Terms { tiers: [], bands: [], hold_seconds: 0 }
+  }
 }
 
 pub fn Market.set_discounts(edit self, seller: Seller, tiers: Tiers) {
@@ -106,6 +110,10 @@ pub fn Market.set_discounts(edit self, seller: Seller, tiers: Tiers) {
 
 pub fn Market.set_shipping(edit self, seller: Seller, bands: Bands) {
   @revise(seller, Terms { ..@shop(seller).terms, bands })
+}
+
+pub fn Market.set_hold_time(edit self, seller: Seller, hold_seconds: HoldSeconds) {
+  @revise(seller, Terms { ..@shop(seller).terms, hold_seconds })
 }
 
 fn Market.revise(edit self, seller: Seller, take new_terms: Terms) {

@@ -14,6 +14,7 @@ pub table Rejection | explanation: Str {
   enough            | "how many wishes are enough is from 1 to the number of wishes"
   discounts         | "give up to 50 of COUNT:PERCENT, with rising counts from 1 to 100"
   shipping          | "give up to 50 of GRAMS:PRICE, with rising weights and no fall in price"
+  holdtime          | "a hold's time is from 0 to 86400 seconds"
   sold              | "that item has been sold, so a new one needs a new id"
   full              | "a shop has room for 1000 listings"
   unsaved           | "the change wasn't saved, so send it again later"

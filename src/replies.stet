@@ -19,11 +19,13 @@ pub fn stock(listings: [(ItemId, Listing)]) -> Text {
   reply
 }
 
-// The two lines are the commands that would set these terms.
+// The lines are the commands that would set these terms.
 pub fn shop_terms(current: Terms) -> Text {
   tiers = current.tiers.map(tier => " {tier.min_items}:{tier.percent}").join("")
   bands = current.bands.map(band => " {band.max_grams}:{band.price}").join("")
-  "OK 2\nDISCOUNTS{tiers}\nSHIPPING{bands}\n"
+  prices = "DISCOUNTS{tiers}\nSHIPPING{bands}\n"
+  if current.hold_seconds == 0 { return "OK 2\n{prices}" }
+  "OK 3\n{prices}HOLDTIME {current.hold_seconds}\n"
 }
 
 pub fn notice(news: Notice) -> Text {

@@ -2,7 +2,7 @@
 import ./garments { Grams, ItemId, Label, Listing }
 import ./money { Money, Price }
 import ./rejection { Rejection }
-import ./terms { Band, Bands, ItemCount, Percent, Tier, Tiers }
+import ./terms { Band, Bands, HoldSeconds, ItemCount, Percent, Tier, Tiers }
 import ./wishes { Wish, WishList }
 
 pub const max_line_size = 8_192
@@ -17,6 +17,7 @@ pub type Change =
   | sold(items: List<ItemId>)
   | discounts(tiers: Tiers)
   | shipping(bands: Bands)
+  | hold_time(seconds: HoldSeconds)
 
 // Returns the token, if the line is a seller's sign-in.
 pub fn parse_sign_in(line: Str) -> Str? { line.strip_prefix("SELLER ") }
@@ -74,7 +75,8 @@ pub fn parse_seller(line: Str) -> SellerRequest {
       bands = words[1..].map(word => parse_band(word))
       :change(:shipping(Bands.of(bands) else fail Rejection.shipping))
     }
-    ["STOCK" | "TERMS" | "LIST" | "UNLIST" | "SOLD", ..] => fail Rejection.args
+    ["HOLDTIME", seconds] => :change(:hold_time(parse_hold_time(seconds)))
+    ["STOCK" | "TERMS" | "LIST" | "UNLIST" | "SOLD" | "HOLDTIME", ..] => fail Rejection.args
     else => fail Rejection.unknown
   }
 }
@@ -97,6 +99,11 @@ fn parse_tier(word: Str) -> Tier? {
 fn parse_band(word: Str) -> Band {
   (grams, some(price)) = word.cut(':') else fail Rejection.shipping
   Band { max_grams: parse_grams(grams), price: parse_price(price) }
+}
+
+fn parse_hold_time(word: Str) -> HoldSeconds {
+  number = word.parse_digits(10) else fail Rejection.holdtime
+  HoldSeconds.of(number) else fail Rejection.holdtime
 }
 
 fn parse_item(word: Str) -> ItemId { ItemId.of(word) else fail Rejection.item }

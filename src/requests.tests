@@ -30,6 +30,11 @@ test "a seller's bad request is told why" {
     ("DISCOUNTS 2:101", :discounts),
     ("DISCOUNTS 3:10 2:5", :discounts),
     ("DISCOUNTS 2:5 2:10", :discounts),
+    ("HOLDTIME", :args),
+    ("HOLDTIME 1 2", :args),
+    ("HOLDTIME -1", :holdtime),
+    ("HOLDTIME 1.5", :holdtime),
+    ("HOLDTIME 86401", :holdtime),
     ("SHIPPING 500", :shipping),
     ("SHIPPING 20001:4", :grams),
     ("SHIPPING 500:-4", :amount),

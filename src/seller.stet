@@ -8,6 +8,7 @@ import ./market { database, ListingKey, Market, Seller }
 import ./rejection { Rejection }
 import ./replies
 import ./requests { Change }
+import ./terms { Terms }
 
 pub fn serve(edit connection: listener.Connection, seller: Seller) {
   connection.send("OK {seller}\n")
@@ -81,6 +82,7 @@ fn apply(edit market: Market, seller: Seller, change: Change) -> Text {
     :sold(items) => return "OK {market.mark_sold(seller, items)}\n"
     :discounts(tiers) => market.set_discounts(seller, tiers)
     :shipping(bands) => market.set_shipping(seller, bands)
+    :hold_time(seconds) => market.set_hold_time(seller, seconds)
   }
 
   "OK\n"
@@ -96,8 +98,9 @@ spec fn is_done(change: Change, seller: Seller, before: Market, after: Market) -
       and now == was
     :sold(items) => now == was
       and every item in items { after.sales.row((seller, item)) is not none }
-    :discounts(tiers) => now.tiers == tiers and now.bands == was.bands
-    :shipping(bands) => now.bands == bands and now.tiers == was.tiers
+    :discounts(tiers) => now == Terms { ..was, tiers }
+    :shipping(bands) => now == Terms { ..was, bands }
+    :hold_time(seconds) => now == Terms { ..was, hold_seconds: seconds }
   }
 }
 
@@ -111,6 +114,6 @@ spec fn names(change: Change, item: ItemId) -> Bool {
   match change {
     :list(named, _) | :unlist(named) => item == named
     :sold(items) => items.has(item)
-    :discounts(_) | :shipping(_) => false
+    :discounts(_) | :shipping(_) | :hold_time(_) => false
   }
 }

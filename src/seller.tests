@@ -167,3 +167,16 @@ test "discounts and shipping are each replaced as a whole" {
     expect send("ann", "TERMS") == "OK 2\nDISCOUNTS\nSHIPPING 900:5.00"
   })
 }
+
+test "a hold time is saved beside the other terms, and shown unless it's 0" {
+  with_broker(() => {
+    sign_in("before", "ann")
+    publish("before", ["DISCOUNTS 2:10", "HOLDTIME 86400", "SHIPPING 500:4"])
+    power_loss()
+    start([])
+    sign_in("after", "ann")
+    expect send("after", "TERMS") == "OK 3\nDISCOUNTS 2:10\nSHIPPING 500:4.00\nHOLDTIME 86400"
+    expect send("after", "HOLDTIME 0") == "OK"
+    expect send("after", "TERMS") == "OK 2\nDISCOUNTS 2:10\nSHIPPING 500:4.00"
+  })
+}

@@ -6,6 +6,7 @@ pub const max_steps = 50
 
 pub type ItemCount = Int where 1 <= it <= 100
 pub type Percent = Int where 0 <= it <= 100
+pub type HoldSeconds = Int where 0 <= it <= 86_400
 
 // What comes off a bundle that has at least this many items.
 pub data Tier { min_items: ItemCount, percent: Percent }
@@ -26,8 +27,9 @@ pub type Bands = List<Band>
     }
   }
 
-// A seller with no bands doesn't ship anything.
-pub data Terms { tiers: Tiers = [], bands: Bands = [] }
+// A seller with no bands doesn't ship anything, and one whose `hold_seconds` is 0 allows no new
+// holds.
+pub data Terms { tiers: Tiers = [], bands: Bands = [], hold_seconds: HoldSeconds = 0 }
 
 pub data Bill { subtotal: Money, discount: Money, shipping: Money, total: Money }
 

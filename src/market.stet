@@ -2,8 +2,11 @@
 import server/saved_state
 import server/store
 import ./garments { Grams, ItemId, Label, Listing }
+import ./holds { Code, Contact, Hold, max_holds_per_seller }
+import ./offers { Offer }
 import ./rejection { Rejection }
 import ./terms { Bands, HoldSeconds, Terms, Tiers }
+import ./wishes { WishList }
 
 pub const max_listings_per_seller = 1_000
 
@@ -13,7 +16,7 @@ pub type Seller = Text
 // This is kept for good, so that a late or repeated LIST can't bring a sold item back.
 pub data Sale {}
 
-// `revision` is the market's revision at the last change to the shop's terms or listings.
+// `revision` is the market's revision at the last change to the shop's terms, listings or holds.
 pub data Shop { terms: Terms = Terms {}, revision: Int = 0 }
 
 pub data ShopIndexes { revision: store.Index<Int> }
@@ -35,11 +38,21 @@ pub ListingIndexes is store.Indexes<ListingKey, Listing> {
   }
 }
 
+pub data HoldIndexes { seller: store.Index<Seller>, item: store.Index<ListingKey> }
+
+pub HoldIndexes is store.Indexes<Code, Hold> {
+  fn add_keys(edit self, _code: Code, hold: Hold) {
+    @seller.add(hold.offer.seller)
+    for line in hold.offer.lines { @item.add_unique((hold.offer.seller, line.item)) }
+  }
+}
+
 pub type Market {
   pub readonly listings: store.Table<ListingKey, Listing, store.InMemory, ListingIndexes> =
     store.Table(),
   pub readonly sales: store.Table<ListingKey, Sale> = store.Table(),
   pub readonly shops: store.Table<Seller, Shop, store.InMemory, ShopIndexes> = store.Table(),
+  pub readonly holds: store.Table<Code, Hold, store.InMemory, HoldIndexes> = store.Table(),
   pub readonly revision: Int = 0,
 }
 
@@ -63,8 +76,19 @@ pub Market is saved_state.Stored {
 
     is_announced = after.shops.all_changes(before.shops, (key, _, _) => after.is_news(key, before))
       and after.listings.all_changes(before.listings, (key, _, _) => after.is_news(key.0, before))
+      and after.holds.all_old_rows(before.holds, hold => after.is_news(hold.offer.seller, before))
+      and after.holds.all_new_values(
+        before.holds,
+        hold => hold.offer.seller,
+        seller => after.is_news(seller, before),
+      )
     kept_is_announced = tx.keeps_rule("a shop that changes gets a new revision", is_announced)
     proved require kept_is_announced
+
+    holds_are_fixed =
+      after.holds.all_changes(before.holds, (_, was, now) => was is none or now is none)
+    kept_holds_are_fixed = tx.keeps_rule("a hold never changes", holds_are_fixed)
+    proved require kept_holds_are_fixed
   }
 }
 
@@ -177,6 +201,7 @@ pub spec fn Market.is_searchable(self, seller: Seller) -> Bool {
 // Puts an item up for sale, or replaces its listing.
 pub fn Market.list(edit self, seller: Seller, item: ItemId, listing: Listing) {
   if @sales.has((seller, item)) { fail Rejection.sold }
+  if @is_held((seller, item)) { fail Rejection.held }
   is_new = not @listings.has((seller, item))
   if is_new and @listings.count_under(seller) >= max_listings_per_seller { fail Rejection.full }
   @listings.put((seller, item), listing)
@@ -186,6 +211,10 @@ pub fn Market.list(edit self, seller: Seller, item: ItemId, listing: Listing) {
 // Takes an item off sale, though it may be listed again. Returns whether it was listed.
 pub fn Market.unlist(edit self, seller: Seller, item: ItemId) -> Bool {
   if not @listings.has((seller, item)) { return false }
+  for (code, hold) in @holds_of(seller) {
+    if hold.has(item) { @end_hold(code) }
+  }
+
   @listings.remove((seller, item))
   @announce_listings(seller)
   true
@@ -200,6 +229,10 @@ pub fn Market.mark_sold(edit self, seller: Seller, items: [ItemId]) -> Size {
     } else {
       @has_same_item(old self, key)
     }
+  }
+
+  for (code, hold) in @holds_of(seller) {
+    if hold.ending_after_sale(items) is not none { @end_hold(code) }
   }
 
   listed_before = @listings.size()
@@ -218,4 +251,38 @@ pub fn Market.mark_sold(edit self, seller: Seller, items: [ItemId]) -> Size {
 
   @announce_listings(seller)
   listed_before - @listings.size()
+}
+
+// ## Holds
+
+pub fn Market.is_held(self, key: ListingKey) -> Bool { @holds.count_by(it => it.item, key) > 0 }
+
+pub fn Market.holds_of(self, seller: Seller) -> List<(Code, Hold)> {
+  @holds.all_with_key(it => it.seller, seller).to_list()
+}
+
+// Holds an offer that was made for this wish list, and returns when the hold ends.
+pub fn Market.hold(
+  edit self,
+  code: Code,
+  offer: Offer,
+  wanted: WishList,
+  contact: Contact,
+  now: Moment,
+) -> Moment {
+  if not offer.still_stands(self, wanted) { fail Rejection.stale }
+  seconds = @shop(offer.seller).terms.hold_seconds
+  if seconds == 0 { fail Rejection.noholds }
+  if @holds.count_by(it => it.seller, offer.seller) >= max_holds_per_seller { fail Rejection.busy }
+
+  ends_at = now + Duration.from_seconds(seconds)
+  @announce_listings(offer.seller)
+  @holds.insert(code, Hold { offer, contact, ends_at, revision: @revision })
+  ends_at
+}
+
+fn Market.end_hold(edit self, code: Code) {
+  hold = @holds.get(code) else panic("only a hold that exists is ended")
+  @holds.remove(code)
+  @announce_listings(hold.offer.seller)
 }

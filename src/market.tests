@@ -1,3 +1,7 @@
+import ./offers { Pick }
+import ./terms { Band }
+import ./wishes { Wish }
+
 fn hat() -> Listing { Listing { price: 5, grams: 90, size: "os", tags: ["hat"] } }
 
 test "a full shop can still change a listing, and doesn't hold up another" {
@@ -27,7 +31,10 @@ fn broken_rule(make_edit: fn(edit Market)) -> Text {
   var before = Market.new()
   before.listings.put(("ann", "hat"), hat())
   _ = before.mark_sold("ann", ["cap"])
+  rule_broken_by(before, make_edit)
+}
 
+fn rule_broken_by(before: Market, make_edit: fn(edit Market)) -> Text {
   var after = copy before, tx = saved_state.fake_tx("", Moment.epoch())
   make_edit(edit after)
   saved_state.run_rules(before, after, edit tx)
@@ -93,4 +100,77 @@ test "the index has each listing once under each of its tags, from the lightest 
       }
     }
   }
+}
+
+// Ann has hats named "0" to "29", and allows holds for a minute.
+fn hat_shop() -> Market {
+  var market = Market.new()
+  market.set_shipping("ann", [Band { max_grams: 1_000, price: 5 }])
+  market.set_hold_time("ann", 60)
+  for number in 0..30 { market.list("ann", "{number}", hat()) }
+  market
+}
+
+fn some_hats() -> WishList {
+  WishList { wishes: List.filled(2, Wish { tags: ["hat"] }), enough: 1, budget: 99 }
+}
+
+fn Market.offer_of(self, items: [ItemId]) -> Offer? {
+  picks = List.filled_by(items.size, wish => Pick { wish, item: items[wish] })
+  offers.quote(self, "ann", some_hats(), picks)
+}
+
+fn Market.accept(edit self, code: Code, offer: Offer?) {
+  _ = @hold(code, offer else panic("no offer"), some_hats(), "cy@example.org", Moment.epoch())
+}
+
+test "a held garment can't be offered, held again or listed again, but its namesake can" {
+  var market = hat_shop()
+  rival = market.offer_of(["1", "2"])
+  market.accept("first", market.offer_of(["0", "1"]))
+  expect market.offer_of(["1"]) is none
+  expect market.accept("second", rival) fails :stale
+  expect market.list("ann", "1", hat()) fails :held
+  market.list("bo", "1", hat())
+  market.accept("second", market.offer_of(["2"]))
+}
+
+test "a hold is refused as stale, then as not allowed, and then as one too many" {
+  var market = hat_shop()
+  taken = market.offer_of(["0"])
+  for number in 0..20 {
+    market.accept("code-{number}", market.offer_of(["{number}"]))
+  }
+
+  expect market.accept("more", market.offer_of(["20"])) fails :busy
+  market.set_hold_time("ann", 0)
+  expect market.accept("more", market.offer_of(["20"])) fails :noholds
+  expect market.accept("more", taken) fails :stale
+}
+
+test "taking a garment off sale ends its hold and no other, and frees the rest of it" {
+  var market = hat_shop()
+  market.accept("pair", market.offer_of(["0", "1"]))
+  market.accept("single", market.offer_of(["2"]))
+  _ = market.mark_sold("bo", ["0", "2"])
+  if each(true, false) { _ = market.mark_sold("ann", ["0"]) } else { _ = market.unlist("ann", "0") }
+  expect market.holds.all().keys() == ["single"]
+  expect market.offer_of(["1"]) is not none
+}
+
+// Returns the rule that this edit breaks, where one of Ann's hats is held.
+fn broken_hold_rule(make_edit: fn(edit Market)) -> Text {
+  var before = hat_shop()
+  before.accept("code", before.offer_of(["0"]))
+  rule_broken_by(before, make_edit)
+}
+
+test "the rules refuse a change to a hold, or an end that shoppers wouldn't hear of" {
+  expect broken_hold_rule(market => market.holds.remove("code"))
+    == "a shop that changes gets a new revision"
+  expect broken_hold_rule(market => {
+    dearer = market.offer_of(["1", "2"]) else panic("no offer")
+    _ = market.holds.update("code", hold => { hold.offer = dearer })
+    market.announce_listings("ann")
+  }) == "a hold never changes"
 }

@@ -1,5 +1,6 @@
 // Decides whether a bundle may be offered, and at what price. Only this module can make an Offer,
 // so a bundle that was proposed by a faulty search, or from old listings, can't reach a shopper.
+import server/store
 import ./garments { ItemId, Listing }
 import ./market { Market, Seller }
 import ./terms { Bill }
@@ -16,11 +17,15 @@ pub type Offer {
   pub readonly bill: Bill,
 }
   // No garment fills two wishes in the same bundle, and no wish is counted twice.
+  // allow(slow-guard): an offer has at most six lines
   claim every j in 0..@lines.size {
     every i in 0..j {
       @lines[i].item != @lines[j].item and @lines[i].wish != @lines[j].wish
     }
   }
+
+// A hold is saved with its offer.
+pub Offer is store.Row
 
 // Returns the offer of these picks as the market stands, or none if they mustn't be offered.
 pub fn quote(market: Market, seller: Seller, wanted: WishList, picks: [Pick]) -> Offer? {
@@ -43,6 +48,7 @@ pub fn quote(market: Market, seller: Seller, wanted: WishList, picks: [Pick]) ->
 
     listing = try market.listings.get((seller, pick.item))
     if market.sales.has((seller, pick.item)) { return none }
+    if market.is_held((seller, pick.item)) { return none }
     if not (try wanted.wishes.get(pick.wish)).is_filled_by(listing) { return none }
     if lines.any(line => line.item == pick.item or line.wish == pick.wish) { return none }
     lines.push(Line { wish: pick.wish, item: pick.item, listing })

@@ -16,6 +16,10 @@ pub table Rejection | explanation: Str {
   shipping          | "give up to 50 of GRAMS:PRICE, with rising weights and no fall in price"
   holdtime          | "a hold's time is from 0 to 86400 seconds"
   sold              | "that item has been sold, so a new one needs a new id"
+  held              | "that item is in a hold, so its listing can't change"
+  stale             | "that isn't your offer, or it no longer stands"
+  noholds           | "that seller doesn't allow holds"
+  busy              | "that shop already has 20 holds"
   full              | "a shop has room for 1000 listings"
   unsaved           | "the change wasn't saved, so send it again later"
   unsure            | "the change may not have been saved, so send it again later"

@@ -95,7 +95,7 @@ pub fn candidates(market: Market, seller: Seller, wanted: WishList) -> List<Cand
     rarest_tag =
       wished.tags.min_by(tag => market.tagged(seller, tag).count()) else panic("a wish has a tag")
     rows = market.tagged_rows(seller, rarest_tag)
-    kept = shortlist(rows, wished, wanted.wishes.size)
+    kept = shortlist(rows, wished, market, wanted.wishes.size)
     spec before = found.values()
     add_for_wish(edit found, kept, wish)
     proof if market.is_indexed(seller) {
@@ -110,7 +110,7 @@ pub fn candidates(market: Market, seller: Seller, wanted: WishList) -> List<Cand
 // Returns the rows that a wish may need, given that they're in order of weight. A listing isn't
 // needed if the wish has as many others as there are wishes, each as light and as cheap. In any
 // bundle, one of those would be free to take its place.
-fn shortlist(rows: [TagRow], wished: Wish, wish_count: Int) -> List<Candidate> {
+fn shortlist(rows: [TagRow], wished: Wish, market: Market, wish_count: Int) -> List<Candidate> {
   claim if are_lightest_first(rows) { is_shortlist(result, rows, rows.size, wished, wish_count) }
 
   var kept = List<Candidate>(), lowest_cents = List<Int>()  // In order.
@@ -122,7 +122,9 @@ fn shortlist(rows: [TagRow], wished: Wish, wish_count: Int) -> List<Candidate> {
 
     (cents, grams) = row.read(listing => (listing.price.units, listing.grams))
     rank = lowest_cents.count(other => other <= cents)
-    if rank == wish_count or not row.read(listing => wished.is_filled_by(listing)) {
+    if rank == wish_count
+        or not row.read(listing => wished.is_filled_by(listing))
+        or market.is_held(row.key()) {
       proof if are_lightest_first(rows) {
         leaving_a_row_out(kept, rows, done, cents, wished, wish_count)
       }

@@ -1,0 +1,24 @@
+// An offer that a shopper has accepted, which is kept for them while they pay.
+import ./garments { ItemId }
+import ./offers { Offer }
+
+pub const max_holds_per_seller = 20
+
+// A hold's name. Any shopper who knows it can check the hold or release it.
+pub type Code = Text
+
+// How the seller can reach the shopper. Nobody else is shown it, and it's never logged.
+pub type Contact = Text where 1 <= it.size <= 100 and it.bytes.all(c => c is '!'..='~')
+
+// `revision` is the market's revision when the hold was made, which puts holds in order.
+pub data Hold { offer: Offer, contact: Contact, ends_at: Moment, revision: Int }
+
+pub type Ending = sold | broken | released | expired
+
+pub fn Hold.has(self, item: ItemId) -> Bool { @offer.lines.any(line => line.item == item) }
+
+// Returns how the hold ends if one SOLD names these items, or none if it goes on.
+pub fn Hold.ending_after_sale(self, items: [ItemId]) -> Ending? {
+  if not @offer.lines.any(line => items.has(line.item)) { return none }
+  if @offer.lines.all(line => items.has(line.item)) { :sold } else { :broken }
+}

@@ -48,6 +48,8 @@ rejected token. When the broker ends one for a reason of its own, it says `BYE r
 |-|-|
 | `WANT budget enough wish…` | Subscribes, with 1 to 6 wishes. A wish is `tag+tag:size,size`, and takes a garment with all of its tags in any of its sizes. Without the colon, any size will do. A later `WANT` withdraws every offer, and starts again. |
 | `SYNC` | Is answered once every earlier change has been searched. |
+| `HOLD seller total contact id…` | Holds the shopper's present offer from that seller, given its total and its ids in any order. The reply is `OK code seconds`. A contact is 1 to 100 printable ASCII characters without spaces. |
+| `CHECK code` | Shows a hold, as `OK seconds seller bill item…`. Any shopper's connection may send it. |
 
 | A shopper is sent | |
 |-|-|

@@ -22,3 +22,12 @@ pub fn Hold.ending_after_sale(self, items: [ItemId]) -> Ending? {
   if not @offer.lines.any(line => items.has(line.item)) { return none }
   if @offer.lines.all(line => items.has(line.item)) { :sold } else { :broken }
 }
+
+// Returns the seconds from now to then, rounded up, or 0 if that time has come.
+pub fn seconds_until(then: Moment, now: Moment) -> Int {
+  max((then - now).round_up(1s).seconds(), 0)
+}
+
+expect seconds_until(Moment.from_ms(2_000), Moment.from_ms(each(0, 1, 999))) == 2
+expect seconds_until(Moment.from_ms(2_000), Moment.from_ms(each(1_000, 1_999))) == 1
+expect seconds_until(Moment.from_ms(2_000), Moment.from_ms(each(2_000, 9_000))) == 0

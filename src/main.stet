@@ -11,6 +11,7 @@ import server/config
 import server/listener
 import server/saved_state
 import ./garments
+import ./holding
 import ./market { database }
 import ./replies
 import ./seller
@@ -23,7 +24,7 @@ claim before seller.save(name, _) inside talk.handle_connection {
   any auth_throttle.verify_token_text(_, _, _) returned outcome { outcome == :valid(name) }
 }
 
-claim never uses saved_state.Database.change except [seller.save]
+claim never uses saved_state.Database.change except [seller.save, holding.hold]
 
 // A notice is only written after a review, or to withdraw an offer, and no review goes untold.
 claim never uses replies.notice except [shopper.notify]

@@ -2,6 +2,7 @@
 part proofs/replies
 
 import ./garments { ItemId, Listing }
+import ./holds { Hold, seconds_until }
 import ./money { Money }
 import ./offers { Line, Offer }
 import ./rejection { Rejection }
@@ -36,6 +37,11 @@ pub fn notice(news: Notice) -> Text {
     :repair(offer) => "REPAIR {describe(offer)}\n"
     :withdraw(seller) => "WITHDRAW {seller}\n"
   }
+}
+
+// The reply to CHECK, which anyone with the code may send, so it leaves out the contact.
+pub fn check(hold: Hold, now: Moment) -> Text {
+  "OK {seconds_until(hold.ends_at, now)} {describe(hold.offer)}\n"
 }
 
 fn describe(offer: Offer) -> Text {

@@ -1,5 +1,6 @@
 // Parses the lines that clients send. README.md lists the commands.
 import ./garments { Grams, ItemId, Label, Listing }
+import ./holds { Code, Contact }
 import ./money { Money, Price }
 import ./rejection { Rejection }
 import ./terms { Band, Bands, HoldSeconds, ItemCount, Percent, Tier, Tiers }
@@ -7,7 +8,10 @@ import ./wishes { Wish, WishList }
 
 pub const max_line_size = 8_192
 
-pub type ShopperRequest = want(WishList) | sync
+pub type ShopperRequest = want(WishList) | sync | hold(HoldRequest) | check(Code)
+
+// The seller, the total and the items say which offer the shopper means to accept.
+pub data HoldRequest { seller: Text, total: Price, contact: Contact, items: List<ItemId> }
 
 pub type SellerRequest = stock | terms | change(Change)
 
@@ -37,7 +41,14 @@ pub fn parse_shopper(line: Str) -> ShopperRequest {
       })
     }
     ["SYNC"] => :sync
-    ["WANT" | "SYNC", ..] => fail Rejection.args
+    ["HOLD", seller, total, contact, _, ..] => :hold(HoldRequest {
+      seller,
+      total: parse_price(total),
+      contact: Contact.of(contact) else fail Rejection.contact,
+      items: words[4..].map(item => parse_item(item)),
+    })
+    ["CHECK", code] => :check(code)
+    ["WANT" | "SYNC" | "HOLD" | "CHECK", ..] => fail Rejection.args
     else => fail Rejection.unknown
   }
 }

@@ -54,6 +54,15 @@ test "a shopper's bad request is told why" {
     ("STOCK", Rejection.unknown),
     ("SYNC now", :args),
     ("WANT 30 1", :args),
+    ("CHECK", :args),
+    ("CHECK a b", :args),
+    ("HOLD ann 5 cy", :args),
+    ("HOLD ann free cy hat", :amount),
+    ("HOLD ann 5 {"c".repeat(101)} hat", :contact),
+    ("HOLD ann 5 zoë hat", :contact),
+    ("HOLD ann 5 c\u{1b}y hat", :contact),
+    ("HOLD ann 5 c\u{7f}y hat", :contact),
+    ("HOLD ann 5 cy Hat", :item),
     ("WANT lots 1 hat", :amount),
     ("WANT 30 0 hat", :enough),
     ("WANT 30 2 hat", :enough),
@@ -73,9 +82,14 @@ test "a shopper's bad request is told why" {
   }
 }
 
+expect parse_shopper("HOLD ann 5 !{"~".repeat(99)} hat") is :hold(_)
+
 test "no line makes a parser panic" (command: u8, words: List<Text>) {
-  names = ["WANT 30 1", "WANT", "LIST a", "SOLD", "UNLIST", "DISCOUNTS", "SHIPPING"]
-  line = "{names[command % 7]} {words.join(" ")}"
+  names = [
+    "WANT 30 1", "WANT", "LIST a", "SOLD", "UNLIST", "DISCOUNTS", "SHIPPING", "HOLDTIME",
+    "HOLD ann 5",
+  ]
+  line = "{names[command % 9]} {words.join(" ")}"
   _ = seller_rejection(line)
   _ = parse_shopper(line) catch _ { return }
 }

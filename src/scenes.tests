@@ -34,3 +34,8 @@ pub fn reason(reply: Str) -> Text {
   ["ERR", word, ..] = reply.words().list()[..] else return "not rejected: {reply}"
   word
 }
+
+// Returns each line's first three words, which for an offer end with its total.
+pub fn brief(lines: Str) -> Text {
+  lines.lines().map(line => line.words().list().first_items(3).join(" ")).join("; ")
+}

@@ -55,8 +55,7 @@ fn save(seller: Seller, change: Change) -> Text {
     if change is :sold(_) | :unlist(_) { tx.allow_when_full() }
     apply(edit market, seller, change)
   }) catch error.Error(failure) {
-    Log.line("can't save a change: {failure}")
-    fail if failure.had_no_effect() { Rejection.unsaved } else { Rejection.unsure }
+    fail rejection.of_failed_save(failure)
   }
 }
 

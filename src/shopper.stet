@@ -8,11 +8,13 @@ import xxh
 import server/config
 import server/listener { Connection, EndReason }
 import server/saved_state { Database }
+import ./holding
+import ./holds
 import ./market { database, Market, Seller }
 import ./offers { Pick }
 import ./rejection { Rejection }
 import ./replies
-import ./requests
+import ./requests { HoldRequest }
 import ./room
 import ./search
 import ./subscription { Notice, Subscription }
@@ -60,9 +62,26 @@ fn respond(edit connection: Connection, edit shopper: Shopper?, sellers: config.
       connection.idle_timeout = forever
     }
     :sync => if edit shopper is some(subscribed) { subscribed.catch_up(edit connection, sellers) }
+    :hold(asked) => {
+      edit subscribed = shopper else fail Rejection.stale
+      return connection.send(subscribed.hold(asked))
+    }
+    :check(code) => {
+      hold = database.state().holds.get(code) else fail Rejection.nohold
+      return connection.send(replies.check(hold, Clock.now()))
+    }
   }
 
   connection.send("OK\n")
+}
+
+// Returns the reply.
+fn Shopper.hold(edit self, asked: HoldRequest) -> Text {
+  offer = @subscription.offer_with(asked.seller, asked.total, asked.items) else fail Rejection.stale
+  code = holding.new_code()
+  ends_at = holding.hold(code, offer, @subscription.wanted, asked.contact)
+  @subscription.accept(asked.seller)
+  "OK {code} {holds.seconds_until(ends_at, Clock.now())}\n"
 }
 
 fn Shopper.withdraw_all(self, edit connection: Connection) {

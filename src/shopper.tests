@@ -1,12 +1,7 @@
 import server/scenarios { send_sigterm, start, wait, write_bytes }
-import ./scenes { publish, reason, receive, send, sign_in, token_of, with_broker }
+import ./scenes { brief, publish, reason, receive, send, sign_in, token_of, with_broker }
 
 with scenarios
-
-// Returns each line's first three words, which for an offer end with its total.
-fn brief(lines: Str) -> Text {
-  lines.lines().map(line => line.words().list().first_items(3).join(" ")).join("; ")
-}
 
 fn open_hat_shop(seller: Str) {
   sign_in(seller, seller)

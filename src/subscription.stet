@@ -1,6 +1,8 @@
 // One shopper's wish list, and the offer that they have from each seller. It decides what they have
 // to be told.
+import ./garments { ItemId }
 import ./market { Market, Seller }
+import ./money { Price }
 import ./offers { is_true, may_offer, Offer, Pick, total_of }
 import ./wishes { WishList }
 
@@ -85,6 +87,16 @@ pub fn Subscription.review(
   @offered.swap_remove(seller)
   :withdraw(seller)
 }
+
+// Returns the seller's offer, if it has this total and just these items, in any order.
+pub fn Subscription.offer_with(self, seller: Seller, total: Price, items: [ItemId]) -> Offer? {
+  offer = try @offered.get(seller)
+  has_items = offer.lines.size == items.size and offer.lines.all(line => items.has(line.item))
+  if has_items and offer.bill.total == total { offer } else { none }
+}
+
+// Ends an offer that the shopper has held, which needs no notice.
+pub fn Subscription.accept(edit self, seller: Seller) { @offered.swap_remove(seller) }
 
 // A bundle that's only as good as the earlier one isn't worth a notice.
 fn is_better(offer: Offer, earlier: read Offer?) -> Bool {

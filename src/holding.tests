@@ -1,0 +1,137 @@
+// The cases of a hold's life, as shoppers and a seller see them.
+import tasks
+import server/scenarios {
+  checkpoint, close, kill, power_loss, send_sigterm, set_disk_fault, start, wait,
+}
+import ./scenes { brief, publish, reason, receive, send, sign_in, with_broker }
+
+with scenarios
+
+const want = "WANT 40 2 shirt+flannel:m,l jeans:32 scarf"
+const hold_red_and_wool = "HOLD ann 22.50 a@example.org wool red"
+
+const red_and_wool = "total=22.50 subtotal=20.00 discount=2.00 shipping=4.50"
+  + " 1:red:12.00:300:m:shirt+flannel 3:wool:8.00:150:os:scarf"
+
+const blue_and_levis = "total=36.65 subtotal=32.95 discount=3.30 shipping=7.00"
+  + " 1:blue:14.00:320:l:shirt+flannel 2:levis:18.95:700:32:jeans"
+
+// Ann's shop is open, and the shoppers "a" and "b" have both been offered red and wool.
+fn with_two_shoppers(scene: fn()) {
+  with_broker(() => {
+    sign_in("ann", "ann")
+    publish("ann", [
+      "SHIPPING 500:4.50 2000:7",
+      "DISCOUNTS 2:10 3:15",
+      "HOLDTIME 600",
+      "LIST red 12 300 m shirt+flannel",
+      "LIST blue 14 320 l shirt+flannel",
+      "LIST levis 18.95 700 32 jeans",
+      "LIST wool 8 150 os scarf",
+    ])
+    for shopper in ["a", "b"] { expect send(shopper, want) == "OK\nOFFER ann {red_and_wool}" }
+    scene()
+  })
+}
+
+// Returns the code in a reply to HOLD, which has to give this many seconds.
+fn code_in(reply: Str, seconds: Int = 600) -> Text {
+  ["OK", code, left] = reply.lines()[0].words().list()[..] else panic("not held: {reply}")
+  expect left == "{seconds}"
+  code
+}
+
+// "a" holds red and wool, so "b" gets a repair. Returns the code.
+fn a_holds(seconds: Int = 600) -> Text {
+  code = code_in(send("a", hold_red_and_wool), seconds)
+  expect receive("b") == "REPAIR ann {blue_and_levis}"
+  code
+}
+
+// Returns what CHECK shows after the seconds, or why it was rejected.
+fn checked(connection: Str, code: Str) -> Text {
+  reply = send(connection, "CHECK {code}")
+  if reply.starts_with("OK ") { reply.words().list()[2..].join(" ") } else { reason(reply) }
+}
+
+test "of two shoppers who hold the same bundle at once, exactly one gets it" {
+  with_two_shoppers(() => {
+    replies = simulate(only: [], () => {
+      tasks.map(["a", "b"], shopper => send(shopper, hold_red_and_wool))
+    })
+
+    lines = replies.flat_map(reply => reply.lines())
+    expect lines.count(line => line.starts_with("OK ")) == 1
+    expect lines.count(line => reason(line) == "stale") == 1
+  })
+}
+
+test "only the shopper's present offer can be held, and only if the seller allows it" {
+  with_two_shoppers(() => {
+    for line in [
+      "HOLD ann 22.49 a@example.org red wool",
+      "HOLD ann 22.50 a@example.org red",
+      "HOLD ann 24.30 a@example.org blue wool",
+      "HOLD ann 22.50 a@example.org red red",
+      "HOLD ann 22.50 a@example.org red wool red",
+      "HOLD bo 22.50 a@example.org red wool",
+    ] {
+      expect reason(send("a", line)) == "stale"
+    }
+
+    expect reason(send("unsubscribed", hold_red_and_wool)) == "stale"
+    expect send("ann", "TERMS").starts_with("OK 3\n")
+    publish("ann", ["HOLDTIME 0"])
+    expect send("ann", "TERMS").starts_with("OK 2\n")
+    expect reason(send("a", hold_red_and_wool)) == "noholds"
+    expect send("a", "SYNC") == "OK"
+
+    publish("ann", ["HOLDTIME 600"])
+    _ = a_holds()
+  })
+}
+
+test "a hold's garments, bill and end are fixed, whatever the seller sends later" {
+  with_two_shoppers(() => {
+    code = a_holds()
+    expect reason(send("ann", "LIST red 30 300 m shirt+flannel")) == "held"
+    expect send("ann", "STOCK").contains("\nred 12.00 300 m shirt+flannel\n")
+    publish("ann", ["DISCOUNTS 2:50"])
+    expect brief(receive("b")) == "REPAIR ann total=23.47"
+    publish("ann", ["SHIPPING", "HOLDTIME 0"])
+    wait(100s)
+    expect send("anyone", "CHECK {code}") == "OK 500 ann {red_and_wool}"
+    expect checked("anyone", each("guess", code[1..], "é".repeat(4_000))) == "nohold"
+  })
+}
+
+test "a hold survives a hang-up and any restart" {
+  with_two_shoppers(() => {
+    code = a_holds()
+    close("a")
+    match each(0..3) {
+      0 => power_loss()
+      1 => kill()
+      else => send_sigterm()
+    }
+
+    start([])
+    expect send("new", want) == "OK\nOFFER ann {blue_and_levis}"
+    expect checked("other", code) == "ann {red_and_wool}"
+  })
+}
+
+test "a hold that can't be saved isn't made, and the offer still stands" {
+  with_two_shoppers(() => {
+    (fault, expected) = each((scenarios.DiskFault.full, "unsaved"), (:error, "unsure"))
+    since = checkpoint()
+    set_disk_fault(fault)
+    expect reason(send("a", hold_red_and_wool)) == expected
+    expect receive("b") == ""
+    expect since.places_reached("a@example.org").is_empty()
+
+    set_disk_fault(:ok)
+    wait(1m)
+    _ = a_holds()
+  })
+}

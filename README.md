@@ -50,12 +50,14 @@ rejected token. When the broker ends one for a reason of its own, it says `BYE r
 | `SYNC` | Is answered once every earlier change has been searched. |
 | `HOLD seller total contact id…` | Holds the shopper's present offer from that seller, given its total and its ids in any order. The reply is `OK code seconds`. A contact is 1 to 100 printable ASCII characters without spaces. |
 | `CHECK code` | Shows a hold, as `OK seconds seller bill item…`. Any shopper's connection may send it. |
+| `RELEASE code` | Ends a hold. Any shopper's connection may send it. |
 
 | A shopper is sent | |
 |-|-|
 | `OFFER seller bill item…` | The seller's first bundle, or a better one that replaces it. An item is `wish:id:price:grams:size:tags`, and wishes count from 1. |
 | `REPAIR seller bill item…` | The seller's last bundle no longer stands, and this replaces it. |
 | `WITHDRAW seller` | The seller's last bundle no longer stands. |
+| `ENDED code reason` | A hold that this connection made has ended. |
 
 | A seller sends | |
 |-|-|
@@ -66,6 +68,7 @@ rejected token. When the broker ends one for a reason of its own, it says `BYE r
 | `DISCOUNTS count:percent…` | Replaces the discounts. The highest count that a bundle reaches applies. |
 | `SHIPPING grams:price…` | Replaces the shipping prices. The lightest band that a parcel fits in applies, and nothing ships beyond the last. |
 | `HOLDTIME seconds` | Sets how long a new hold lasts, from 0 to 86400. It starts at 0, which allows none. |
+| `RELEASE code` | Ends one of the shop's holds. |
 | `STOCK`, `TERMS` | Shows the listings, or the discounts, shipping and any hold time, as `OK n` and n lines. |
 
 An amount is at most 1,000,000.00, and a parcel at most 20,000 g. A garment or a wish has up to 10

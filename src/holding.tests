@@ -118,6 +118,11 @@ test "a hold survives a hang-up and any restart" {
     start([])
     expect send("new", want) == "OK\nOFFER ann {blue_and_levis}"
     expect checked("other", code) == "ann {red_and_wool}"
+
+    sign_in("bo", "bo")
+    expect reason(send("bo", "RELEASE {code}")) == "nohold"
+    expect send("other", "RELEASE {code}") == "OK"
+    expect receive("new") == "OFFER ann {red_and_wool}"
   })
 }
 
@@ -133,5 +138,90 @@ test "a hold that can't be saved isn't made, and the offer still stands" {
     set_disk_fault(:ok)
     wait(1m)
     _ = a_holds()
+  })
+}
+
+test "a sale of the whole bundle ends its hold, and the holder is offered what's left" {
+  with_two_shoppers(() => {
+    code = a_holds()
+    expect send("a", "SYNC") == "OK"
+    expect send("ann", each("SOLD wool red", "SOLD red other wool red")) == "OK 2"
+    expect receive("a") == "ENDED {code} sold\nOFFER ann {blue_and_levis}"
+    expect checked("a", code) == "nohold"
+    expect receive("b") == ""
+  })
+}
+
+test "any other SOLD or UNLIST of its garments breaks a hold, and frees the rest" {
+  with_two_shoppers(() => {
+    code = a_holds()
+    expect send("ann", each("SOLD red", "SOLD red red", "UNLIST red")) == "OK 1"
+    expect brief(receive("a")) == "ENDED {code} broken; OFFER ann total=24.30"
+    expect brief(receive("b")) == "OFFER ann total=24.30"
+  })
+}
+
+test "a released bundle is offered again, at the shop's present terms" {
+  with_two_shoppers(() => {
+    code = a_holds()
+    publish("ann", ["DISCOUNTS 2:50"])
+    expect brief(receive("b")) == "REPAIR ann total=23.47"
+    expect checked("b", code) == "ann {red_and_wool}"
+
+    releaser = each("ann", "anyone")
+    expect send(releaser, "RELEASE {code}") == "OK"
+    expect brief(receive("a")) == "ENDED {code} released; OFFER ann total=14.50"
+    expect brief(receive("b")) == "OFFER ann total=14.50"
+    expect reason(send(releaser, "RELEASE {code}")) == "nohold"
+  })
+}
+
+test "a holder gets nothing from that seller, even after a new WANT, but does from others" {
+  with_two_shoppers(() => {
+    code = a_holds()
+    expect reason(send("a", hold_red_and_wool)) == "stale"
+    sign_in("bo", "bo")
+    publish("bo", ["SHIPPING 900:1", "LIST wrangler 9 700 32 jeans"])
+    expect brief(send("a", "WANT 40 1 jeans")) == "OK; OFFER bo total=10.00"
+    publish("ann", ["LIST lee 2 700 32 jeans"])
+    expect send("a", "SYNC") == "OK"
+    expect brief(send("a", "RELEASE {code}\nSYNC"))
+      == "OK; ENDED {code} released; OFFER ann total=9.00; OK"
+  })
+}
+
+test "a holder who reads slowly still learns how their hold ended" {
+  with_two_shoppers(() => {
+    code = a_holds()
+
+    // The replies are more than the 64 KB that a connection holds.
+    _ = scenarios.write_bytes("a", "WANT\n".repeat(3_000), 0s)
+    publish("ann", ["UNLIST red", "LIST red 12 300 m shirt+flannel"])
+    wait(50s)
+    expect receive("a").lines().filter(line => reason(line) != "args")
+      == ["ENDED {code} broken", "OFFER ann {red_and_wool}"]
+  })
+}
+
+// Returns the line that holds an offer, given the notice of it.
+fn hold_line(notice: Str) -> Text {
+  words = notice.words().list()
+  items = words[6..].map(word => word.split(':').list()[1])
+  "HOLD {words[1]} {words[2].trim_prefix("total=")} cy@example.org {items.join(" ")}"
+}
+
+test "a shop has room for 20 holds" {
+  with_two_shoppers(() => {
+    for number in 0..21 { publish("ann", ["LIST hat-{number} 5.00 100 os hat"]) }
+    codes = List.filled_by(20, i => {
+      code_in(send("cy-{i}", hold_line(send("cy-{i}", "WANT 40 1 hat").lines()[1])))
+    })
+
+    line = hold_line(send("last", "WANT 40 1 hat").lines()[1])
+    expect reason(send("last", line)) == "busy"
+    expect Set.of(codes).size == 20
+
+    publish("ann", ["RELEASE {codes[0]}"])
+    _ = code_in(send("last", line))
   })
 }

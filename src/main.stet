@@ -10,6 +10,7 @@ import server/auth_throttle
 import server/config
 import server/listener
 import server/saved_state
+import ./following
 import ./garments
 import ./holding
 import ./market { database }
@@ -24,7 +25,12 @@ claim before seller.save(name, _) inside talk.handle_connection {
   any auth_throttle.verify_token_text(_, _, _) returned outcome { outcome == :valid(name) }
 }
 
-claim never uses saved_state.Database.change except [seller.save, holding.hold]
+claim never uses saved_state.Database.change except [
+  seller.save,
+  holding.hold,
+  holding.release,
+  holding.forget_endings,
+]
 
 // A notice is only written after a review, or to withdraw an offer, and no review goes untold.
 claim never uses replies.notice except [shopper.notify]
@@ -55,6 +61,7 @@ fn run_listener(address: net.Address, sellers: config.Tokens) {
     port => Console.line("listening on {address.line_with_port(port)}"),
     connection => talk.handle_connection(edit connection, sellers),
     talk.send_goodbye,
+    background: holding.keep_tidy,
   )
   if not has_listened { tasks.quit(1) }
 }
@@ -66,7 +73,8 @@ fn main() {
   options = cli.read<Options>("broker")
   sellers = read_sellers()
   data: Path = options.data?.path() else "data"
-  with saved_state.Store = database.open_in(data, saved_state.Options {}) {
+  with saved_state.Store = database.open_in(data, saved_state.Options {}),
+      following.Tickets = following.TicketList() {
     database.upkeep().run(() => run_listener(options.listen, sellers))
   }
 }

@@ -2,7 +2,7 @@
 import server/saved_state
 import server/store
 import ./garments { Grams, ItemId, Label, Listing }
-import ./holds { Code, Contact, Hold, max_holds_per_seller }
+import ./holds { Code, Contact, Ending, Hold, max_holds_per_seller }
 import ./offers { Offer }
 import ./rejection { Rejection }
 import ./terms { Bands, HoldSeconds, Terms, Tiers }
@@ -53,6 +53,9 @@ pub type Market {
   pub readonly sales: store.Table<ListingKey, Sale> = store.Table(),
   pub readonly shops: store.Table<Seller, Shop, store.InMemory, ShopIndexes> = store.Table(),
   pub readonly holds: store.Table<Code, Hold, store.InMemory, HoldIndexes> = store.Table(),
+
+  // How holds ended, until their connections have been told. No connection outlives a restart.
+  pub readonly endings: store.Table<Code, Ending, store.Unsaved> = store.Table(),
   pub readonly revision: Int = 0,
 }
 
@@ -212,7 +215,7 @@ pub fn Market.list(edit self, seller: Seller, item: ItemId, listing: Listing) {
 pub fn Market.unlist(edit self, seller: Seller, item: ItemId) -> Bool {
   if not @listings.has((seller, item)) { return false }
   for (code, hold) in @holds_of(seller) {
-    if hold.has(item) { @end_hold(code) }
+    if hold.has(item) { @end_hold(code, :broken) }
   }
 
   @listings.remove((seller, item))
@@ -232,7 +235,7 @@ pub fn Market.mark_sold(edit self, seller: Seller, items: [ItemId]) -> Size {
   }
 
   for (code, hold) in @holds_of(seller) {
-    if hold.ending_after_sale(items) is not none { @end_hold(code) }
+    if hold.ending_after_sale(items) is some(ending) { @end_hold(code, ending) }
   }
 
   listed_before = @listings.size()
@@ -281,8 +284,18 @@ pub fn Market.hold(
   ends_at
 }
 
-fn Market.end_hold(edit self, code: Code) {
+pub fn Market.release(edit self, seller: Seller, code: Code) {
+  if @holds.get(code)?.offer.seller != seller { fail Rejection.nohold }
+  @end_hold(code, :released)
+}
+
+fn Market.end_hold(edit self, code: Code, ending: Ending) {
   hold = @holds.get(code) else panic("only a hold that exists is ended")
   @holds.remove(code)
+  @endings.put(code, ending)
   @announce_listings(hold.offer.seller)
+}
+
+pub fn Market.forget_endings(edit self, codes: [Code]) {
+  for code in codes { @endings.remove(code) }
 }

@@ -2,7 +2,7 @@
 part proofs/replies
 
 import ./garments { ItemId, Listing }
-import ./holds { Hold, seconds_until }
+import ./holds { Code, Ending, Hold, seconds_until }
 import ./money { Money }
 import ./offers { Line, Offer }
 import ./rejection { Rejection }
@@ -42,6 +42,10 @@ pub fn notice(news: Notice) -> Text {
 // The reply to CHECK, which anyone with the code may send, so it leaves out the contact.
 pub fn check(hold: Hold, now: Moment) -> Text {
   "OK {seconds_until(hold.ends_at, now)} {describe(hold.offer)}\n"
+}
+
+pub fn endings(ended: [(Code, Ending)]) -> Text {
+  ended.map(((code, ending)) => "ENDED {code} {ending.name}\n").join("")
 }
 
 fn describe(offer: Offer) -> Text {

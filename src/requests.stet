@@ -8,7 +8,7 @@ import ./wishes { Wish, WishList }
 
 pub const max_line_size = 8_192
 
-pub type ShopperRequest = want(WishList) | sync | hold(HoldRequest) | check(Code)
+pub type ShopperRequest = want(WishList) | sync | hold(HoldRequest) | check(Code) | release(Code)
 
 // The seller, the total and the items say which offer the shopper means to accept.
 pub data HoldRequest { seller: Text, total: Price, contact: Contact, items: List<ItemId> }
@@ -22,6 +22,7 @@ pub type Change =
   | discounts(tiers: Tiers)
   | shipping(bands: Bands)
   | hold_time(seconds: HoldSeconds)
+  | release(code: Code)
 
 // Returns the token, if the line is a seller's sign-in.
 pub fn parse_sign_in(line: Str) -> Str? { line.strip_prefix("SELLER ") }
@@ -48,7 +49,8 @@ pub fn parse_shopper(line: Str) -> ShopperRequest {
       items: words[4..].map(item => parse_item(item)),
     })
     ["CHECK", code] => :check(code)
-    ["WANT" | "SYNC" | "HOLD" | "CHECK", ..] => fail Rejection.args
+    ["RELEASE", code] => :release(code)
+    ["WANT" | "SYNC" | "HOLD" | "CHECK" | "RELEASE", ..] => fail Rejection.args
     else => fail Rejection.unknown
   }
 }
@@ -87,7 +89,9 @@ pub fn parse_seller(line: Str) -> SellerRequest {
       :change(:shipping(Bands.of(bands) else fail Rejection.shipping))
     }
     ["HOLDTIME", seconds] => :change(:hold_time(parse_hold_time(seconds)))
-    ["STOCK" | "TERMS" | "LIST" | "UNLIST" | "SOLD" | "HOLDTIME", ..] => fail Rejection.args
+    ["RELEASE", code] => :change(:release(code))
+    ["STOCK" | "TERMS" | "LIST" | "UNLIST" | "SOLD" | "HOLDTIME" | "RELEASE", ..] =>
+      fail Rejection.args
     else => fail Rejection.unknown
   }
 }

@@ -30,6 +30,7 @@ test "a seller's bad request is told why" {
     ("DISCOUNTS 2:101", :discounts),
     ("DISCOUNTS 3:10 2:5", :discounts),
     ("DISCOUNTS 2:5 2:10", :discounts),
+    ("RELEASE a b", :args),
     ("HOLDTIME", :args),
     ("HOLDTIME 1 2", :args),
     ("HOLDTIME -1", :holdtime),
@@ -56,6 +57,7 @@ test "a shopper's bad request is told why" {
     ("WANT 30 1", :args),
     ("CHECK", :args),
     ("CHECK a b", :args),
+    ("RELEASE", :args),
     ("HOLD ann 5 cy", :args),
     ("HOLD ann free cy hat", :amount),
     ("HOLD ann 5 {"c".repeat(101)} hat", :contact),

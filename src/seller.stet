@@ -52,7 +52,7 @@ fn save(seller: Seller, change: Change) -> Text {
 
   database.change(rules.no_caller(), (market, tx) => {
     // A server that's short of room mustn't go on offering what has gone.
-    if change is :sold(_) | :unlist(_) { tx.allow_when_full() }
+    if change is :sold(_) | :unlist(_) | :release(_) { tx.allow_when_full() }
     apply(edit market, seller, change)
   }) catch error.Error(failure) {
     fail rejection.of_failed_save(failure)
@@ -82,6 +82,7 @@ fn apply(edit market: Market, seller: Seller, change: Change) -> Text {
     :discounts(tiers) => market.set_discounts(seller, tiers)
     :shipping(bands) => market.set_shipping(seller, bands)
     :hold_time(seconds) => market.set_hold_time(seller, seconds)
+    :release(code) => market.release(seller, code)
   }
 
   "OK\n"
@@ -100,6 +101,7 @@ spec fn is_done(change: Change, seller: Seller, before: Market, after: Market) -
     :discounts(tiers) => now == Terms { ..was, tiers }
     :shipping(bands) => now == Terms { ..was, bands }
     :hold_time(seconds) => now == Terms { ..was, hold_seconds: seconds }
+    :release(code) => after.holds.row(code) is none and now == was
   }
 }
 
@@ -113,6 +115,6 @@ spec fn names(change: Change, item: ItemId) -> Bool {
   match change {
     :list(named, _) | :unlist(named) => item == named
     :sold(items) => items.has(item)
-    :discounts(_) | :shipping(_) | :hold_time(_) => false
+    :discounts(_) | :shipping(_) | :hold_time(_) | :release(_) => false
   }
 }

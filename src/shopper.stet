@@ -8,6 +8,7 @@ import xxh
 import server/config
 import server/listener { Connection, EndReason }
 import server/saved_state { Database }
+import ./following { Ticket }
 import ./holding
 import ./holds
 import ./market { database, Market, Seller }
@@ -29,7 +30,8 @@ const sweep_interval = 1s
 
 type Shopper {
   subscription: Subscription,
-  seen_revision: Int = 0,  // Every change up to this one has been searched.
+  holds: Map<Seller, Ticket> = Map(),  // These sellers offer nothing until ENDED has been sent.
+  seen_revision: Int = 0,              // Every change up to this one has been searched.
   next_sweep: MonotonicTime,
 }
 
@@ -56,7 +58,9 @@ fn respond(edit connection: Connection, edit shopper: Shopper?, sellers: config.
   match requests.parse_shopper(line) {
     :want(wanted) => {
       if shopper is some(earlier) { earlier.withdraw_all(edit connection) }
-      shopper = Shopper { subscription: Subscription(wanted), next_sweep: Clock.monotonic() }
+      var renewed = Shopper { subscription: Subscription(wanted), next_sweep: Clock.monotonic() }
+      if edit shopper is some(earlier) { swap(edit renewed.holds, edit earlier.holds) }
+      shopper = renewed
 
       // A shopper may only listen. TCP keepalive drops a dead one.
       connection.idle_timeout = forever
@@ -70,6 +74,7 @@ fn respond(edit connection: Connection, edit shopper: Shopper?, sellers: config.
       hold = database.state().holds.get(code) else fail Rejection.nohold
       return connection.send(replies.check(hold, Clock.now()))
     }
+    :release(code) => holding.release(code)
   }
 
   connection.send("OK\n")
@@ -79,8 +84,10 @@ fn respond(edit connection: Connection, edit shopper: Shopper?, sellers: config.
 fn Shopper.hold(edit self, asked: HoldRequest) -> Text {
   offer = @subscription.offer_with(asked.seller, asked.total, asked.items) else fail Rejection.stale
   code = holding.new_code()
+  ticket = following.follow(code)
   ends_at = holding.hold(code, offer, @subscription.wanted, asked.contact)
   @subscription.accept(asked.seller)
+  @holds[asked.seller] = ticket
   "OK {code} {holds.seconds_until(ends_at, Clock.now())}\n"
 }
 
@@ -128,6 +135,9 @@ fn Shopper.catch_up(edit self, edit connection: Connection, sellers: config.Toke
   connection.flush()
   connection.mark_idle()
   changed = @take_changes()
+
+  // This comes second, or a hold could end in between, and its shop be skipped but count as seen.
+  @report_endings(edit connection)
   @next_sweep = Clock.monotonic() + sweep_interval
   for done, seller in changed {
     invariant every name in changed[..done] {
@@ -159,9 +169,17 @@ fn Shopper.take_changes(edit self) -> List<Seller> {
   changed
 }
 
+fn Shopper.report_endings(edit self, edit connection: Connection) {
+  ended = following.take_endings(edit @holds, database.state())
+  if ended.is_empty() { return }
+  connection.send(replies.endings(ended))
+  connection.flush()
+  connection.mark_idle()
+}
+
 fn Shopper.search_shop(edit self, edit connection: Connection, seller: Seller) {
   // What's reviewed is the search's answer for this shop.
-  claim if succeeds {
+  claim if succeeds and not (old @holds).has(seller) {
     any search_input(_, name, wanted) returned input {
       name == seller
         and wanted == old @subscription.wanted
@@ -171,6 +189,7 @@ fn Shopper.search_shop(edit self, edit connection: Connection, seller: Seller) {
     }
   }
 
+  if @holds.has(seller) { return }
   (items, shop_terms) = search_input(database.state(), seller, @subscription.wanted)
   queue = search_queue(connection, seller, items)
   proposal = runtime.with_source(queue, () => @propose(edit connection, items, shop_terms))
@@ -220,7 +239,7 @@ fn Shopper.propose(
 }
 
 // A search can take seconds, and a sale mustn't wait for it. So this withdraws each offer that
-// breaks meanwhile. If the connection has to end, it returns why.
+// breaks meanwhile, and reports each hold that ends. If the connection has to end, it returns why.
 fn Shopper.sweep_until_canceled(edit self, edit connection: Connection) -> EndReason? {
   while tasks.sleep(@next_sweep - Clock.monotonic()) is :woke {
     if listener.is_draining() { return :draining }
@@ -238,6 +257,7 @@ fn Shopper.sweep(edit self, edit connection: Connection) {
     every name, _ in old @subscription.offered { Shopper.review(seller: name) returned _ }
   }
 
+  @report_endings(edit connection)
   for seller in @subscription.offered.keys() { @review(edit connection, seller, none) }
 }
 

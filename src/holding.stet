@@ -6,11 +6,12 @@ import tasks
 import server/rules
 import ./following
 import ./holds { Code, Contact }
-import ./market { database }
+import ./market { database, Seller }
 import ./offers { Offer }
 import ./rejection { Rejection }
 import ./wishes { WishList }
 
+// A hold has to end within a second of its time, and that includes saving it and telling shoppers.
 const tidy_interval = 250ms
 
 pub fn new_code() -> Code { codec.hex(Random.bytes(16)) }
@@ -18,6 +19,7 @@ pub fn new_code() -> Code { codec.hex(Random.bytes(16)) }
 // Returns when the hold ends, once it's safely on disk.
 pub fn hold(code: Code, offer: Offer, wanted: WishList, contact: Contact) -> Moment {
   database.change(rules.no_caller(), (market, tx) => {
+    market.expire_holds(offer.seller, tx.now)
     market.hold(code, offer, wanted, contact, tx.now)
   }) catch error.Error(failure) {
     fail rejection.of_failed_save(failure)
@@ -29,17 +31,33 @@ pub fn release(code: Code) {
   hold = database.state().holds.get(code) else fail Rejection.nohold
   database.change(rules.no_caller(), (market, tx) => {
     tx.allow_when_full()
+    market.expire_holds(hold.offer.seller, tx.now)
     market.release(hold.offer.seller, code)
   }) catch error.Error(failure) {
     fail rejection.of_failed_save(failure)
   }
 }
 
-// Runs beside the listener. Whatever can't be saved is tried again the next time.
+// Runs beside the listener. What can't be saved is tried again the next time. The store logs why,
+// so the failures are dropped here, or they'd fill the log for as long as the disk fails.
 pub fn keep_tidy() {
   while tasks.sleep(tidy_interval) is :woke {
+    expire()
     forget_endings() catch _ {}
   }
+}
+
+// Each shop has a change of its own, so that it's small enough for a broker that's short of room.
+pub fn expire() {
+  sellers = database.state().sellers_with_overdue_holds(Clock.now())
+  _ = tasks.map(sellers, max_tasks: 64, seller => expire_in_shop(seller) catch _ {})
+}
+
+fn expire_in_shop(seller: Seller) {
+  database.change(rules.no_caller(), (market, tx) => {
+    tx.allow_when_full()
+    market.expire_holds(seller, tx.now)
+  })
 }
 
 fn forget_endings() {
@@ -48,7 +66,5 @@ fn forget_endings() {
   database.change(rules.no_caller(), (market, tx) => {
     tx.allow_when_full()
     market.forget_endings(codes)
-  }) catch error.Error(failure) {
-    fail rejection.of_failed_save(failure)
-  }
+  })
 }

@@ -1,7 +1,7 @@
 // The cases of a hold's life, as shoppers and a seller see them.
 import tasks
 import server/scenarios {
-  checkpoint, close, kill, power_loss, send_sigterm, set_disk_fault, start, wait,
+  checkpoint, close, kill, move_clock, power_loss, send_sigterm, set_disk_fault, start, wait,
 }
 import ./scenes { brief, publish, reason, receive, send, sign_in, with_broker }
 
@@ -223,5 +223,64 @@ test "a shop has room for 20 holds" {
 
     publish("ann", ["RELEASE {codes[0]}"])
     _ = code_in(send("last", line))
+  })
+}
+
+test "a hold expires within a second of its time, though nobody sends anything" {
+  with_two_shoppers(() => {
+    publish("ann", ["HOLDTIME 2"])
+    wait(each(0ms, 80ms, 160ms))
+    sent_at = Clock.monotonic()
+    code = a_holds(2)
+    ended = scenarios.write_bytes("a", "", 5s).bytes().utf8_lossy()
+    expect 2s <= Clock.monotonic() - sent_at <= 3s
+    expect ended == "ENDED {code} expired\nOFFER ann {red_and_wool}\n"
+    expect receive("b") == "OFFER ann {red_and_wool}"
+  })
+}
+
+test "a hold's time runs while the broker is down" {
+  with_two_shoppers(() => {
+    publish("ann", ["HOLDTIME 2"])
+    code = a_holds(2)
+    kill()
+    wait(3s)
+    start([])
+    expect send("new", want) == "OK\nOFFER ann {red_and_wool}"
+    expect checked("new", code) == "nohold"
+  })
+}
+
+test "a hold whose time has run out can't be checked, sold or released, or block a listing" {
+  with_two_shoppers(() => {
+    code = a_holds()
+    (connection, line, expected) = each(
+      ("anyone", "CHECK {code}", "ERR nohold"),
+      ("anyone", "RELEASE {code}", "ERR nohold"),
+      ("ann", "RELEASE {code}", "ERR nohold"),
+      ("ann", "SOLD red wool", "OK 2"),
+      ("ann", "LIST red 13 300 m shirt+flannel", "OK"),
+    )
+    move_clock(600s)  // The line then comes before the broker has looked for overdue holds.
+    expect send(connection, line).starts_with(expected)
+    expect receive("a").starts_with("ENDED {code} expired\n")
+
+    move_clock(-600s)
+    expect checked("anyone", code) == "nohold"
+  })
+}
+
+test "an expiry that can't be saved is tried again" {
+  with_two_shoppers(() => {
+    publish("ann", ["HOLDTIME 2"])
+    code = a_holds(2)
+    set_disk_fault(each(:full, :error))
+    wait(10s)
+    expect checked("anyone", code) == "nohold"
+    expect receive("a") == ""
+
+    set_disk_fault(:ok)
+    wait(1m)
+    expect receive("a") == "ENDED {code} expired\nOFFER ann {red_and_wool}"
   })
 }

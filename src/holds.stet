@@ -17,6 +17,8 @@ pub type Ending = sold | broken | released | expired
 
 pub fn Hold.has(self, item: ItemId) -> Bool { @offer.lines.any(line => line.item == item) }
 
+pub fn Hold.is_overdue(self, now: Moment) -> Bool { @ends_at <= now }
+
 // Returns how the hold ends if one SOLD names these items, or none if it goes on.
 pub fn Hold.ending_after_sale(self, items: [ItemId]) -> Ending? {
   if not @offer.lines.any(line => items.has(line.item)) { return none }

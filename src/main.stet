@@ -29,6 +29,7 @@ claim never uses saved_state.Database.change except [
   seller.save,
   holding.hold,
   holding.release,
+  holding.expire_in_shop,
   holding.forget_endings,
 ]
 
@@ -54,6 +55,7 @@ fn read_sellers() -> config.Tokens {
 }
 
 fn run_listener(address: net.Address, sellers: config.Tokens) {
+  holding.expire()  // Time ran on while the broker was down.
   has_listened = listener.serve(
     address.host,
     address.port,

@@ -38,11 +38,16 @@ pub ListingIndexes is store.Indexes<ListingKey, Listing> {
   }
 }
 
-pub data HoldIndexes { seller: store.Index<Seller>, item: store.Index<ListingKey> }
+pub data HoldIndexes {
+  seller: store.Index<Seller>,
+  item: store.Index<ListingKey>,
+  end: store.Index<Moment>,
+}
 
 pub HoldIndexes is store.Indexes<Code, Hold> {
   fn add_keys(edit self, _code: Code, hold: Hold) {
     @seller.add(hold.offer.seller)
+    @end.add(hold.ends_at)
     for line in hold.offer.lines { @item.add_unique((hold.offer.seller, line.item)) }
   }
 }
@@ -264,6 +269,17 @@ pub fn Market.holds_of(self, seller: Seller) -> List<(Code, Hold)> {
   @holds.all_with_key(it => it.seller, seller).to_list()
 }
 
+// Returns the hold, unless it has ended or its time has run out.
+pub fn Market.running_hold(self, code: Code, now: Moment) -> Hold? {
+  hold = try @holds.get(code)
+  if hold.is_overdue(now) { none } else { hold }
+}
+
+pub fn Market.sellers_with_overdue_holds(self, now: Moment) -> List<Seller> {
+  overdue = @holds.all_by(it => it.end).through(now)
+  Set.of(overdue.map(row => row.read(hold => copy hold.offer.seller))).keys()
+}
+
 // Holds an offer that was made for this wish list, and returns when the hold ends.
 pub fn Market.hold(
   edit self,
@@ -287,6 +303,13 @@ pub fn Market.hold(
 pub fn Market.release(edit self, seller: Seller, code: Code) {
   if @holds.get(code)?.offer.seller != seller { fail Rejection.nohold }
   @end_hold(code, :released)
+}
+
+// Each change to a shop begins with this, so that it never acts on a hold whose time has run out.
+pub fn Market.expire_holds(edit self, seller: Seller, now: Moment) {
+  for (code, hold) in @holds_of(seller) {
+    if hold.is_overdue(now) { @end_hold(code, :expired) }
+  }
 }
 
 fn Market.end_hold(edit self, code: Code, ending: Ending) {

@@ -53,6 +53,7 @@ fn save(seller: Seller, change: Change) -> Text {
   database.change(rules.no_caller(), (market, tx) => {
     // A server that's short of room mustn't go on offering what has gone.
     if change is :sold(_) | :unlist(_) | :release(_) { tx.allow_when_full() }
+    market.expire_holds(seller, tx.now)
     apply(edit market, seller, change)
   }) catch error.Error(failure) {
     fail rejection.of_failed_save(failure)

@@ -71,8 +71,9 @@ fn respond(edit connection: Connection, edit shopper: Shopper?, sellers: config.
       return connection.send(subscribed.hold(asked))
     }
     :check(code) => {
-      hold = database.state().holds.get(code) else fail Rejection.nohold
-      return connection.send(replies.check(hold, Clock.now()))
+      now = Clock.now()
+      hold = database.state().running_hold(code, now) else fail Rejection.nohold
+      return connection.send(replies.check(hold, now))
     }
     :release(code) => holding.release(code)
   }

@@ -68,8 +68,14 @@ rejected token. When the broker ends one for a reason of its own, it says `BYE r
 | `DISCOUNTS count:percent…` | Replaces the discounts. The highest count that a bundle reaches applies. |
 | `SHIPPING grams:price…` | Replaces the shipping prices. The lightest band that a parcel fits in applies, and nothing ships beyond the last. |
 | `HOLDTIME seconds` | Sets how long a new hold lasts, from 0 to 86400. It starts at 0, which allows none. |
+| `HOLDS` | Shows the shop's holds, oldest first, as `OK n` and n HELD lines. From then on, the connection is sent the lines below between replies, and isn't closed for silence. |
 | `RELEASE code` | Ends one of the shop's holds. |
 | `STOCK`, `TERMS` | Shows the listings, or the discounts, shipping and any hold time, as `OK n` and n lines. |
+
+| After HOLDS, a seller is sent | |
+|-|-|
+| `HELD code seconds contact bill item…` | There's a new hold. One that ends before it can be shown is skipped. |
+| `ENDED code reason` | A hold that this connection was shown has ended. |
 
 An amount is at most 1,000,000.00, and a parcel at most 20,000 g. A garment or a wish has up to 10
 tags, and a wish up to 10 sizes. Ids, tags and sizes are made of `a-z 0-9 - _ . /`. Capitals in tags

@@ -63,6 +63,7 @@ test "of two shoppers who hold the same bundle at once, exactly one gets it" {
     lines = replies.flat_map(reply => reply.lines())
     expect lines.count(line => line.starts_with("OK ")) == 1
     expect lines.count(line => reason(line) == "stale") == 1
+    expect send("ann", "HOLDS").starts_with("OK 1\nHELD ")
   })
 }
 
@@ -219,9 +220,9 @@ test "a shop has room for 20 holds" {
 
     line = hold_line(send("last", "WANT 40 1 hat").lines()[1])
     expect reason(send("last", line)) == "busy"
-    expect Set.of(codes).size == 20
+    expect send("ann", "HOLDS").lines()[1..].map(held => copy held.words().list()[1]) == codes
 
-    publish("ann", ["RELEASE {codes[0]}"])
+    expect send("ann", "RELEASE {codes[0]}") == "OK\nENDED {codes[0]} released"
     _ = code_in(send("last", line))
   })
 }
@@ -258,6 +259,7 @@ test "a hold whose time has run out can't be checked, sold or released, or block
       ("anyone", "CHECK {code}", "ERR nohold"),
       ("anyone", "RELEASE {code}", "ERR nohold"),
       ("ann", "RELEASE {code}", "ERR nohold"),
+      ("ann", "HOLDS", "OK 0"),
       ("ann", "SOLD red wool", "OK 2"),
       ("ann", "LIST red 13 300 m shirt+flannel", "OK"),
     )
@@ -282,5 +284,74 @@ test "an expiry that can't be saved is tried again" {
     set_disk_fault(:ok)
     wait(1m)
     expect receive("a") == "ENDED {code} expired\nOFFER ann {red_and_wool}"
+  })
+}
+
+test "a seller who has sent HOLDS is told of each hold, and of its end after her reply" {
+  with_two_shoppers(() => {
+    sign_in("till", "ann")
+    sign_in("bo", "bo")
+    for seller in ["ann", "bo"] { expect send(seller, "HOLDS") == "OK 0" }
+
+    code = a_holds()
+    expect receive("ann") == "HELD {code} 600 a@example.org {red_and_wool}"
+    expect send("a", "SYNC") == "OK"
+    expect send("ann", "SOLD wool red") == "OK 2\nENDED {code} sold"
+    expect receive("a") == "ENDED {code} sold\nOFFER ann {blue_and_levis}"
+    for other in ["till", "bo"] { expect receive(other) == "" }
+  })
+}
+
+test "a hold that HOLDS lists twice ends once, and a seller who listens may be silent for a day" {
+  with_two_shoppers(() => {
+    code = a_holds()
+    wait(10s)
+    for _ in 0..2 {
+      expect send("ann", "HOLDS") == "OK 1\nHELD {code} 590 a@example.org {red_and_wool}"
+    }
+
+    wait(24h)
+    expect send("ann", "HOLDS") == "ENDED {code} expired\nOK 0"
+    send_sigterm()
+    expect receive("ann") == "BYE stopping"
+  })
+}
+
+test "a seller who stops reading delays nobody, and later hears the end of all that she was shown" {
+  with_two_shoppers(() => {
+    tags = List.filled(9, "x".repeat(32)).join("+")
+    for number in 0..6 { publish("ann", ["LIST hat-{number} 1 9 os hat+{tags}"]) }
+    expect send("ann", "HOLDS") == "OK 0"
+
+    // These HELD lines are far more than the 64 KB that a connection holds.
+    line = hold_line(send("cy", "WANT 40 6{" hat".repeat(6)}").lines()[1])
+    for _ in 0..60 {
+      code = code_in(send("cy", line))
+      expect send("cy", "RELEASE {code}").starts_with("OK\nENDED {code} released\nOFFER ann ")
+    }
+
+    backlog =
+      receive("ann").lines().map(told => told.words().list().first_items(3).map(word => copy word))
+    expect 20 < backlog.size < 120
+    for pair in backlog.chunks(2) {
+      expect pair[0][0] == "HELD" and pair[1] == ["ENDED", pair[0][1], "released"]
+    }
+  })
+}
+
+test "a contact only reaches its seller, and neither it nor the code is logged" {
+  with_two_shoppers(() => {
+    since = checkpoint()
+    code = a_holds()
+    sign_in("bo", "bo")
+    expect send("bo", "HOLDS") == "OK 0"
+    for line in ["CHECK {code}", "HOLDS"] { expect not send("b", line).contains("a@example.org") }
+    expect reason(send("a", "HOLD ann free a@example.org red")) == "amount"
+    kill()
+    start([])
+    wait(1h)
+    for secret in ["a@example.org", code] {
+      expect since.places_reached(secret).is_empty() and not since.output().contains(secret)
+    }
   })
 }

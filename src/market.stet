@@ -265,7 +265,7 @@ pub fn Market.mark_sold(edit self, seller: Seller, items: [ItemId]) -> Size {
 
 pub fn Market.is_held(self, key: ListingKey) -> Bool { @holds.count_by(it => it.item, key) > 0 }
 
-pub fn Market.holds_of(self, seller: Seller) -> List<(Code, Hold)> {
+fn Market.holds_of(self, seller: Seller) -> List<(Code, Hold)> {
   @holds.all_with_key(it => it.seller, seller).to_list()
 }
 
@@ -273,6 +273,13 @@ pub fn Market.holds_of(self, seller: Seller) -> List<(Code, Hold)> {
 pub fn Market.running_hold(self, code: Code, now: Moment) -> Hold? {
   hold = try @holds.get(code)
   if hold.is_overdue(now) { none } else { hold }
+}
+
+// Returns a shop's holds whose time hasn't run out, from the oldest to the newest.
+pub fn Market.running_holds(self, seller: Seller, now: Moment) -> List<(Code, Hold)> {
+  @holds_of(seller)
+    .filter(((_, hold)) => not hold.is_overdue(now))
+    .sorted_by(((_, hold)) => hold.revision)
 }
 
 pub fn Market.sellers_with_overdue_holds(self, now: Moment) -> List<Seller> {

@@ -33,34 +33,51 @@ pub fn notice(news: Notice) -> Text {
   claim result == line_of(news)
 
   match news {
-    :offer(offer) => "OFFER {describe(offer)}\n"
-    :repair(offer) => "REPAIR {describe(offer)}\n"
+    :offer(offer) => "OFFER {describe(offer.seller, offer)}\n"
+    :repair(offer) => "REPAIR {describe(offer.seller, offer)}\n"
     :withdraw(seller) => "WITHDRAW {seller}\n"
   }
 }
 
 // The reply to CHECK, which anyone with the code may send, so it leaves out the contact.
 pub fn check(hold: Hold, now: Moment) -> Text {
-  "OK {seconds_until(hold.ends_at, now)} {describe(hold.offer)}\n"
+  "OK {seconds_until(hold.ends_at, now)} {describe(hold.offer.seller, hold.offer)}\n"
+}
+
+// These lines have the contacts, so they're only for the holds' seller.
+pub fn held(running: [(Code, Hold)], now: Moment) -> Text {
+  var lines = ""
+  for (code, hold) in running {
+    seconds = seconds_until(hold.ends_at, now)
+    lines.add("HELD {code} {seconds} {describe(hold.contact, hold.offer)}\n")
+  }
+
+  lines
 }
 
 pub fn endings(ended: [(Code, Ending)]) -> Text {
   ended.map(((code, ending)) => "ENDED {code} {ending.name}\n").join("")
 }
 
-fn describe(offer: Offer) -> Text {
-  claim result == offer_words(offer).join(" ")
+// `party` is who the reader would be dealing with.
+fn describe(party: Str, offer: Offer) -> Text {
+  claim result == offer_words(party.bytes, offer).join(" ")
 
   bill = offer.bill
-  var text = "{offer.seller} total={bill.total} subtotal={bill.subtotal}"
+  var text = "{party} total={bill.total} subtotal={bill.subtotal}"
   text.add(" discount={bill.discount} shipping={bill.shipping}")
-  prove text == bill_words(offer).join(" ") by { unfold bill_words(offer).join(" ") 6 }
+  prove text == bill_words(party.bytes, offer).join(" ") by {
+    unfold bill_words(party.bytes, offer).join(" ") 6
+  }
+
   for done, line in offer.lines {
     invariant text
-      == (bill_words(offer) + offer.lines[..done].map(each => item_word(each))).join(" ")
+      == (bill_words(party.bytes, offer) + offer.lines[..done].map(each => item_word(each))).join(
+        " "
+      )
 
-    spec earlier = bill_words(offer) + offer.lines[..done].map(each => item_word(each))
-    prove bill_words(offer) + offer.lines[..done + 1].map(each => item_word(each))
+    spec earlier = bill_words(party.bytes, offer) + offer.lines[..done].map(each => item_word(each))
+    prove bill_words(party.bytes, offer) + offer.lines[..done + 1].map(each => item_word(each))
       == earlier + [item_word(line)]
     prove (earlier + [item_word(line)]).join(" ") == earlier.join(" ") + " " + item_word(line)
     text.add(" {describe_item(line)}")
@@ -83,19 +100,19 @@ pub spec fn line_of(news: Notice) -> [u8] { words_of(news).join(" ") + "\n" }
 
 spec fn words_of(news: Notice) -> [[u8]] {
   match news {
-    :offer(offer) => ["OFFER".bytes] + offer_words(offer)
-    :repair(offer) => ["REPAIR".bytes] + offer_words(offer)
+    :offer(offer) => ["OFFER".bytes] + offer_words(offer.seller.bytes, offer)
+    :repair(offer) => ["REPAIR".bytes] + offer_words(offer.seller.bytes, offer)
     :withdraw(seller) => ["WITHDRAW".bytes, seller.bytes]
   }
 }
 
-spec fn offer_words(offer: Offer) -> [[u8]] {
-  bill_words(offer) + offer.lines.map(line => item_word(line))
+spec fn offer_words(party: [u8], offer: Offer) -> [[u8]] {
+  bill_words(party, offer) + offer.lines.map(line => item_word(line))
 }
 
-spec fn bill_words(offer: Offer) -> [[u8]] {
+spec fn bill_words(party: [u8], offer: Offer) -> [[u8]] {
   [
-    offer.seller.bytes,
+    party,
     "total=".bytes + amount(offer.bill.total),
     "subtotal=".bytes + amount(offer.bill.subtotal),
     "discount=".bytes + amount(offer.bill.discount),

@@ -13,7 +13,7 @@ pub type ShopperRequest = want(WishList) | sync | hold(HoldRequest) | check(Code
 // The seller, the total and the items say which offer the shopper means to accept.
 pub data HoldRequest { seller: Text, total: Price, contact: Contact, items: List<ItemId> }
 
-pub type SellerRequest = stock | terms | change(Change)
+pub type SellerRequest = stock | terms | holds | change(Change)
 
 pub type Change =
   | list(item: ItemId, listing: Listing)
@@ -68,6 +68,7 @@ pub fn parse_seller(line: Str) -> SellerRequest {
   match words[..] {
     ["STOCK"] => :stock
     ["TERMS"] => :terms
+    ["HOLDS"] => :holds
     ["LIST", item, price, grams, size, tags] => {
       listing = Listing {
         price: parse_price(price),
@@ -90,7 +91,7 @@ pub fn parse_seller(line: Str) -> SellerRequest {
     }
     ["HOLDTIME", seconds] => :change(:hold_time(parse_hold_time(seconds)))
     ["RELEASE", code] => :change(:release(code))
-    ["STOCK" | "TERMS" | "LIST" | "UNLIST" | "SOLD" | "HOLDTIME" | "RELEASE", ..] =>
+    ["STOCK" | "TERMS" | "HOLDS" | "LIST" | "UNLIST" | "SOLD" | "HOLDTIME" | "RELEASE", ..] =>
       fail Rejection.args
     else => fail Rejection.unknown
   }

@@ -9,6 +9,7 @@ test "a seller's bad request is told why" {
     ("list a 5 90 m hat", :unknown),
     ("LIST a 5 90 m", :args),
     ("STOCK all", :args),
+    ("HOLDS all", :args),
     ("UNLIST a b", :args),
     ("SOLD", :args),
     ("SOLD a B", :item),

@@ -4,6 +4,7 @@ import server/listener
 import server/rules
 import server/saved_state
 import ./garments { ItemId }
+import ./hold_feed { Feed }
 import ./market { database, ListingKey, Market, Seller }
 import ./rejection { Rejection }
 import ./replies
@@ -12,10 +13,16 @@ import ./terms { Terms }
 
 pub fn serve(edit connection: listener.Connection, seller: Seller) {
   connection.send("OK {seller}\n")
+  var feed: Feed? = none
   loop {
     connection.mark_idle()  // A shutdown doesn't wait for a connection that is between requests.
-    line = connection.read_line(requests.max_line_size).utf8_lossy()
-    reply = respond(seller, line) catch reason {
+    line = if edit feed is some(started) {
+      started.follow_shop(edit connection).utf8_lossy()
+    } else {
+      connection.read_line(requests.max_line_size).utf8_lossy()
+    }
+
+    reply = respond(seller, edit feed, line) catch reason {
       // The client may be speaking another protocol, so its later lines mustn't run as commands.
       if reason is :unknown { return connection.send(replies.rejection(reason)) }
       replies.rejection(reason)
@@ -25,7 +32,7 @@ pub fn serve(edit connection: listener.Connection, seller: Seller) {
   }
 }
 
-fn respond(seller: Seller, line: Str) -> Text {
+fn respond(seller: Seller, edit feed: Feed?, line: Str) -> Text {
   // The change that's saved is the one that the line asks for.
   claim before save(name, saved) {
     name == seller and requests.parse_seller(line) returns :change(asked) and saved == asked
@@ -36,6 +43,12 @@ fn respond(seller: Seller, line: Str) -> Text {
   match requests.parse_seller(line) {
     :stock => replies.stock(database.state().stock(seller))
     :terms => replies.shop_terms(database.state().shop(seller).terms)
+    :holds => {
+      var started = feed.take() else Feed(seller)
+      reply = started.list(database.state(), Clock.now())
+      feed = started
+      reply
+    }
     :change(change) => save(seller, change)
   }
 }

@@ -33,7 +33,7 @@ proof fn fields_lack(line: Line, separator: u8) {
 
 proof fn offer_words_lack(offer: Offer, separator: u8) {
   require separator is '\n' | ' ', garments.is_word(offer.seller, 32)
-  claim every word in offer_words(offer) { not word.has(separator) }
+  claim every word in offer_words(offer.seller.bytes, offer) { not word.has(separator) }
 
   prove every line in offer.lines { not item_word(line).has(separator) } by {
     fields_lack(line, separator)

@@ -1,0 +1,57 @@
+// Tells a seller who has sent HOLDS of each hold that begins or ends. It reads the shop's latest
+// state, so nothing queues up for a seller who falls behind, and nobody waits for them.
+import server/listener { Connection, EndReason }
+import ./following { Ticket }
+import ./holds { Code }
+import ./market { database, Market, Seller }
+import ./replies
+import ./requests
+
+pub type Feed {
+  seller: Seller,
+  shown: Map<Code, Ticket> = Map(),  // Each of these is owed an ENDED line.
+  seen_revision: Int = 0,
+}
+
+pub fn Feed.new(seller: Seller) -> Feed { Feed { seller } }
+
+// Returns the reply to HOLDS.
+pub fn Feed.list(edit self, market: Market, now: Moment) -> Text {
+  running = market.running_holds(@seller, now)
+  for (code, _) in running {
+    if not @shown.has(code) { @shown[code] = following.follow(code) }
+  }
+
+  "OK {running.size}\n{replies.held(running, now)}"
+}
+
+// Keeps the seller up to date until they send a line, and returns that.
+pub fn Feed.follow_shop(edit self, edit connection: Connection) -> List<u8> {
+  connection.idle_timeout = forever  // A seller may only listen. TCP keepalive drops a dead one.
+  loop {
+    lines = @take_news(database.state(), Clock.now())
+    connection.send(lines)
+    seen = @seen_revision
+    seller = @seller
+    news = database.watch(market => market.shop(seller).revision > seen) catch failure {
+      Log.line("can't watch the market: {failure}")
+      fail EndReason.aborted
+    }
+
+    connection.mark_idle()
+    return connection.read_line_or(requests.max_line_size, news.key, () => news.is_due())
+      else continue
+  }
+}
+
+// The endings come first, so that a garment never seems to be in two holds.
+fn Feed.take_news(edit self, market: Market, now: Moment) -> Text {
+  revision = market.shop(@seller).revision
+  if revision == @seen_revision { return "" }
+  @seen_revision = revision
+
+  ended = following.take_endings(edit @shown, market)
+  begun = market.running_holds(@seller, now).filter(((code, _)) => not @shown.has(code))
+  for (code, _) in begun { @shown[code] = following.follow(code) }
+  replies.endings(ended) + replies.held(begun, now)
+}

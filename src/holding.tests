@@ -355,3 +355,42 @@ test "a contact only reaches its seller, and neither it nor the code is logged" 
     }
   })
 }
+
+test "a hold that races with a change is either stale, or made just as it was offered" {
+  with_two_shoppers(() => {
+    (change, outcome) = each(
+      ("SOLD red", "nohold"),
+      ("LIST red 30 300 m shirt+flannel", "ann {red_and_wool}"),
+      ("DISCOUNTS", "ann {red_and_wool}"),
+    )
+    (held, changed) = simulate(only: [], () => {
+      tasks.all(() => send("a", hold_red_and_wool), () => send("ann", change))
+    })
+
+    if held.starts_with("OK ") {
+      expect checked("anyone", code_in(held)) == outcome
+      expect (reason(changed) == "held") == change.starts_with("LIST")
+    } else {
+      expect held.lines().any(line => reason(line) == "stale") and changed.starts_with("OK")
+      expect send("ann", "HOLDS") == "OK 0"
+    }
+  })
+}
+
+test "whatever fails, a confirmed hold is kept, and its garments are offered only if it isn't made" {
+  with_two_shoppers(() => {
+    reply = simulate(() => send("a", hold_red_and_wool))
+    wait(1m)  // A hold that got no reply may still be on its way to the disk.
+
+    sign_in("after", "ann")
+    listed = send("after", "HOLDS")
+    if listed == "OK 0" {
+      expect not reply.starts_with("OK ")
+      expect send("new", want) == "OK\nOFFER ann {red_and_wool}"
+    } else {
+      expect reason(reply) != "unsaved" and listed.ends_with(" a@example.org {red_and_wool}")
+      if reply.starts_with("OK ") { expect listed.contains(reply.words().list()[1]) }
+      expect send("new", want) == "OK\nOFFER ann {blue_and_levis}"
+    }
+  })
+}

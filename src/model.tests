@@ -7,6 +7,7 @@ pub data Shop {
   garments: List<Garment> = [],
   percent_by_count: List<(Int, Int)> = [],
   cents_by_grams: List<(Int, Int)> = [],
+  held_ids: List<Text> = [],
 }
 
 pub data Wish { tags: List<Text>, sizes: List<Text> }
@@ -37,6 +38,7 @@ pub fn best(shop: Shop, shopper: Shopper) -> (Int, Int)? {
   for wish in shopper.wishes {
     for bundle in copy bundles {
       for garment in shop.garments {
+        if shop.held_ids.has(garment.id) { continue }
         if suits(garment, wish) and not bundle.has(garment) { bundles.push(bundle + [garment]) }
       }
     }
@@ -47,4 +49,12 @@ pub fn best(shop: Shop, shopper: Shopper) -> (Int, Int)? {
     .filter_map(bundle => total(shop, bundle).map(cents => (cents, bundle.size)))
     .filter(found => found.0 <= shopper.budget_cents)
     .min_by(found => (found.0, -found.1))
+}
+
+// Returns the reason that a seller's line ends a hold of these ids for, if it does.
+pub fn ending(ids: [Text], line: Str) -> Text? {
+  words = line.words().list()
+  named = ids.count(id => words[1..].has(id))
+  if words[0] == "SOLD" and named == ids.size { return "sold" }
+  if words[0] is "SOLD" | "UNLIST" and named > 0 { "broken" } else { none }
 }

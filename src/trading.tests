@@ -2,9 +2,9 @@
 // with the model, by reading the lines as a client would.
 import random
 import tasks
-import server/scenarios { power_loss, start, write_bytes }
+import server/scenarios { move_clock, power_loss, start, write_bytes }
 import ./model { Garment, Shop, Shopper, Wish }
-import ./scenes { publish, receive, send, sign_in, with_broker }
+import ./scenes { publish, reason, receive, send, sign_in, with_broker }
 
 with scenarios
 
@@ -79,6 +79,7 @@ fn Client.expect_best_offer(self, seller: Str, shop: Shop) {
     wish = (parts[0].to_int() else panic("no wish in {word}")) - 1
     garment = shop.garments.first_where(each => each.id == parts[1]) else panic("{word} has gone")
     expect parts[2] == amount(garment.cents) and model.suits(garment, @wants.wishes[wish])
+    expect not shop.held_ids.has(garment.id)
     expect filled.add(wish) and not bundle.has(garment)
     bundle.push(garment)
   }
@@ -175,4 +176,124 @@ test "a shopper who stops reading holds up nobody, and later skips to the latest
     sleeper.read_notices(receive("sleeper"))  // The broker rests before it catches up.
     expect sleeper.offered.is_empty()
   })
+}
+
+// ## Holds
+
+// A hold as its shopper knows it, with the words of the offer that they accepted.
+data Accepted { shopper: Text, code: Text, offer: List<Text>, round: Int }
+
+fn ids_in(offer: [Text]) -> List<Text> { offer[6..].map(word => copy word.split(':').list()[1]) }
+
+// Everyone who has an offer tries to hold it at the same time. Returns the holds that were made.
+fn rush(edit clients: List<Client>, round: Int) -> List<Accepted> {
+  replies = tasks.map(clients, client => {
+    offer = client.offered.get("ann") else return ""
+    send(client.name, "HOLD ann {amount(cents_in(offer[2]))} x {ids_in(offer).join(" ")}")
+  })
+
+  var made = List<Accepted>()
+  for i, edit client in clients {
+    if replies[i].starts_with("OK ") {
+      offer = client.offered.swap_remove("ann") else panic("held without an offer")
+      code = replies[i].words().list()[1]
+      made.push(Accepted { shopper: client.name, code, offer, round })
+    } else if not replies[i].is_empty() {
+      expect replies[i].lines().any(line => reason(line) == "stale")
+      client.read_notices(replies[i])
+    }
+  }
+
+  expect made.is_empty() == replies.all(reply => reply.is_empty())
+  made
+}
+
+// Ann makes one random change. Returns the reason that it ends each hold for, if it does.
+fn disturb(edit shop: Shop, holds: [Accepted], edit rng: random.Rng, round: Int) -> List<Text?> {
+  if not holds.is_empty() and rng.below(3) == 0 {
+    chosen = holds[rng.below(holds.size)]
+    kind = rng.below(4)
+    if kind == 0 {
+      expect send("ann", "RELEASE {chosen.code}") == "OK"
+      return holds.map(hold => if hold == chosen { some("released") } else { none })
+    }
+
+    var ids = ids_in(chosen.offer)
+    if kind > 1 { ids.truncate(1) }
+    removal = "{if kind == 3 { "UNLIST" } else { "SOLD" }} {ids.join(" ")}"
+    shop.garments.retain(garment => not ids.has(garment.id))
+    expect send("ann", removal) == "OK {ids.size}"
+    return holds.map(hold => model.ending(ids_in(hold.offer), removal))
+  }
+
+  before = copy shop
+  line = change_shop(edit shop, edit rng, "g{round}")
+  reply = send("ann", line)
+  if line.words().list()[..] is ["LIST", id, ..] and shop.held_ids.has(id) {
+    expect reason(reply) == "held"
+    shop = before
+  } else {
+    expect reply.starts_with("OK")
+  }
+
+  holds.map(hold => model.ending(ids_in(hold.offer), line))
+}
+
+// A round is an hour, and a hold lasts for four and a half. Returns the reasons that were seen.
+fn trade_with_holds(seed: u64, rounds: Int) -> Set<Text> {
+  var shop = Shop {}, holds = List<Accepted>(), rng = random.new(seed), reasons = Set<Text>()
+  var clients =
+    new_clients() + new_clients().map(twin => Client { ..twin, name: "twin-{twin.name}" })
+  sign_in("ann", "ann")
+  publish("ann", ["HOLDTIME 16200"])
+  for i in 0..12 {
+    publish("ann", [change_shop(edit shop, edit rng, "first-{i}")])
+  }
+
+  for edit client in clients { client.subscribe() }
+
+  for round in 0..rounds {
+    if round % 3 == 0 { holds.append(rush(edit clients, round)) }
+    shop.held_ids = holds.flat_map(hold => ids_in(hold.offer))
+    expect Set.of(shop.held_ids).size == shop.held_ids.size
+
+    endings = disturb(edit shop, holds, edit rng, round)
+    move_clock(1h)
+    scenarios.wait(1s)
+    var owed = List<(Text, Text)>()
+    for i, hold in replace(edit holds, []) {
+      if endings[i] is none and round - hold.round < 4 {
+        expect send("checker", "CHECK {hold.code}").words().list()[2..].join(" ")
+          == hold.offer[1..].join(" ")
+        holds.push(hold)
+      } else {
+        why = endings[i] else "expired"
+        reasons.add(why)
+        owed.push((hold.shopper, "ENDED {hold.code} {why}"))
+      }
+    }
+
+    shop.held_ids = holds.flat_map(hold => ids_in(hold.offer))
+    for edit client in clients {
+      notices = receive(client.name)
+      expect notices.lines().filter(line => line.starts_with("ENDED")).join("")
+        == (owed.first_where(each => each.0 == client.name)?.1 else "")
+      client.read_notices(notices)
+      if holds.any(hold => hold.shopper == client.name) {
+        expect client.offered.is_empty()
+      } else {
+        client.expect_best_offer("ann", shop)
+      }
+    }
+  }
+
+  reasons
+}
+
+test "as holds come and go, each keeps its bill, and the others get the best of what's left" {
+  with_broker(() => { expect trade_with_holds(each(1, 2, 3), 60).size == 4 })
+}
+
+test "that's so of holds in whatever order the broker's tasks run" {
+  with_broker(() => { _ = simulate(only: [], () => trade_with_holds(4, 5)) })
 }

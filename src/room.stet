@@ -29,6 +29,6 @@ fn has_memory(percent: Int) -> Bool {
   mark = limit / 100 * percent
 
   // The shops alone may be over the mark, and some shoppers still have to be served. The broker's
-  // own code and buffers don't count as long-lived, and take up to 3.5 MB.
-  used <= mark or used - long_lived <= max(mark / 8, 4 << 20)
+  // own code and buffers don't count as long-lived, and take up to 4.6 MB.
+  used <= mark or used - long_lived <= max(mark / 8, 5 << 20)
 }

@@ -3,14 +3,14 @@
 import random
 import time
 
-from support.broker import Client, items_in, running, seller, timed
+from support.broker import Client, hold_line, items_in, running, seller, timed
 
 random.seed(1)
 WANT = "WANT 1000000 6 " + " ".join(["shirt"] * 6)
 
-with running(["ann", "bo", "cy", "di"]):
-    ann, bo, cy, di = map(seller, ["ann", "bo", "cy", "di"])
-    for shop in [cy, bo, di]:
+with running(["ann", "bo", "cy", "di", "eve"]):
+    ann, bo, cy, di, eve = map(seller, ["ann", "bo", "cy", "di", "eve"])
+    for shop in [cy, bo, di, eve]:
         shop.send("SHIPPING 20000:5", *(f"LIST b{n} 1 100 m shirt" for n in range(6)))
     hard_items = [f"a{n}" for n in range(999)]
     for item in hard_items:
@@ -22,6 +22,9 @@ with running(["ann", "bo", "cy", "di"]):
     shopper.send(WANT)
     for name in ["cy", "bo", "di"]:
         assert shopper.read().startswith(f"OFFER {name} ")
+
+    eve.send("HOLDTIME 600")
+    code = shopper.send(hold_line(shopper.read(), "x")).split()[1]
 
     with timed("the slowest search, and a second one after its answer has sold"):
         ann.send("SHIPPING 20000:5")
@@ -35,6 +38,11 @@ with running(["ann", "bo", "cy", "di"]):
             sold_at = time.monotonic()
             assert {shopper.read(), shopper.read()} == {"WITHDRAW bo", "WITHDRAW di"}
             assert time.monotonic() - sold_at < 5, "the withdrawals waited for the search"
+        with timed("and of the end of their hold in a third"):
+            eve.send(f"RELEASE {code}")
+            released_at = time.monotonic()
+            assert shopper.read() == f"ENDED {code} released"
+            assert time.monotonic() - released_at < 5, "the hold's end waited for the search"
         with timed("and another shopper is served"):
             other = Client()
             other.send("WANT 10 1 shirt")
@@ -44,6 +52,7 @@ with running(["ann", "bo", "cy", "di"]):
         offer = shopper.read()
         assert offer.startswith("OFFER ann total=1005.00 "), offer
         assert "free" not in items_in(offer), offer
+        assert shopper.read().startswith("OFFER eve ")
 
     # The broker has to stop cleanly in the middle of this search.
     last = Client()

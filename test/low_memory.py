@@ -1,6 +1,6 @@
 #!/usr/bin/env python3
 """A broker that has no room for listings still takes items off sale. A scene has no memory limit."""
-from support.broker import Client, items_in, running, seller, timed
+from support.broker import Client, hold_line, items_in, running, seller, timed
 
 TAGS = "+".join(f"{n:032}" for n in range(10))
 HOARDERS = [f"hoarder-{n}" for n in range(50)]
@@ -21,12 +21,30 @@ def fill_memory(replies):
     assert refusal.startswith("ERR unsaved "), refusal
 
 
-with running(["ann", *HOARDERS], STET_MEMORY="32M"):
+def hold_all(shop, name, bundles):
+    """Lists each bundle, and has a shopper hold it. Returns the codes."""
+    shop.send("SHIPPING 900:5", "HOLDTIME 600")
+    codes = []
+    for bundle in bundles:
+        shop.send(*(f"LIST {item} 5 90 m {name}+{TAGS[33:]}" for item in bundle))
+        holder = Client()
+        holder.send("WANT 99 6" + f" {name}" * 6)
+        codes.append(holder.send(hold_line(holder.read(), "c" * 100)).split()[1])
+        holder.close()
+    return codes
+
+
+with running(["ann", "bo", "cy", *HOARDERS], STET_MEMORY="32M"):
     ann = seller("ann")
     ann.send("SHIPPING 500:5", *(f"LIST {hat} {n} 90 os hat" for n, hat in enumerate(HATS)))
     shopper = Client()
     shopper.send("WANT 1000 1 hat")
     assert items_in(shopper.read()) == HATS[:1]
+
+    # Bo's shop has as many holds as it may, and each is as large as can be. So does Cy's.
+    bo, cy = seller("bo"), seller("cy")
+    coats = [[f"{group:032}{n:032}" for n in range(6)] for group in range(20)]
+    bo_codes, cy_codes = hold_all(bo, "bo", coats), hold_all(cy, "cy", coats)
 
     hoarding = hoard()
     with timed("memory fills up, and an item that isn't listed sells, which only adds data"):
@@ -44,6 +62,19 @@ with running(["ann", *HOARDERS], STET_MEMORY="32M"):
         fill_memory(hoarding)
         assert ann.send("SOLD " + " ".join(HATS[2:127])) == "OK 125"
         assert items_in(shopper.read()) == HATS[127:]
+
+    with timed("one SOLD breaks 20 holds"):
+        fill_memory(hoarding)
+        assert bo.send("SOLD " + " ".join(bundle[0] for bundle in coats)) == "OK 20"
+        assert all(shopper.ask(f"CHECK {code}").startswith("ERR nohold ") for code in bo_codes)
+
+    endings = [(cy, f"UNLIST {coats[0][0]}"), (cy, f"RELEASE {cy_codes[1]}"),
+               (shopper, f"RELEASE {cy_codes[2]}")]
+    for code, (client, line) in zip(cy_codes, endings):
+        with timed(f"{line.split()[0]} ends a hold"):
+            fill_memory(hoarding)
+            client.send(line)
+            assert shopper.ask(f"CHECK {code}").startswith("ERR nohold ")
 
     with timed("a new shopper is still served"):
         fill_memory(hoarding)

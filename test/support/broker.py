@@ -80,3 +80,9 @@ def seller(name):
 
 def items_in(notice):
     return [word.split(":")[1] for word in notice.split()[6:]]
+
+
+def hold_line(notice, contact):
+    """Returns the line that holds the offer in this notice."""
+    _, name, total, *_ = notice.split()
+    return f"HOLD {name} {total.removeprefix('total=')} {contact} {' '.join(items_in(notice))}"

@@ -1,0 +1,87 @@
+#!/usr/bin/env python3
+"""The largest holds fill 50 shops, and then strangers flood a shop with holds and releases."""
+import contextlib
+import threading
+import time
+
+from support.broker import Client, hold_line, running, seller, timed
+
+SELLERS = [f"{n:032}" for n in range(50)]
+TAGS = "+".join(f"{n:032}" for n in range(9))
+CONTACT = "c" * 100
+
+
+def garment(group, n):
+    return f"{group:032}{n:032}"
+
+
+def hold_everywhere(group):
+    """Holds this group's six garments in every shop. Returns the shopper, and the codes."""
+    shopper = Client()
+    shopper.send("WANT 1000000 6" + f" group-{group}" * 6)
+    offers = [shopper.read() for _ in SELLERS]
+    return shopper, [shopper.send(hold_line(offer, CONTACT)).split()[1] for offer in offers]
+
+
+with running(SELLERS):
+    shops = [seller(name) for name in SELLERS]
+    for shop in shops:
+        shop.send("SHIPPING 20000:5", "HOLDTIME 86400")
+        shop.send(*(f"LIST {garment(group, n)} 99 90 m group-{group}+{TAGS}"
+                    for group in range(21) for n in range(6)))
+
+    with timed("20 shoppers each hold six garments in 50 shops"):
+        holders = [hold_everywhere(group) for group in range(20)]
+
+    with timed("HOLDS lists each shop's, oldest first"):
+        for shop in shops:
+            assert shop.send("HOLDS") == "OK 20"
+            listed = [shop.read().split()[1] for _ in holders]
+            assert all(code in codes for code, (_, codes) in zip(listed, holders)), listed
+
+    with timed("the longest SOLD ends all of a shop's holds, in each shop"):
+        sale = "SOLD " + " ".join(garment(group, n) for group in range(21) for n in range(6))[:-65]
+        for shop in shops:
+            assert shop.send(sale) == "OK 125"
+            assert all(shop.read().endswith(" sold") for _ in holders)
+        for shopper, codes in holders:
+            assert {shopper.read() for _ in codes} == {f"ENDED {code} sold" for code in codes}
+
+
+def flood(number, stop):
+    """Holds and releases as fast as it can, or if that's refused, just keeps asking."""
+    shopper = Client()
+    shopper.send(f"WANT 99 1 hat-{number}")
+    line = hold_line(shopper.read(), "x")
+    with contextlib.closing(shopper):
+        while not stop.is_set():
+            reply = shopper.ask(line)
+            if not reply.startswith("ERR busy "):
+                code = reply.split()[1]
+                shopper.send(f"RELEASE {code}")
+                assert shopper.read() == f"ENDED {code} released"
+                assert shopper.read().startswith("OFFER ann ")
+
+
+with running(["ann"], STET_MEMORY="64M"), timed("200 strangers hold and release"):
+    ann, deaf = seller("ann"), seller("ann")
+    ann.send("SHIPPING 500:5", "HOLDTIME 600", *(f"LIST {n} 5 90 os hat-{n}" for n in range(200)))
+    deaf.send("HOLDS")  # This connection never reads again.
+
+    stop, failures = threading.Event(), []
+    threading.excepthook = failures.append
+    crowd = [threading.Thread(target=flood, args=(n, stop), daemon=True) for n in range(200)]
+    for stranger in crowd:
+        stranger.start()
+
+    for n in range(10):
+        time.sleep(0.5)
+        sold_at = time.monotonic()
+        assert seller("ann").send(f"SOLD other-{n}") == "OK 0"
+        assert time.monotonic() - sold_at < 5, "a sale waited for the strangers"
+
+    stop.set()
+    for stranger in crowd:
+        stranger.join()
+    assert not failures, failures[0]
+    deaf.close()

@@ -18,8 +18,9 @@ pub fn new_code() -> Code { codec.hex(Random.bytes(16)) }
 
 // Returns when the hold ends, once it's safely on disk.
 pub fn hold(code: Code, offer: Offer, wanted: WishList, contact: Contact) -> Moment {
+  // The change checks this again. Asking first keeps a crowd's refusals from delaying a sale.
+  if database.state().hold_refusal(offer, wanted) is some(reason) { fail reason }
   database.change(rules.no_caller(), (market, tx) => {
-    market.expire_holds(offer.seller, tx.now)
     market.hold(code, offer, wanted, contact, tx.now)
   }) catch error.Error(failure) {
     fail rejection.of_failed_save(failure)

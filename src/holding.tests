@@ -127,6 +127,16 @@ test "a hold survives a hang-up and any restart" {
   })
 }
 
+test "a hold that's refused doesn't wait its turn among the changes" {
+  with_two_shoppers(() => {
+    publish("ann", ["HOLDTIME 0"])
+    set_disk_fault(:slow(30s))
+    _ = scenarios.write_bytes("ann", "SOLD blue\n", 1s)
+    expect reason(send("a", hold_red_and_wool)) == "noholds"
+    expect reason(send("a", "RELEASE guess")) == "nohold"
+  })
+}
+
 test "a hold that can't be saved isn't made, and the offer still stands" {
   with_two_shoppers(() => {
     (fault, expected) = each((scenarios.DiskFault.full, "unsaved"), (:error, "unsure"))

@@ -287,7 +287,14 @@ pub fn Market.sellers_with_overdue_holds(self, now: Moment) -> List<Seller> {
   Set.of(overdue.map(row => row.read(hold => copy hold.offer.seller))).keys()
 }
 
-// Holds an offer that was made for this wish list, and returns when the hold ends.
+// Returns why an offer that was made for this wish list can't be held, if it can't.
+pub fn Market.hold_refusal(self, offer: Offer, wanted: WishList) -> Rejection? {
+  if not offer.still_stands(self, wanted) { return :stale }
+  if @shop(offer.seller).terms.hold_seconds == 0 { return :noholds }
+  if @holds.count_by(it => it.seller, offer.seller) >= max_holds_per_seller { :busy } else { none }
+}
+
+// Holds an offer, and returns when the hold ends.
 pub fn Market.hold(
   edit self,
   code: Code,
@@ -296,12 +303,8 @@ pub fn Market.hold(
   contact: Contact,
   now: Moment,
 ) -> Moment {
-  if not offer.still_stands(self, wanted) { fail Rejection.stale }
-  seconds = @shop(offer.seller).terms.hold_seconds
-  if seconds == 0 { fail Rejection.noholds }
-  if @holds.count_by(it => it.seller, offer.seller) >= max_holds_per_seller { fail Rejection.busy }
-
-  ends_at = now + Duration.from_seconds(seconds)
+  if @hold_refusal(offer, wanted) is some(reason) { fail reason }
+  ends_at = now + Duration.from_seconds(@shop(offer.seller).terms.hold_seconds)
   @announce_listings(offer.seller)
   @holds.insert(code, Hold { offer, contact, ends_at, revision: @revision })
   ends_at
@@ -312,7 +315,7 @@ pub fn Market.release(edit self, seller: Seller, code: Code) {
   @end_hold(code, :released)
 }
 
-// Each change to a shop begins with this, so that it never acts on a hold whose time has run out.
+// A change that may end a hold begins with this, so that one whose time has run out has expired.
 pub fn Market.expire_holds(edit self, seller: Seller, now: Moment) {
   for (code, hold) in @holds_of(seller) {
     if hold.is_overdue(now) { @end_hold(code, :expired) }

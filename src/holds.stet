@@ -15,14 +15,20 @@ pub data Hold { offer: Offer, contact: Contact, ends_at: Moment, revision: Int }
 
 pub type Ending = sold | broken | released | expired
 
-pub fn Hold.has(self, item: ItemId) -> Bool { @offer.lines.any(line => line.item == item) }
+// What may end any of a shop's holds.
+pub type Event = sale(items: List<ItemId>) | unlisting(item: ItemId) | time(now: Moment)
 
 pub fn Hold.is_overdue(self, now: Moment) -> Bool { @ends_at <= now }
 
-// Returns how the hold ends if one SOLD names these items, or none if it goes on.
-pub fn Hold.ending_after_sale(self, items: [ItemId]) -> Ending? {
-  if not @offer.lines.any(line => items.has(line.item)) { return none }
-  if @offer.lines.all(line => items.has(line.item)) { :sold } else { :broken }
+// Returns how this event in its shop ends the hold, or none if the hold goes on.
+pub fn Hold.ending_after(self, event: Event) -> Ending? {
+  lines = @offer.lines
+  match event {
+    :sale(items) if not lines.any(line => items.has(line.item)) => none
+    :sale(items) => if lines.all(line => items.has(line.item)) { :sold } else { :broken }
+    :unlisting(item) => if lines.any(line => line.item == item) { :broken } else { none }
+    :time(now) => if @is_overdue(now) { :expired } else { none }
+  }
 }
 
 // Returns the seconds from now to then, rounded up, or 0 if that time has come.

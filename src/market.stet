@@ -2,7 +2,7 @@
 import server/saved_state
 import server/store
 import ./garments { Grams, ItemId, Label, Listing }
-import ./holds { Code, Contact, Ending, Hold, max_holds_per_seller }
+import ./holds { Code, Contact, Ending, Event, Hold, max_holds_per_seller }
 import ./offers { Offer }
 import ./rejection { Rejection }
 import ./terms { Bands, HoldSeconds, Terms, Tiers }
@@ -219,10 +219,7 @@ pub fn Market.list(edit self, seller: Seller, item: ItemId, listing: Listing) {
 // Takes an item off sale, though it may be listed again. Returns whether it was listed.
 pub fn Market.unlist(edit self, seller: Seller, item: ItemId) -> Bool {
   if not @listings.has((seller, item)) { return false }
-  for (code, hold) in @holds_of(seller) {
-    if hold.has(item) { @end_hold(code, :broken) }
-  }
-
+  @end_holds(seller, :unlisting(item))
   @listings.remove((seller, item))
   @announce_listings(seller)
   true
@@ -239,10 +236,7 @@ pub fn Market.mark_sold(edit self, seller: Seller, items: [ItemId]) -> Size {
     }
   }
 
-  for (code, hold) in @holds_of(seller) {
-    if hold.ending_after_sale(items) is some(ending) { @end_hold(code, ending) }
-  }
-
+  @end_holds(seller, :sale(items))
   listed_before = @listings.size()
   for done, item in items {
     invariant every key: ListingKey {
@@ -312,21 +306,24 @@ pub fn Market.hold(
 
 pub fn Market.release(edit self, seller: Seller, code: Code) {
   if @holds.get(code)?.offer.seller != seller { fail Rejection.nohold }
-  @end_hold(code, :released)
+  @end_hold(seller, code, :released)
 }
 
 // A change that may end a hold begins with this, so that one whose time has run out has expired.
 pub fn Market.expire_holds(edit self, seller: Seller, now: Moment) {
+  @end_holds(seller, :time(now))
+}
+
+fn Market.end_holds(edit self, seller: Seller, event: Event) {
   for (code, hold) in @holds_of(seller) {
-    if hold.is_overdue(now) { @end_hold(code, :expired) }
+    if hold.ending_after(event) is some(ending) { @end_hold(seller, code, ending) }
   }
 }
 
-fn Market.end_hold(edit self, code: Code, ending: Ending) {
-  hold = @holds.get(code) else panic("only a hold that exists is ended")
+fn Market.end_hold(edit self, seller: Seller, code: Code, ending: Ending) {
   @holds.remove(code)
   @endings.put(code, ending)
-  @announce_listings(hold.offer.seller)
+  @announce_listings(seller)
 }
 
 pub fn Market.forget_endings(edit self, codes: [Code]) {

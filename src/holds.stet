@@ -18,6 +18,11 @@ pub type Ending = sold | broken | released | expired
 // What may end any of a shop's holds.
 pub type Event = sale(items: List<ItemId>) | unlisting(item: ItemId) | time(now: Moment)
 
+// Whether this seller's item is one of the hold's garments.
+pub spec fn Hold.keeps(self, seller: Text, item: ItemId) -> Bool {
+  @offer.seller == seller and any line in @offer.lines { line.item == item }
+}
+
 pub fn Hold.is_overdue(self, now: Moment) -> Bool { @ends_at <= now }
 
 // Returns how this event in its shop ends the hold, or none if the hold goes on.

@@ -46,9 +46,26 @@ pub data HoldIndexes {
 
 pub HoldIndexes is store.Indexes<Code, Hold> {
   fn add_keys(edit self, _code: Code, hold: Hold) {
+    claim every name: Seller {
+      @seller.has(name) == ((old @seller).has(name) or name == hold.offer.seller)
+    }
+
+    claim every key: ListingKey {
+      @item.has(key) == ((old @item).has(key) or hold.keeps(key.0, key.1))
+    }
+
     @seller.add(hold.offer.seller)
     @end.add(hold.ends_at)
-    for line in hold.offer.lines { @item.add_unique((hold.offer.seller, line.item)) }
+    for done, line in hold.offer.lines {
+      invariant every key: ListingKey {
+        @item.has(key)
+          == ((old @item).has(key)
+            or (key.0 == hold.offer.seller
+              and any i in 0..done { hold.offer.lines[i].item == key.1 }))
+      }
+
+      @item.add_unique((hold.offer.seller, line.item))
+    }
   }
 }
 
@@ -174,7 +191,9 @@ pub fn Market.tagged_rows(self, seller: Seller, tag: Label) -> List<TagRow> {
 
 // Whether these are the seller's listings that have the tag, once each and from the lightest up.
 pub spec fn Market.are_tagged(self, rows: [TagRow], seller: Seller, tag: Label) -> Bool {
-  (every row in rows { @listings.row((seller, row.key().1)) == some(row.value()) })
+  (every row in rows {
+    row.key().0 == seller and @listings.row((seller, row.key().1)) == some(row.value())
+  })
     and are_lightest_first(rows)
     and every item: ItemId {
       if @listings.row((seller, item)) is some(listing) and listing.tags.has(tag) {
@@ -257,9 +276,32 @@ pub fn Market.mark_sold(edit self, seller: Seller, items: [ItemId]) -> Size {
 
 // ## Holds
 
-pub fn Market.is_held(self, key: ListingKey) -> Bool { @holds.count_by(it => it.item, key) > 0 }
+pub fn Market.is_held(self, key: ListingKey) -> Bool {
+  claim result == @has_hold_on(key)
+
+  @holds.count_by(it => it.item, key) > 0
+}
+
+pub spec fn Market.has_hold_on(self, key: ListingKey) -> Bool {
+  opaque
+  any code: Code { @holds.row(code) is some(hold) and hold.keeps(key.0, key.1) }
+}
 
 fn Market.holds_of(self, seller: Seller) -> List<(Code, Hold)> {
+  claim every (code, hold) in result {
+    @holds.row(code) == some(hold) and hold.offer.seller == seller
+  }
+
+  claim every code: Code {
+    if @holds.row(code)?.offer.seller == seller {
+      any found in result { found.0 == code }
+    }
+  }
+
+  claim every j in 0..result.size {
+    every i in 0..j { result[i].0 != result[j].0 }
+  }
+
   @holds.all_with_key(it => it.seller, seller).to_list()
 }
 
@@ -315,9 +357,46 @@ pub fn Market.expire_holds(edit self, seller: Seller, now: Moment) {
 }
 
 fn Market.end_holds(edit self, seller: Seller, event: Event) {
-  for (code, hold) in @holds_of(seller) {
+  claim @has_only_ended_holds(old self, seller)
+  claim every code: Code { @is_after(old self, code, seller, event) }
+
+  shop_holds = @holds_of(seller)
+  for done, (code, hold) in shop_holds {
+    invariant @has_only_ended_holds(old self, seller)
+    invariant every other: Code {
+      if any i in 0..done { shop_holds[i].0 == other } {
+        @is_after(old self, other, seller, event)
+      } else {
+        @holds.row(other) == (old @holds).row(other)
+      }
+    }
+
     if hold.ending_after(event) is some(ending) { @end_hold(seller, code, ending) }
   }
+}
+
+// Whether the hold with this code has ended just if it's the seller's and the event ends it.
+spec fn Market.is_after(self, earlier: Market, code: Code, seller: Seller, event: Event) -> Bool {
+  if earlier.holds.row(code) is some(hold)
+      and hold.offer.seller == seller
+      and hold.ending_after(event) is some(ending) {
+    @holds.row(code) is none and @endings.row(code) == some(ending)
+  } else {
+    @holds.row(code) == earlier.holds.row(code)
+  }
+}
+
+// Whether it differs from `earlier` in nothing that's saved but its holds, and in that shoppers
+// would search this shop again if those have changed.
+spec fn Market.has_only_ended_holds(self, earlier: Market, seller: Seller) -> Bool {
+  identical(@listings, earlier.listings)
+    and identical(@sales, earlier.sales)
+    and @terms_of(seller) == earlier.terms_of(seller)
+    and @shops.differs_only_at(earlier.shops, seller)
+    and ((identical(@holds, earlier.holds)
+        and identical(@shops, earlier.shops)
+        and @revision == earlier.revision)
+      or (@shops.row(seller) is some(shop) and earlier.revision < shop.revision <= @revision))
 }
 
 fn Market.end_hold(edit self, seller: Seller, code: Code, ending: Ending) {

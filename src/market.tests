@@ -96,6 +96,7 @@ test "the index has each listing once under each of its tags, from the lightest 
       for tag in Name.all {
         found = market.tagged_rows(seller.name, tag.name).map(row => (row.key().1, row.value()))
         tagged = market.stock(seller.name).filter(((_, listing)) => listing.tags.has(tag.name))
+        expect market.tagged_rows(seller.name, tag.name).all(row => row.key().0 == seller.name)
         expect found == tagged.sorted_by(((_, listing)) => listing.grams)
       }
     }

@@ -81,10 +81,11 @@ pub spec fn is_true(offer: Offer, market: Market, wanted: WishList) -> Bool {
   is_available(offer, market) and is_wanted(offer, wanted) and is_billed_exactly(offer, market)
 }
 
-// No item is known to be sold, and each is listed just as the offer shows it.
+// No item is held or known to be sold, and each is listed just as the offer shows it.
 spec fn is_available(offer: Offer, market: Market) -> Bool {
   every line in offer.lines {
     market.sales.row((offer.seller, line.item)) is none
+      and not market.has_hold_on((offer.seller, line.item))
       and market.listings.row((offer.seller, line.item)) == some(line.listing)
   }
 }
@@ -131,6 +132,7 @@ pub spec fn has_no_repeats(picks: [Pick]) -> Bool {
 
 pub spec fn is_on_sale_for(market: Market, seller: Seller, wanted: WishList, pick: Pick) -> Bool {
   market.sales.row((seller, pick.item)) is none
+    and not market.has_hold_on((seller, pick.item))
     and market.listings.row((seller, pick.item)) is some(listing)
     and pick.wish < wanted.wishes.size
     and wishes.fills(listing, wanted.wishes[pick.wish])

@@ -107,15 +107,20 @@ pub fn candidates(market: Market, seller: Seller, wanted: WishList) -> List<Cand
   found.values()
 }
 
-// Returns the rows that a wish may need, given that they're in order of weight. A listing isn't
-// needed if the wish has as many others as there are wishes, each as light and as cheap. In any
-// bundle, one of those would be free to take its place.
+// Returns the unheld rows that a wish may need, given that they're in order of weight. A listing
+// isn't needed if the wish has as many others as there are wishes, each as light and as cheap. In
+// any bundle, one of those would be free to take its place.
 fn shortlist(rows: [TagRow], wished: Wish, market: Market, wish_count: Int) -> List<Candidate> {
-  claim if are_lightest_first(rows) { is_shortlist(result, rows, rows.size, wished, wish_count) }
+  claim if are_lightest_first(rows) {
+    is_shortlist(result, rows, rows.size, wished, market, wish_count)
+  }
 
   var kept = List<Candidate>(), lowest_cents = List<Int>()  // In order.
   for done, row in rows {
-    invariant if are_lightest_first(rows) { is_shortlist(kept, rows, done, wished, wish_count) }
+    invariant if are_lightest_first(rows) {
+      is_shortlist(kept, rows, done, wished, market, wish_count)
+    }
+
     invariant every limit: Int {
       lowest_cents.count(other => other <= limit) <= kept.count(other => other.cents <= limit)
     }
@@ -126,7 +131,7 @@ fn shortlist(rows: [TagRow], wished: Wish, market: Market, wish_count: Int) -> L
         or not row.read(listing => wished.is_filled_by(listing))
         or market.is_held(row.key()) {
       proof if are_lightest_first(rows) {
-        leaving_a_row_out(kept, rows, done, cents, wished, wish_count)
+        leaving_a_row_out(kept, rows, done, cents, wished, market, wish_count)
       }
 
       continue
@@ -134,7 +139,7 @@ fn shortlist(rows: [TagRow], wished: Wish, market: Market, wish_count: Int) -> L
 
     candidate = Candidate { item: row.key().1, grams, cents }
     proof if are_lightest_first(rows) {
-      keeping_a_row(kept, candidate, rows, done, wished, wish_count)
+      keeping_a_row(kept, candidate, rows, done, wished, market, wish_count)
     }
 
     kept.push(candidate)

@@ -60,7 +60,7 @@ fn save(seller: Seller, change: Change) -> Text {
 
   // A lack of room isn't a reason to refuse a sale.
   claim before apply(_, _, _) {
-    if change is :sold(_) | :unlist(_) { saved_state.Tx.allow_when_full called }
+    if change is :sold(_) | :unlist(_) | :release(_) { saved_state.Tx.allow_when_full called }
   }
 
   database.change(rules.no_caller(), (market, tx) => {
@@ -77,8 +77,13 @@ fn save(seller: Seller, change: Change) -> Text {
 fn apply(edit market: Market, seller: Seller, change: Change) -> Text {
   claim if succeeds { is_done(change, seller, old market, market) }
 
-  // Only a listing is ever refused, and only if its id has sold or the shop is full.
-  claim fails == (change is :list(item, _) and cannot_list(old market, seller, item))
+  // A listing is only refused if its id is sold or held or the shop is full, and a release if the
+  // seller has no such hold. Nothing else is refused.
+  claim fails == match change {
+    :list(item, _) => cannot_list(old market, seller, item)
+    :release(code) => (old market).holds.row(code)?.offer.seller != seller
+    else => false
+  }
 
   // An item that the change doesn't name is left alone, and so is every other seller's shop.
   claim every key: ListingKey {
@@ -121,6 +126,7 @@ spec fn is_done(change: Change, seller: Seller, before: Market, after: Market) -
 
 spec fn cannot_list(market: Market, seller: Seller, item: ItemId) -> Bool {
   market.sales.row((seller, item)) is not none
+    or market.has_hold_on((seller, item))
     or (market.listings.row((seller, item)) is none
       and market.listings.count_under(seller) >= 1_000)
 }

@@ -8,21 +8,26 @@ spec fn is_shortlist(
   rows: [TagRow],
   count: Int,
   wished: Wish,
+  market: Market,
   wish_count: Int,
 ) -> Bool {
   0 <= count <= rows.size
     and has_unique_items(kept)
     and (every candidate in kept {
       any i in 0..count {
-        is_from(candidate, rows[i]) and wishes.fills(rows[i].value(), wished)
+        is_from(candidate, rows[i]) and is_usable(rows[i], wished, market)
       }
     })
     and every i in 0..count {
       listing = rows[i].value()
-      not wishes.fills(listing, wished)
+      not is_usable(rows[i], wished, market)
         or (any candidate in kept { is_from(candidate, rows[i]) })
         or count_as_good(kept, listing.grams, listing.price.units) >= wish_count
     }
+}
+
+spec fn is_usable(row: TagRow, wished: Wish, market: Market) -> Bool {
+  wishes.fills(row.value(), wished) and not market.has_hold_on(row.key())
 }
 
 spec fn is_from(candidate: Candidate, row: TagRow) -> Bool {
@@ -42,15 +47,16 @@ proof fn leaving_a_row_out(
   at: Int,
   cents: Int,
   wished: Wish,
+  market: Market,
   wish_count: Int,
 ) {
   require 0 <= at < rows.size,
     are_lightest_first(rows),
-    is_shortlist(kept, rows, at, wished, wish_count)
+    is_shortlist(kept, rows, at, wished, market, wish_count)
   require cents == rows[at].value().price.units
-  require not wishes.fills(rows[at].value(), wished)
+  require not is_usable(rows[at], wished, market)
     or kept.count(other => other.cents <= cents) >= wish_count
-  claim is_shortlist(kept, rows, at + 1, wished, wish_count)
+  claim is_shortlist(kept, rows, at + 1, wished, market, wish_count)
 
   grams = rows[at].value().grams
   prove every other in kept { other.grams <= grams }
@@ -62,13 +68,14 @@ proof fn keeping_a_row(
   rows: [TagRow],
   at: Int,
   wished: Wish,
+  market: Market,
   wish_count: Int,
 ) {
   require 0 <= at < rows.size,
     are_lightest_first(rows),
-    is_shortlist(kept, rows, at, wished, wish_count)
-  require wishes.fills(rows[at].value(), wished), is_from(candidate, rows[at])
-  claim is_shortlist(kept + [candidate], rows, at + 1, wished, wish_count)
+    is_shortlist(kept, rows, at, wished, market, wish_count)
+  require is_usable(rows[at], wished, market), is_from(candidate, rows[at])
+  claim is_shortlist(kept + [candidate], rows, at + 1, wished, market, wish_count)
 }
 
 // With more of them than there are items taken, one of them is free.
@@ -88,16 +95,19 @@ proof fn one_is_free(kept: [Candidate], grams: Int, cents: Int, taken: [ItemId])
   }
 }
 
-// Whether it's listed with this weight and price.
+// Whether it's listed with this weight and price, and isn't held.
 spec fn is_listed(candidate: Candidate, market: Market, seller: Seller) -> Bool {
   market.listings.row((seller, candidate.item)) is some(listing)
     and candidate.grams == listing.grams
     and candidate.cents == listing.price.units
+    and not market.has_hold_on((seller, candidate.item))
 }
 
 spec fn suits(item: ItemId, wished: Wish, market: Market, seller: Seller) -> Bool {
   opaque
-  market.listings.row((seller, item)) is some(listing) and wishes.fills(listing, wished)
+  market.listings.row((seller, item)) is some(listing)
+    and wishes.fills(listing, wished)
+    and not market.has_hold_on((seller, item))
 }
 
 // Whether the candidate is as light and as cheap as the item, and isn't taken.
@@ -145,7 +155,7 @@ proof fn a_shortlist_is_enough(
   wish_count: Int,
 ) {
   require market.are_tagged(rows, seller, tag), wished.tags.has(tag)
-  require is_shortlist(kept, rows, rows.size, wished, wish_count)
+  require is_shortlist(kept, rows, rows.size, wished, market, wish_count)
   claim is_enough(kept, wished, market, seller, wish_count)
 
   prove every item: ItemId {

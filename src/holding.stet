@@ -4,9 +4,10 @@ import codec
 import error
 import tasks
 import server/rules
+import server/saved_state
 import ./following
 import ./holds { Code, Contact }
-import ./market { database, Seller }
+import ./market { database, Market, Seller }
 import ./offers { Offer }
 import ./rejection { Rejection }
 import ./wishes { WishList }
@@ -18,6 +19,14 @@ pub fn new_code() -> Code { codec.hex(Random.bytes(16)) }
 
 // Returns when the hold ends, once it's safely on disk.
 pub fn hold(code: Code, offer: Offer, wanted: WishList, contact: Contact) -> Moment {
+  claim before Market.hold(_, named, held, _, given, _) {
+    named == code and held == offer and given == contact
+  }
+
+  claim if succeeds {
+    saved_state.Database.change returned _ and Market.hold returned _
+  }
+
   // The change checks this again. Asking first keeps a crowd's refusals from delaying a sale.
   if database.state().hold_refusal(offer, wanted) is some(reason) { fail reason }
   database.change(rules.no_caller(), (market, tx) => {

@@ -27,6 +27,13 @@ pub fn Hold.is_overdue(self, now: Moment) -> Bool { @ends_at <= now }
 
 // Returns how this event in its shop ends the hold, or none if the hold goes on.
 pub fn Hold.ending_after(self, event: Event) -> Ending? {
+  claim match event {
+    :sale(items) => result == @ending_by_count(@offer.lines.count(line => items.has(line.item)))
+    :unlisting(item) => result
+      == if @keeps(@offer.seller, item) { some(Ending.broken) } else { none }
+    :time(now) => result == if now < @ends_at { none } else { some(Ending.expired) }
+  }
+
   lines = @offer.lines
   match event {
     :sale(items) if not lines.any(line => items.has(line.item)) => none
@@ -34,6 +41,11 @@ pub fn Hold.ending_after(self, event: Event) -> Ending? {
     :unlisting(item) => if lines.any(line => line.item == item) { :broken } else { none }
     :time(now) => if @is_overdue(now) { :expired } else { none }
   }
+}
+
+// How a hold ends if one SOLD names this many of its garments.
+spec fn Hold.ending_by_count(self, count: Int) -> Ending? {
+  if count == 0 { none } else if count == @offer.lines.size { :sold } else { :broken }
 }
 
 // Returns the seconds from now to then, rounded up, or 0 if that time has come.

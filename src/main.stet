@@ -33,6 +33,14 @@ claim never uses saved_state.Database.change except [
   holding.forget_endings,
 ]
 
+// The changes in holding.stet need no token, so they have no way to a shop's listings or terms.
+claim never uses market.Market.list except [seller.apply]
+claim never uses market.Market.unlist except [seller.apply]
+claim never uses market.Market.mark_sold except [seller.apply]
+claim never uses market.Market.set_discounts except [seller.apply]
+claim never uses market.Market.set_shipping except [seller.apply]
+claim never uses market.Market.set_hold_time except [seller.apply]
+
 // A notice is only written after a review, or to withdraw an offer, and no review goes untold.
 claim never uses replies.notice except [shopper.notify]
 claim never uses shopper.notify except [shopper.Shopper.review, shopper.Shopper.withdraw_all]

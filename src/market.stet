@@ -114,8 +114,26 @@ pub Market is saved_state.Stored {
       after.holds.all_changes(before.holds, (_, was, now) => was is none or now is none)
     kept_holds_are_fixed = tx.keeps_rule("a hold never changes", holds_are_fixed)
     proved require kept_holds_are_fixed
+
+    // The unique index of held items also checks this as the broker runs.
+    if not tx.skips_proof {
+      proved require if before.holds_are_apart() { after.holds_are_apart() }
+    }
   }
 }
+
+// Whether no garment is in two holds at once.
+spec fn Market.holds_are_apart(self) -> Bool {
+  every code: Code {
+    every other: Code {
+      if code != other and @holds.row(code) is some(hold) and @holds.row(other) is some(rival) {
+        every line in hold.offer.lines { not rival.keeps(hold.offer.seller, line.item) }
+      }
+    }
+  }
+}
+
+pub proof fn a_new_market_has_its_holds_apart() { claim Market {}.holds_are_apart() }
 
 // Whether the tables of sales and of listings agree about this item.
 fn Market.agrees_on(self, key: ListingKey) -> Bool { not (@sales.has(key) and @listings.has(key)) }
@@ -128,6 +146,13 @@ fn Market.is_news(self, seller: Seller, before: Market) -> Bool {
 // Whether this item is listed, or sold, just as it was in `earlier`.
 pub spec fn Market.has_same_item(self, earlier: Market, key: ListingKey) -> Bool {
   @listings.row(key) == earlier.listings.row(key) and @sales.row(key) == earlier.sales.row(key)
+}
+
+// Whether every shop has the listings, sales and terms that it had in `earlier`.
+spec fn Market.has_same_shops(self, earlier: Market) -> Bool {
+  identical(@listings, earlier.listings)
+    and identical(@sales, earlier.sales)
+    and every seller: Seller { @terms_of(seller) == earlier.terms_of(seller) }
 }
 
 // ## Shops
@@ -325,6 +350,17 @@ pub fn Market.sellers_with_overdue_holds(self, now: Moment) -> List<Seller> {
 
 // Returns why an offer that was made for this wish list can't be held, if it can't.
 pub fn Market.hold_refusal(self, offer: Offer, wanted: WishList) -> Rejection? {
+  claim result
+    == if not offers.is_true(offer, self, wanted) {
+      some(Rejection.stale)
+    } else if @terms_of(offer.seller).hold_seconds == 0 {
+      some(Rejection.noholds)
+    } else if @holds.rows_with(it => it.seller, offer.seller).size() >= 20 {
+      some(Rejection.busy)
+    } else {
+      none
+    }
+
   if not offer.still_stands(self, wanted) { return :stale }
   if @shop(offer.seller).terms.hold_seconds == 0 { return :noholds }
   if @holds.count_by(it => it.seller, offer.seller) >= max_holds_per_seller { :busy } else { none }
@@ -339,6 +375,17 @@ pub fn Market.hold(
   contact: Contact,
   now: Moment,
 ) -> Moment {
+  claim fails == ((old self).hold_refusal(offer, wanted) is not none)
+  claim if succeeds {
+    @holds.row(code) is some(hold)
+      and hold.offer == offer
+      and hold.contact == contact
+      and hold.ends_at == result
+      and result == now + Duration.from_seconds((old self).terms_of(offer.seller).hold_seconds)
+  }
+
+  claim @holds.differs_only_at(old @holds, code) and @has_same_shops(old self)
+
   if @hold_refusal(offer, wanted) is some(reason) { fail reason }
   ends_at = now + Duration.from_seconds(@shop(offer.seller).terms.hold_seconds)
   @announce_listings(offer.seller)
@@ -347,12 +394,17 @@ pub fn Market.hold(
 }
 
 pub fn Market.release(edit self, seller: Seller, code: Code) {
+  claim @holds.differs_only_at(old @holds, code) and @has_same_shops(old self)
+
   if @holds.get(code)?.offer.seller != seller { fail Rejection.nohold }
   @end_hold(seller, code, :released)
 }
 
 // A change that may end a hold begins with this, so that one whose time has run out has expired.
 pub fn Market.expire_holds(edit self, seller: Seller, now: Moment) {
+  claim every code: Code { @is_after(old self, code, seller, :time(now)) }
+  claim @has_same_shops(old self)
+
   @end_holds(seller, :time(now))
 }
 
@@ -376,7 +428,13 @@ fn Market.end_holds(edit self, seller: Seller, event: Event) {
 }
 
 // Whether the hold with this code has ended just if it's the seller's and the event ends it.
-spec fn Market.is_after(self, earlier: Market, code: Code, seller: Seller, event: Event) -> Bool {
+pub spec fn Market.is_after(
+  self,
+  earlier: Market,
+  code: Code,
+  seller: Seller,
+  event: Event,
+) -> Bool {
   if earlier.holds.row(code) is some(hold)
       and hold.offer.seller == seller
       and hold.ending_after(event) is some(ending) {
@@ -406,5 +464,7 @@ fn Market.end_hold(edit self, seller: Seller, code: Code, ending: Ending) {
 }
 
 pub fn Market.forget_endings(edit self, codes: [Code]) {
+  claim identical(@holds, old @holds) and @has_same_shops(old self)
+
   for code in codes { @endings.remove(code) }
 }

@@ -41,6 +41,13 @@ pub fn notice(news: Notice) -> Text {
 
 // The reply to CHECK, which anyone with the code may send, so it leaves out the contact.
 pub fn check(hold: Hold, now: Moment) -> Text {
+  claim result
+    == "OK ".bytes
+      + decimal(seconds_until(hold.ends_at, now))
+      + " "
+      + offer_words(hold.offer.seller.bytes, hold.offer).join(" ")
+      + "\n"
+
   "OK {seconds_until(hold.ends_at, now)} {describe(hold.offer.seller, hold.offer)}\n"
 }
 

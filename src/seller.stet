@@ -5,6 +5,7 @@ import server/rules
 import server/saved_state
 import ./garments { ItemId }
 import ./hold_feed { Feed }
+import ./holds { Code, Ending }
 import ./market { database, ListingKey, Market, Seller }
 import ./rejection { Rejection }
 import ./replies
@@ -94,6 +95,11 @@ fn apply(edit market: Market, seller: Seller, change: Change) -> Text {
     other == seller or market.shops.row(other) == (old market).shops.row(other)
   }
 
+  // It ends just the holds that it should, each for the right reason.
+  claim if succeeds {
+    every code: Code { is_hold_right(change, seller, code, old market, market) }
+  }
+
   match change {
     :list(item, listing) => market.list(seller, item, listing)
     :unlist(item) => return "OK {if market.unlist(seller, item) { 1 } else { 0 }}\n"
@@ -121,6 +127,22 @@ spec fn is_done(change: Change, seller: Seller, before: Market, after: Market) -
     :shipping(bands) => now == Terms { ..was, bands }
     :hold_time(seconds) => now == Terms { ..was, hold_seconds: seconds }
     :release(code) => after.holds.row(code) is none and now == was
+  }
+}
+
+spec fn is_hold_right(
+  change: Change,
+  seller: Seller,
+  code: Code,
+  before: Market,
+  after: Market,
+) -> Bool {
+  match change {
+    :sold(items) => after.is_after(before, code, seller, :sale(items))
+    :unlist(item) if before.listings.row((seller, item)) is not none =>
+      after.is_after(before, code, seller, :unlisting(item))
+    :release(named) if named == code => after.endings.row(code) == some(Ending.released)
+    else => after.holds.row(code) == before.holds.row(code)
   }
 }
 

@@ -83,6 +83,21 @@ fn respond(edit connection: Connection, edit shopper: Shopper?, sellers: config.
 
 // Returns the reply.
 fn Shopper.hold(edit self, asked: HoldRequest) -> Text {
+  // What's held is the offer that the shopper has, with the total and the garments that they named.
+  claim before holding.hold(_, offer, _, contact) {
+    (old @subscription.offered).get(asked.seller) == some(offer)
+      and offer.bill.total == asked.total
+      and offer.lines.size == asked.items.size
+      and (every line in offer.lines { asked.items.has(line.item) })
+      and contact == asked.contact
+  }
+
+  claim if succeeds {
+    holding.hold returned _
+      and @holds.has(asked.seller)
+      and not @subscription.offered.has(asked.seller)
+  }
+
   offer = @subscription.offer_with(asked.seller, asked.total, asked.items) else fail Rejection.stale
   code = holding.new_code()
   ticket = following.follow(code)
@@ -189,6 +204,8 @@ fn Shopper.search_shop(edit self, edit connection: Connection, seller: Seller) {
         and proposal == search.cheapest(input.0, input.1, wanted)
     }
   }
+
+  claim if (old @holds).has(seller) { Shopper.review never called }
 
   if @holds.has(seller) { return }
   (items, shop_terms) = search_input(database.state(), seller, @subscription.wanted)

@@ -60,10 +60,12 @@
 - A HOLD that names an id twice, or a seller that doesn't exist, gets `ERR stale`.
 - A hold's time counts from just before it's saved, by the machine's clock, so setting that clock
   moves its end.
-- A SOLD or UNLIST that comes after a hold's time has run out leaves its reason as `expired`.
+- A SOLD, UNLIST or RELEASE that comes after a hold's time has run out leaves its reason as `expired`.
 - UNLIST breaks a hold even if it names the hold's only garment. A SOLD that names all of its
   garments and others too ends it as `sold`.
 - A HOLD that gets `ERR unsure`, or no reply, may have been saved. Only the seller can then learn
   its code.
+- A holder who is busy with a slow search is sent ENDED up to a second late, and their next line,
+  such as a HOLD, waits for the search.
 - A second HOLDS on a connection lists every hold again, and each still gets one ENDED.
 - A seller who reads nothing for a minute while the broker waits to write is disconnected.

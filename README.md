@@ -3,6 +3,7 @@
 A secondhand clothing broker. Shoppers subscribe over TCP with a wish list and a budget, and sellers
 publish listings, bundle discounts and shipping prices. When one seller's listings add up to an
 affordable bundle, the broker sends the cheapest one, and repairs or withdraws it as things sell.
+If the seller allows it, a shopper can hold a bundle while they pay.
 
 ## Running it
 
@@ -81,6 +82,38 @@ An amount is at most 1,000,000.00, and a parcel at most 20,000 g. A garment or a
 tags, and a wish up to 10 sizes. Ids, tags and sizes are made of `a-z 0-9 - _ . /`. Capitals in tags
 and sizes count as lower case.
 
+## Holds
+A HOLD is refused by the first of these that applies: `ERR stale` if that isn't the shopper's offer
+or it no longer stands, `ERR noholds` if the seller allows none, and `ERR busy` if the shop already
+has 20 holds.
+
+While a hold lasts, its garments are offered to nobody, and its bill and its end are fixed. LIST of
+one gets `ERR held`, but SOLD and UNLIST work as usual. The holder's offer ends without a notice,
+and that connection gets no offers from that seller until it has been sent ENDED. A hold survives a
+hang-up, a restart and a crash, and its time runs while the broker is down. Seconds left are rounded
+up.
+
+| It ends as | When |
+|-|-|
+| `sold` | One SOLD names all of its garments. |
+| `broken` | Any other SOLD or UNLIST names one of them. |
+| `released` | Its seller, or a shopper who has the code, sends RELEASE. |
+| `expired` | Its time has run out. That takes effect within a second. |
+
+Its garments that are still listed then go back on offer, at the shop's present terms. CHECK or
+RELEASE of a code that's unknown or ended gets `ERR nohold`, and so does another seller's RELEASE.
+
+A code is 16 random bytes, in hex. A contact is only shown to the seller, and is never logged. It's
+saved in the data folder, where it can stay for a day after the hold has ended.
+
+**Strangers can use up a shop's 20 holds,** since shoppers have no accounts, and so keep its best
+bundles from everyone else. The seller can see the contacts with HOLDS, and RELEASE any hold. A
+short HOLDTIME limits how long an abandoned one lasts. Nothing stops a stranger from holding again,
+so if they keep at it, send `HOLDTIME 0` and then release theirs. Offers and sales go on as usual.
+
+Data from before there were holds opens as it is. Once holds are in use, that older broker refuses
+the data.
+
 ## What's proved
 The proofs are about calls that return, so they don't rule out a panic. They take the libraries'
 word for how the store's tables, the token check and a connection work.
@@ -91,7 +124,7 @@ to the connection. Nothing waits in between, though a slow reader can hold the l
 - It fills enough wishes, and each garment has its wish's tags and one of its sizes.
 - Its total is the listed prices, less the seller's discount, plus the seller's shipping for that
   weight. It's exact to the cent, and within the budget.
-- Each garment is listed just as it's shown, and none is recorded as sold.
+- Each garment is listed just as it's shown, and none is held or recorded as sold.
 - The line has that offer's seller, amounts and garments, in the form above. Splitting it gives them
   back, given that the seller's name is a word, which is checked when the broker starts.
 
@@ -108,28 +141,46 @@ keep so, and that the store's index of tags agrees with the listings, which is o
 - An offer that's still true is only replaced by a better one, as an OFFER, and a review never
   withdraws it. One that has broken gets a REPAIR if the answer may be offered, or else a WITHDRAW.
 - Unless the connection ends, a shopper who catches up has each open shop searched that has changed
-  since the last time, and a sweep during a slow search reviews every offer that they have.
+  since the last time, except where they have a hold. A sweep during a slow search reviews every
+  offer that they have.
+
+**Holds.**
+- No change to the store puts a garment in two holds, or alters a hold. Both are also checked as
+  each change is saved.
+- What's held is the shopper's offer, bill and all, with the total and the garments that they named.
+  It's only confirmed once the store says that it's saved, and it ends after the shop's hold time.
+- The market refuses a hold just when it's stale, not allowed or the 21st, and in that order.
+- A seller's change ends just the holds that the table above says, each for that reason. So does a
+  shop's check for holds whose time has run out.
+- A garment is only kept out of offers and searches as held while a saved hold has it.
+- The reply to CHECK has the hold's seller, bill and garments, and no contact.
 
 **Shops.**
-- A change is only made in the name that the token check gave on that connection. It leaves other
-  sellers' shops alone, and any item that it doesn't name.
+- A seller's change is only made in the name that the token check gave on that connection. It leaves
+  other sellers' shops alone, and the listing of any item that it doesn't name. Making, releasing or
+  expiring a hold changes no listing, sale or terms.
 - A change is only confirmed once it's made and the store says that it's saved. For SOLD, each id in
   the line is then recorded as sold.
-- A shop refuses no change but a LIST of a sold id, or one that it has no room for. That the broker
-  passes each valid request on to the shop is only tested. SOLD and UNLIST always ask for the room
-  that the store keeps in reserve.
-- No change to the store forgets a sale, leaves a sold item listed, or alters a shop's listings or
-  terms without marking it as changed. That's also checked as each one is saved.
+- A shop refuses none of its seller's changes but a LIST of a sold or held id, one that it has no
+  room for, or a RELEASE of a hold that it doesn't have. That the broker passes each valid request
+  on to the shop is only tested. SOLD and UNLIST always ask for the room that the store keeps in
+  reserve.
+- No change to the store forgets a sale, leaves a sold item listed, or alters a shop's listings,
+  terms or holds without marking it as changed. That's also checked as each one is saved.
 
 ## What's only tested
 - That a change wakes each shopper to catch up, and that a slow search is swept every second. The
   whole broker is compared with a model that tries every bundle, with several clients at once.
+- That holds expire on time, that a holder is sent ENDED and then gets that seller's offers again,
+  and all that a seller is sent after HOLDS. The model is also compared with shoppers who hold.
+- That a contact only reaches its seller, and that no contact or code is logged.
 - That the index of tags agrees with the listings, and that the search works after a restart.
 - Reading requests other than SOLD, and writing replies, including when `ERR unsaved` or
   `ERR unsure` is due.
 - That only the right token signs a seller in, and that no token is logged, saved or sent back.
 - That a confirmed change survives a crash or a power failure, and a sold id is still refused.
-- That a broker that's short of memory takes SOLD and UNLIST. With a full disk, that isn't tested.
+- That a broker that's short of memory takes SOLD, UNLIST and RELEASE. With a full disk, that isn't
+  tested.
 - That a crowd of clients with no token doesn't keep a seller out, by taking every connection or
   all of the memory. It still can if the shops have already filled the memory.
 - That slow searches of one shop don't hold up sellers, or shoppers who want nothing from it.
@@ -141,3 +192,5 @@ second. The search is exact, so a shop that's priced to defeat it, with 1,000 ga
 suit all six wishes and get cheaper by the gram, takes about 20 s and 40 MB for each such shopper.
 That shopper's new offers wait meanwhile, but their withdrawals don't. Sellers and other shoppers are
 still served, except that shoppers at one address queue behind each other to search the same shop.
+
+Making or ending a hold is a change to the shop, so each of its shoppers searches it again.

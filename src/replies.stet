@@ -154,7 +154,6 @@ pub proof fn a_notice_reads_back(news: Notice) {
 
   words_are_plain(news)
   joining_adds_only(words_of(news), ' ', '\n')
-  parts_join(words_of(news).join(" "), '\n', [])
 }
 
 pub proof fn an_item_reads_back(line: Line) {

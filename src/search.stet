@@ -90,8 +90,6 @@ pub fn candidates(market: Market, seller: Seller, wanted: WishList) -> List<Cand
 
   var found = Map<ItemId, Candidate>()
   for wish, wished in wanted.wishes {
-    invariant every item, candidate in found { candidate.item == item }
-
     rarest_tag =
       wished.tags.min_by(tag => market.tagged(seller, tag).count()) else panic("a wish has a tag")
     rows = market.tagged_rows(seller, rarest_tag)
@@ -138,10 +136,6 @@ fn shortlist(rows: [TagRow], wished: Wish, market: Market, wish_count: Int) -> L
     }
 
     candidate = Candidate { item: row.key().1, grams, cents }
-    proof if are_lightest_first(rows) {
-      keeping_a_row(kept, candidate, rows, done, wished, market, wish_count)
-    }
-
     kept.push(candidate)
     lowest_cents.insert(rank, cents)
 
@@ -192,6 +186,8 @@ pub fn cheapest(items: [Candidate], shop_terms: Terms, wanted: WishList) -> List
     if filled.size < wanted.enough { continue }
     for done, filling in front {
       invariant is_best_so_far(best, best_total.units, items, shop_terms, wanted)
+
+      // The best so far is as good as each filling of the earlier sets, and of this one so far.
       invariant every s in 0..set {
         size_of(s) < wanted.enough
           or beats_all(best_total.units, best?.size else 0, fronts[s], size_of(s), shop_terms)
@@ -298,9 +294,7 @@ fn extend(front: [Filling], wish: Int, position: u16, item: Candidate, max_grams
   claim covers_extended(result, front, item, max_grams)
 
   var extended = Front()
-  for done, filling in front {
-    invariant extended.size == done
-
+  for filling in front {
     if filling.grams + item.grams > max_grams { break }
     extended.push(filling.with_item(wish, position, item))
   }
@@ -328,6 +322,7 @@ fn merge(first: [Filling], second: [Filling]) -> Front {
         and (j == second.size or filling.grams <= second[j].grams)
     }
 
+    // Each filling that has been passed was kept, or else one that beats it was.
     invariant every k in 0..i { covers(merged, first[k].grams, first[k].cents) }
 
     takes_first = j == second.size

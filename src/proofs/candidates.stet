@@ -62,22 +62,6 @@ proof fn leaving_a_row_out(
   prove every other in kept { other.grams <= grams }
 }
 
-proof fn keeping_a_row(
-  kept: [Candidate],
-  candidate: Candidate,
-  rows: [TagRow],
-  at: Int,
-  wished: Wish,
-  market: Market,
-  wish_count: Int,
-) {
-  require 0 <= at < rows.size,
-    are_lightest_first(rows),
-    is_shortlist(kept, rows, at, wished, market, wish_count)
-  require is_usable(rows[at], wished, market), is_from(candidate, rows[at])
-  claim is_shortlist(kept + [candidate], rows, at + 1, wished, market, wish_count)
-}
-
 // With more of them than there are items taken, one of them is free.
 proof fn one_is_free(kept: [Candidate], grams: Int, cents: Int, taken: [ItemId]) {
   require has_unique_items(kept), count_as_good(kept, grams, cents) > taken.size
@@ -251,6 +235,4 @@ proof fn one_more_wish_has_enough(
   require is_enough(kept, wanted.wishes[wish], market, seller, wanted.wishes.size),
     is_merged(after, before, kept, wish)
   claim are_enough(after, wish + 1, market, seller, wanted)
-
-  prove every w in 0..wish { has_stand_ins(after, w, market, seller, wanted) }
 }

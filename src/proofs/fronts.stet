@@ -278,9 +278,7 @@ proof fn an_item_keeps_them_complete(
     }
   } by {
     if picks.find_where(pick => position_of(items, pick.item) == position) is some(at) {
-      rest = picks.without(at)
       leaving_out_the_last_item(picks, at, items, position, wish_count)
-      prove is_covered(rest, before, items)
     } else {
       // A choice without the new item was covered already.
       prove is_covered(picks, before, items)

@@ -10,12 +10,6 @@ proof fn joining_adds_only(pieces: [[u8]], separator: u8, other: u8) {
   }
 }
 
-proof fn numbers_lack(number: Int, separator: u8) {
-  require separator is '\n' | ' ' | ':'
-  claim not fixed_point_text(number, 2).has(separator)
-  claim if number >= 0 { not decimal(number).has(separator) }
-}
-
 proof fn tags_lack(line: Line, separator: u8) {
   require separator is '\n' | ' ' | ':' | '+'
   claim every tag in tag_words(line) { not tag.has(separator) }
@@ -25,9 +19,6 @@ proof fn fields_lack(line: Line, separator: u8) {
   require separator is '\n' | ' ' | ':'
   claim every field in item_fields(line) { not field.has(separator) }
 
-  numbers_lack(line.listing.price.units, separator)
-  numbers_lack(line.listing.grams, separator)
-  tags_lack(line, separator)
   joining_adds_only(tag_words(line), '+', separator)
 }
 

@@ -1,9 +1,13 @@
 # Notes
 
 ## Open questions about the spec
-- **Should a hold expire while the disk fails?** Only in part. Once its time has run out, CHECK and
-  HOLDS no longer show it. But ENDED is only sent, and its garments only go back on offer, when the
-  expiry has been saved, so that no restart or change of the clock can bring the hold back.
+- **Can EXTEND bring back a hold whose garment has gone since it expired?** No. If one is sold,
+  unlisted or in another hold, the reply is `ERR nohold`, even in a shop with 20 holds. Rules 4 and
+  9 decide that for a sold or held garment. An unlisted one is refused since UNLIST would have broken
+  the hold. Once it's listed or free again, the hold can come back within its five minutes.
+- **What if a garment was listed again with another size, weight or tags?** An id names one garment,
+  so that's treated like a new price. The hold comes back showing what the shopper accepted, and
+  STOCK shows the new listing.
 
 ## Rules that must always hold
 1. No garment fills two of my wishes in the same bundle.
@@ -17,8 +21,10 @@
 7. Nobody else can change my listings or terms, and a change that was confirmed survives a crash.
 8. However many shoppers there are, I can sign in and report a sale.
 9. No garment is in two holds at once, and a held garment is never offered.
-10. A hold's bill is the one that I accepted, to the cent, until it ends.
-11. A garment whose hold has ended is on offer again, unless it's sold or unlisted.
+10. A hold's bill is the one that I accepted, to the cent, even if it's extended or brought back.
+11. A garment whose hold has ended is on offer again, unless it's sold, unlisted or held again.
+12. EXTEND never shortens a hold, and the time that it confirms survives a crash.
+13. Only a hold's own seller can extend it.
 
 ## Other rules that a user would notice
 - An item is known to be sold from the moment that the broker has saved the seller's report, which
@@ -58,8 +64,14 @@
 - A new shopper is also told `BYE full` once memory is half full. From 60%, so is one who gains an
   offer from another seller. If the shops alone take that much, shoppers have a further 6 to 8%.
 - A HOLD that names an id twice, or a seller that doesn't exist, gets `ERR stale`.
-- A hold's time counts from just before it's saved, by the machine's clock, so setting that clock
-  moves its end.
+- A hold's time, or an EXTEND's, counts from just before it's saved, by the machine's clock, so
+  setting that clock moves its end.
+- While the disk fails, CHECK and HOLDS no longer show a hold whose time has run out. But ENDED is
+  only sent, and its garments only go back on offer, when the expiry has been saved.
+- An expired hold's five minutes count from when its time ran out, however late ENDED was sent. A
+  RELEASE in that time gets `ERR nohold`, and doesn't stop the seller from bringing it back.
+- An EXTEND that comes just after a hold's time has run out expires it and then brings it back. So
+  whoever was owed `ENDED code expired` still gets it, and a seller gets it before the new HELD line.
 - A SOLD, UNLIST or RELEASE that comes after a hold's time has run out leaves its reason as `expired`.
 - UNLIST breaks a hold even if it names the hold's only garment. A SOLD that names all of its
   garments and others too ends it as `sold`.

@@ -404,3 +404,89 @@ test "whatever fails, a confirmed hold is kept, and its garments are offered onl
     }
   })
 }
+
+// ## More time
+
+// Ann has sent HOLDS, and "a" has just held red and wool for two seconds. `scene` gets the code.
+fn with_short_hold(scene: fn(Text)) {
+  with_two_shoppers(() => {
+    publish("ann", ["HOLDTIME 2", "HOLDS"])
+    code = a_holds(2)
+    expect receive("ann") == "HELD {code} 2 a@example.org {red_and_wool}"
+    scene(code)
+  })
+}
+
+test "an extension is sent to nobody, and survives a crash" {
+  with_short_hold(code => {
+    expect send("ann", "EXTEND {code} 3600") == "OK 3600"
+    for connection in ["ann", "a", "b"] { expect receive(connection) == "" }  // Each waits 1 s.
+    expect send("ann", "HOLDS") == "OK 1\nHELD {code} 3597 a@example.org {red_and_wool}"
+    if each(true, false) { kill() } else { power_loss() }
+    start([])
+    expect send("anyone", "CHECK {code}") == "OK 3597 ann {red_and_wool}"
+  })
+}
+
+test "EXTEND counts from now, and never shortens a hold" {
+  with_short_hold(code => {
+    expect send("ann", "EXTEND {code} 600") == "OK 600"
+    expect send("ann", "EXTEND {code} 10") == "OK 600"
+    wait(100s)
+    expect send("ann", "EXTEND {code} 499") == "OK 500"
+    expect send("ann", "EXTEND {code} 86400") == "OK 86400"
+  })
+}
+
+test "a hold can be extended whatever HOLDTIME says, and expires at its new time" {
+  with_short_hold(code => {
+    publish("ann", ["HOLDTIME 0"])
+    sent_at = Clock.monotonic()
+    expect send("ann", "EXTEND {code} 4") == "OK 4"
+    expect scenarios.write_bytes("ann", "", 10s).bytes() == "ENDED {code} expired\n"
+    expect receive("a") == "ENDED {code} expired\nOFFER ann {red_and_wool}"
+    expect receive("b") == "OFFER ann {red_and_wool}"
+    expect 4s <= Clock.monotonic() - sent_at <= 5s
+  })
+}
+
+test "only its own seller can extend a hold, and by 1 to 86400 seconds" {
+  with_short_hold(code => {
+    sign_in("bo", "bo")
+    for (connection, line, expected) in [
+      ("ann", "EXTEND {code} 0", "holdtime"),
+      ("ann", "EXTEND {code} 86401", "holdtime"),
+      ("ann", "EXTEND {code}", "args"),
+      ("ann", "EXTEND {code[1..]} 600", "nohold"),
+      ("bo", "EXTEND {code} 600", "nohold"),
+      ("a", "EXTEND {code} 600", "unknown"),
+    ] {
+      expect reason(send(connection, line)) == expected
+    }
+
+    expect send("anyone", "CHECK {code}") == "OK 2 ann {red_and_wool}"
+  })
+}
+
+test "a hold that was released, sold or broken can't be extended" {
+  with_short_hold(code => {
+    publish(
+      "ann",
+      each(
+        ["RELEASE {code}", "STOCK"],
+        ["SOLD red wool", "STOCK"],
+        ["UNLIST red", "LIST red 12 300 m shirt+flannel"],
+      ),
+    )
+    expect reason(send("ann", "EXTEND {code} 600")) == "nohold"
+    expect send("ann", "HOLDS") == "OK 0"
+  })
+}
+
+test "the seconds in the reply to EXTEND leave out the time that it took to save" {
+  with_two_shoppers(() => {
+    code = a_holds()
+    set_disk_fault(:slow(3s))
+    expect send("ann", "EXTEND {code} 1000") == "OK 997"
+  })
+}

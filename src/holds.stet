@@ -10,6 +10,9 @@ pub type Code = Text
 // How the seller can reach the shopper. Nobody else is shown it, and it's never logged.
 pub type Contact = Text where 1 <= it.size <= 100 and it.bytes.all(c => c is '!'..='~')
 
+// How long from now a seller wants a hold to last.
+pub type ExtensionSeconds = Int where 1 <= it <= 86_400
+
 // `revision` is the market's revision when the hold was made, which puts holds in order.
 pub data Hold { offer: Offer, contact: Contact, ends_at: Moment, revision: Int }
 
@@ -24,6 +27,11 @@ pub spec fn Hold.keeps(self, seller: Text, item: ItemId) -> Bool {
 }
 
 pub fn Hold.is_overdue(self, now: Moment) -> Bool { @ends_at <= now }
+
+// Whether this is the earlier hold, with the same garments, bill and contact, and no less time.
+pub fn Hold.continues(self, earlier: Hold) -> Bool {
+  @offer == earlier.offer and @contact == earlier.contact and @ends_at >= earlier.ends_at
+}
 
 // Returns how this event in its shop ends the hold, or none if the hold goes on.
 pub fn Hold.ending_after(self, event: Event) -> Ending? {

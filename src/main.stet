@@ -41,6 +41,9 @@ claim never uses market.Market.set_discounts except [seller.apply]
 claim never uses market.Market.set_shipping except [seller.apply]
 claim never uses market.Market.set_hold_time except [seller.apply]
 
+// Nor can they give a hold more time.
+claim never uses market.Market.extend except [seller.apply]
+
 // A notice is only written after a review, or to withdraw an offer, and no review goes untold.
 claim never uses replies.notice except [shopper.notify]
 claim never uses shopper.notify except [shopper.Shopper.review, shopper.Shopper.withdraw_all]

@@ -2,7 +2,7 @@
 import server/saved_state
 import server/store
 import ./garments { Grams, ItemId, Label, Listing }
-import ./holds { Code, Contact, Ending, Event, Hold, max_holds_per_seller }
+import ./holds { Code, Contact, Ending, Event, ExtensionSeconds, Hold, max_holds_per_seller }
 import ./offers { Offer }
 import ./rejection { Rejection }
 import ./terms { Bands, HoldSeconds, Terms, Tiers }
@@ -110,10 +110,12 @@ pub Market is saved_state.Stored {
     kept_is_announced = tx.keeps_rule("a shop that changes gets a new revision", is_announced)
     proved require kept_is_announced
 
-    holds_are_fixed =
-      after.holds.all_changes(before.holds, (_, was, now) => was is none or now is none)
-    kept_holds_are_fixed = tx.keeps_rule("a hold never changes", holds_are_fixed)
-    proved require kept_holds_are_fixed
+    holds_only_lengthen = after.holds.all_changes(before.holds, (_, was, now) => {
+      if was is some(earlier) and now is some(hold) { hold.continues(earlier) } else { true }
+    })
+
+    kept_holds_only_lengthen = tx.keeps_rule("a hold only gets longer", holds_only_lengthen)
+    proved require kept_holds_only_lengthen
 
     // The unique index of held items also checks this as the broker runs.
     if not tx.skips_proof {
@@ -390,6 +392,22 @@ pub fn Market.hold(
   ends_at = now + Duration.from_seconds(@shop(offer.seller).terms.hold_seconds)
   @announce_listings(offer.seller)
   @holds.insert(code, Hold { offer, contact, ends_at, revision: @revision })
+  ends_at
+}
+
+// Makes a hold last at least this long from now, and returns when it ends.
+pub fn Market.extend(
+  edit self,
+  seller: Seller,
+  code: Code,
+  seconds: ExtensionSeconds,
+  now: Moment,
+) -> Moment {
+  hold = @holds.get(code) else fail Rejection.nohold
+  if hold.offer.seller != seller { fail Rejection.nohold }
+  ends_at = max(hold.ends_at, now + Duration.from_seconds(seconds))
+  @announce_listings(seller)
+  @holds.put(code, Hold { ..hold, ends_at })
   ends_at
 }
 

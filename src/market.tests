@@ -173,5 +173,21 @@ test "the rules refuse a change to a hold, or an end that shoppers wouldn't hear
     dearer = market.offer_of(["1", "2"]) else panic("no offer")
     _ = market.holds.update("code", hold => { hold.offer = dearer })
     market.announce_listings("ann")
-  }) == "a hold never changes"
+  }) == "a hold only gets longer"
+}
+
+test "the rules let a hold end later, but not sooner or with another contact" {
+  (later_by, contact, rule) = each(
+    (1ms, "cy@example.org", "none"),
+    (-1ms, "cy@example.org", "a hold only gets longer"),
+    (1ms, "di@example.org", "a hold only gets longer"),
+  )
+  expect broken_hold_rule(market => {
+    _ = market.holds.update("code", hold => {
+      hold.ends_at += later_by
+      hold.contact = contact
+    })
+
+    market.announce_listings("ann")
+  }) == rule
 }

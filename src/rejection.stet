@@ -16,7 +16,7 @@ pub table Rejection | explanation: Str {
   enough            | "how many wishes are enough is from 1 to the number of wishes"
   discounts         | "give up to 50 of COUNT:PERCENT, with rising counts from 1 to 100"
   shipping          | "give up to 50 of GRAMS:PRICE, with rising weights and no fall in price"
-  holdtime          | "a hold's time is from 0 to 86400 seconds"
+  holdtime          | "a hold's time is from 0 to 86400 seconds, or from 1 for EXTEND"
   contact           | "a contact is 1 to 100 printable ASCII characters without spaces"
   sold              | "that item has been sold, so a new one needs a new id"
   held              | "that item is in a hold, so its listing can't change"

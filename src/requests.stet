@@ -1,6 +1,6 @@
 // Parses the lines that clients send. README.md lists the commands.
 import ./garments { Grams, ItemId, Label, Listing }
-import ./holds { Code, Contact }
+import ./holds { Code, Contact, ExtensionSeconds }
 import ./money { Money, Price }
 import ./rejection { Rejection }
 import ./terms { Band, Bands, HoldSeconds, ItemCount, Percent, Tier, Tiers }
@@ -23,6 +23,7 @@ pub type Change =
   | shipping(bands: Bands)
   | hold_time(seconds: HoldSeconds)
   | release(code: Code)
+  | extend(code: Code, seconds: ExtensionSeconds)
 
 // Returns the token, if the line is a seller's sign-in.
 pub fn parse_sign_in(line: Str) -> Str? { line.strip_prefix("SELLER ") }
@@ -91,8 +92,9 @@ pub fn parse_seller(line: Str) -> SellerRequest {
     }
     ["HOLDTIME", seconds] => :change(:hold_time(parse_hold_time(seconds)))
     ["RELEASE", code] => :change(:release(code))
-    ["STOCK" | "TERMS" | "HOLDS" | "LIST" | "UNLIST" | "SOLD" | "HOLDTIME" | "RELEASE", ..] =>
-      fail Rejection.args
+    ["EXTEND", code, seconds] => :change(:extend(code, parse_extension(seconds)))
+    ["STOCK" | "TERMS" | "HOLDS" | "LIST" | "UNLIST" | "SOLD", ..] => fail Rejection.args
+    ["HOLDTIME" | "RELEASE" | "EXTEND", ..] => fail Rejection.args
     else => fail Rejection.unknown
   }
 }
@@ -120,6 +122,10 @@ fn parse_band(word: Str) -> Band {
 fn parse_hold_time(word: Str) -> HoldSeconds {
   number = word.parse_digits(10) else fail Rejection.holdtime
   HoldSeconds.of(number) else fail Rejection.holdtime
+}
+
+fn parse_extension(word: Str) -> ExtensionSeconds {
+  ExtensionSeconds.of(parse_hold_time(word)) else fail Rejection.holdtime
 }
 
 fn parse_item(word: Str) -> ItemId { ItemId.of(word) else fail Rejection.item }

@@ -37,6 +37,13 @@ test "a seller's bad request is told why" {
     ("HOLDTIME -1", :holdtime),
     ("HOLDTIME 1.5", :holdtime),
     ("HOLDTIME 86401", :holdtime),
+    ("EXTEND c", :args),
+    ("EXTEND c 1 2", :args),
+    ("EXTEND c 0", :holdtime),
+    ("EXTEND c -1", :holdtime),
+    ("EXTEND c 1.5", :holdtime),
+    ("EXTEND c 86401", :holdtime),
+    ("EXTEND c 99999999999999999999", :holdtime),
     ("SHIPPING 500", :shipping),
     ("SHIPPING 20001:4", :grams),
     ("SHIPPING 500:-4", :amount),
@@ -50,10 +57,12 @@ test "a seller's bad request is told why" {
 
 expect seller_rejection("LIST a 0 1 m hat") is none
 expect seller_rejection("LIST a 1000000.00 20000 m a+b+c+d+e+f+g+h+i+j") is none
+expect seller_rejection("EXTEND c {each(1, 86_400)}") is none
 
 test "a shopper's bad request is told why" {
   for (line, reason) in [
     ("STOCK", Rejection.unknown),
+    ("EXTEND c 600", :unknown),
     ("SYNC now", :args),
     ("WANT 30 1", :args),
     ("CHECK", :args),
@@ -90,9 +99,9 @@ expect parse_shopper("HOLD ann 5 !{"~".repeat(99)} hat") is :hold(_)
 test "no line makes a parser panic" (command: u8, words: List<Text>) {
   names = [
     "WANT 30 1", "WANT", "LIST a", "SOLD", "UNLIST", "DISCOUNTS", "SHIPPING", "HOLDTIME",
-    "HOLD ann 5",
+    "HOLD ann 5", "EXTEND c",
   ]
-  line = "{names[command % 9]} {words.join(" ")}"
+  line = "{names[command % 10]} {words.join(" ")}"
   _ = seller_rejection(line)
   _ = parse_shopper(line) catch _ { return }
 }

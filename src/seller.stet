@@ -5,12 +5,15 @@ import server/rules
 import server/saved_state
 import ./garments { ItemId }
 import ./hold_feed { Feed }
-import ./holds { Code, Ending }
+import ./holds { Code, Ending, seconds_until }
 import ./market { database, ListingKey, Market, Seller }
 import ./rejection { Rejection }
 import ./replies
 import ./requests { Change }
 import ./terms { Terms }
+
+// What a change's reply says after OK.
+type Outcome = done | count(Int) | ends_at(Moment)
 
 pub fn serve(edit connection: listener.Connection, seller: Seller) {
   connection.send("OK {seller}\n")
@@ -50,17 +53,21 @@ fn respond(seller: Seller, edit feed: Feed?, line: Str) -> Text {
       feed = started
       reply
     }
-    :change(change) => save(seller, change)
+    :change(change) => match save(seller, change) {
+      :done => "OK\n"
+      :count(count) => "OK {count}\n"
+      :ends_at(end) => "OK {seconds_until(end, Clock.now())}\n"  // Saving may have taken a while.
+    }
   }
 }
 
-fn save(seller: Seller, change: Change) -> Text {
+fn save(seller: Seller, change: Change) -> Outcome {
   // A change is only confirmed once it has been applied as it was given, and saved.
-  claim before apply(_, name, applied) { name == seller and applied == change }
+  claim before apply(_, name, applied, _) { name == seller and applied == change }
   claim if succeeds { saved_state.Database.change returned _ and apply returned _ }
 
   // A lack of room isn't a reason to refuse a sale.
-  claim before apply(_, _, _) {
+  claim before apply(_, _, _, _) {
     if change is :sold(_) | :unlist(_) | :release(_) { saved_state.Tx.allow_when_full called }
   }
 
@@ -68,21 +75,20 @@ fn save(seller: Seller, change: Change) -> Text {
     // A server that's short of room mustn't go on offering what has gone.
     if change is :sold(_) | :unlist(_) | :release(_) { tx.allow_when_full() }
     market.expire_holds(seller, tx.now)
-    apply(edit market, seller, change)
+    apply(edit market, seller, change, tx.now)
   }) catch error.Error(failure) {
     fail rejection.of_failed_save(failure)
   }
 }
 
-// Returns the reply.
-fn apply(edit market: Market, seller: Seller, change: Change) -> Text {
+fn apply(edit market: Market, seller: Seller, change: Change, now: Moment) -> Outcome {
   claim if succeeds { is_done(change, seller, old market, market) }
 
-  // A listing is only refused if its id is sold or held or the shop is full, and a release if the
-  // seller has no such hold. Nothing else is refused.
+  // A listing is only refused if its id is sold or held or the shop is full, and a release or an
+  // extension if the seller has no such hold. Nothing else is refused.
   claim fails == match change {
     :list(item, _) => cannot_list(old market, seller, item)
-    :release(code) => (old market).holds.row(code)?.offer.seller != seller
+    :release(code) | :extend(code, _) => (old market).holds.row(code)?.offer.seller != seller
     else => false
   }
 
@@ -102,15 +108,16 @@ fn apply(edit market: Market, seller: Seller, change: Change) -> Text {
 
   match change {
     :list(item, listing) => market.list(seller, item, listing)
-    :unlist(item) => return "OK {if market.unlist(seller, item) { 1 } else { 0 }}\n"
-    :sold(items) => return "OK {market.mark_sold(seller, items)}\n"
+    :unlist(item) => return :count(if market.unlist(seller, item) { 1 } else { 0 })
+    :sold(items) => return :count(market.mark_sold(seller, items))
     :discounts(tiers) => market.set_discounts(seller, tiers)
     :shipping(bands) => market.set_shipping(seller, bands)
     :hold_time(seconds) => market.set_hold_time(seller, seconds)
     :release(code) => market.release(seller, code)
+    :extend(code, seconds) => return :ends_at(market.extend(seller, code, seconds, now))
   }
 
-  "OK\n"
+  :done
 }
 
 // Whether `after` shows what the seller asked for.
@@ -127,6 +134,7 @@ spec fn is_done(change: Change, seller: Seller, before: Market, after: Market) -
     :shipping(bands) => now == Terms { ..was, bands }
     :hold_time(seconds) => now == Terms { ..was, hold_seconds: seconds }
     :release(code) => after.holds.row(code) is none and now == was
+    :extend(code, _) => after.holds.row(code) is not none and now == was
   }
 }
 
@@ -142,6 +150,7 @@ spec fn is_hold_right(
     :unlist(item) if before.listings.row((seller, item)) is not none =>
       after.is_after(before, code, seller, :unlisting(item))
     :release(named) if named == code => after.endings.row(code) == some(Ending.released)
+    :extend(named, _) if named == code => after.endings.row(code) == before.endings.row(code)
     else => after.holds.row(code) == before.holds.row(code)
   }
 }
@@ -157,6 +166,6 @@ spec fn names(change: Change, item: ItemId) -> Bool {
   match change {
     :list(named, _) | :unlist(named) => item == named
     :sold(items) => items.has(item)
-    :discounts(_) | :shipping(_) | :hold_time(_) | :release(_) => false
+    :discounts(_) | :shipping(_) | :hold_time(_) | :release(_) | :extend(_, _) => false
   }
 }

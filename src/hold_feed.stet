@@ -18,8 +18,8 @@ pub fn Feed.new(seller: Seller) -> Feed { Feed { seller } }
 // Returns the reply to HOLDS.
 pub fn Feed.list(edit self, market: Market, now: Moment) -> Text {
   running = market.running_holds(@seller, now)
-  for (code, _) in running {
-    if not @shown.has(code) { @shown[code] = following.follow(code) }
+  for (code, hold) in running {
+    if not @shown.has(code) { @shown[code] = following.follow((code, hold.revivals)) }
   }
 
   "OK {running.size}\n{replies.held(running, now)}"
@@ -52,6 +52,6 @@ fn Feed.take_news(edit self, market: Market, now: Moment) -> Text {
 
   ended = following.take_endings(edit @shown, market)
   begun = market.running_holds(@seller, now).filter(((code, _)) => not @shown.has(code))
-  for (code, _) in begun { @shown[code] = following.follow(code) }
+  for (code, hold) in begun { @shown[code] = following.follow((code, hold.revivals)) }
   replies.endings(ended) + replies.held(begun, now)
 }

@@ -71,10 +71,10 @@ fn expire_in_shop(seller: Seller) {
 }
 
 fn forget_endings() {
-  codes = following.finished(database.state())
-  if codes.is_empty() { return }
+  stints = following.finished(database.state())
+  if stints.is_empty() { return }
   database.change(rules.no_caller(), (market, tx) => {
     tx.allow_when_full()
-    market.forget_endings(codes)
+    market.forget_endings(stints)
   })
 }

@@ -13,8 +13,17 @@ pub type Contact = Text where 1 <= it.size <= 100 and it.bytes.all(c => c is '!'
 // How long from now a seller wants a hold to last.
 pub type ExtensionSeconds = Int where 1 <= it <= 86_400
 
-// `revision` is the market's revision when the hold was made, which puts holds in order.
-pub data Hold { offer: Offer, contact: Contact, ends_at: Moment, revision: Int }
+pub data Hold {
+  offer: Offer,
+  contact: Contact,
+  ends_at: Moment,
+  revision: Int,      // the market's when it was made or brought back, which puts holds in order
+  revivals: Int = 0,  // how often it has been brought back
+}
+
+// A hold's code and its count of revivals. One that's brought back ends again, so an ending belongs
+// to a stint and not to a code.
+pub type Stint = (Code, Int)
 
 pub type Ending = sold | broken | released | expired
 

@@ -2,7 +2,7 @@
 import server/saved_state
 import server/store
 import ./garments { Grams, ItemId, Label, Listing }
-import ./holds { Code, Contact, Ending, Event, ExtensionSeconds, Hold, max_holds_per_seller }
+import ./holds { Code, Contact, Ending, Event, ExtensionSeconds, Hold, max_holds_per_seller, Stint }
 import ./offers { Offer }
 import ./rejection { Rejection }
 import ./terms { Bands, HoldSeconds, Terms, Tiers }
@@ -77,7 +77,7 @@ pub type Market {
   pub readonly holds: store.Table<Code, Hold, store.InMemory, HoldIndexes> = store.Table(),
 
   // How holds ended, until their connections have been told. No connection outlives a restart.
-  pub readonly endings: store.Table<Code, Ending, store.Unsaved> = store.Table(),
+  pub readonly endings: store.Table<Stint, Ending, store.Unsaved> = store.Table(),
   pub readonly revision: Int = 0,
 }
 
@@ -414,8 +414,9 @@ pub fn Market.extend(
 pub fn Market.release(edit self, seller: Seller, code: Code) {
   claim @holds.differs_only_at(old @holds, code) and @has_same_shops(old self)
 
-  if @holds.get(code)?.offer.seller != seller { fail Rejection.nohold }
-  @end_hold(seller, code, :released)
+  hold = @holds.get(code) else fail Rejection.nohold
+  if hold.offer.seller != seller { fail Rejection.nohold }
+  @end_hold(code, hold, :released)
 }
 
 // A change that may end a hold begins with this, so that one whose time has run out has expired.
@@ -441,7 +442,7 @@ fn Market.end_holds(edit self, seller: Seller, event: Event) {
       }
     }
 
-    if hold.ending_after(event) is some(ending) { @end_hold(seller, code, ending) }
+    if hold.ending_after(event) is some(ending) { @end_hold(code, hold, ending) }
   }
 }
 
@@ -456,7 +457,7 @@ pub spec fn Market.is_after(
   if earlier.holds.row(code) is some(hold)
       and hold.offer.seller == seller
       and hold.ending_after(event) is some(ending) {
-    @holds.row(code) is none and @endings.row(code) == some(ending)
+    @holds.row(code) is none and @endings.row((code, hold.revivals)) == some(ending)
   } else {
     @holds.row(code) == earlier.holds.row(code)
   }
@@ -475,14 +476,14 @@ spec fn Market.has_only_ended_holds(self, earlier: Market, seller: Seller) -> Bo
       or (@shops.row(seller) is some(shop) and earlier.revision < shop.revision <= @revision))
 }
 
-fn Market.end_hold(edit self, seller: Seller, code: Code, ending: Ending) {
+fn Market.end_hold(edit self, code: Code, hold: Hold, ending: Ending) {
   @holds.remove(code)
-  @endings.put(code, ending)
-  @announce_listings(seller)
+  @endings.put((code, hold.revivals), ending)
+  @announce_listings(hold.offer.seller)
 }
 
-pub fn Market.forget_endings(edit self, codes: [Code]) {
+pub fn Market.forget_endings(edit self, stints: [Stint]) {
   claim identical(@holds, old @holds) and @has_same_shops(old self)
 
-  for code in codes { @endings.remove(code) }
+  for stint in stints { @endings.remove(stint) }
 }

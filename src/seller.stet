@@ -149,8 +149,9 @@ spec fn is_hold_right(
     :sold(items) => after.is_after(before, code, seller, :sale(items))
     :unlist(item) if before.listings.row((seller, item)) is not none =>
       after.is_after(before, code, seller, :unlisting(item))
-    :release(named) if named == code => after.endings.row(code) == some(Ending.released)
-    :extend(named, _) if named == code => after.endings.row(code) == before.endings.row(code)
+    :release(named) if named == code => before.holds.row(code) is some(hold)
+      and after.endings.row((code, hold.revivals)) == some(Ending.released)
+    :extend(named, _) if named == code => identical(after.endings, before.endings)
     else => after.holds.row(code) == before.holds.row(code)
   }
 }

@@ -100,7 +100,7 @@ fn Shopper.hold(edit self, asked: HoldRequest) -> Text {
 
   offer = @subscription.offer_with(asked.seller, asked.total, asked.items) else fail Rejection.stale
   code = holding.new_code()
-  ticket = following.follow(code)
+  ticket = following.follow((code, 0))
   ends_at = holding.hold(code, offer, @subscription.wanted, asked.contact)
   @subscription.accept(asked.seller)
   @holds[asked.seller] = ticket

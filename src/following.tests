@@ -1,19 +1,4 @@
-import ./garments { Listing }
-import ./offers { Pick }
-import ./terms { Band }
-import ./wishes { Wish, WishList }
-
-fn market_with_a_hold(code: Code) -> Market {
-  var market = Market.new()
-  market.set_shipping("ann", [Band { max_grams: 1_000, price: 5 }])
-  market.set_hold_time("ann", 60)
-  market.list("ann", "hat", Listing { price: 5, grams: 90, size: "os", tags: ["hat"] })
-  wanted = WishList { wishes: [Wish { tags: ["hat"] }], enough: 1, budget: 99 }
-  offer =
-    offers.quote(market, "ann", wanted, [Pick { wish: 0, item: "hat" }]) else panic("no offer")
-  _ = market.hold(code, offer, wanted, "cy", Moment.epoch())
-  market
-}
+import ./samples { market_with_a_hold }
 
 test "an ending is kept until each connection has been told of it, or has gone"
     with Tickets = TicketList() {

@@ -15,14 +15,16 @@ pub type Feed {
 
 pub fn Feed.new(seller: Seller) -> Feed { Feed { seller } }
 
-// Returns the reply to HOLDS.
+// Returns the reply to HOLDS. Any endings that are owed come first, since after it they could be
+// taken for those of holds that have been brought back.
 pub fn Feed.list(edit self, market: Market, now: Moment) -> Text {
+  ended = following.take_endings(edit @shown, market)
   running = market.running_holds(@seller, now)
   for (code, hold) in running {
     if not @shown.has(code) { @shown[code] = following.follow((code, hold.revivals)) }
   }
 
-  "OK {running.size}\n{replies.held(running, now)}"
+  "{replies.endings(ended)}OK {running.size}\n{replies.held(running, now)}"
 }
 
 // Keeps the seller up to date until they send a line, and returns that.

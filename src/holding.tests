@@ -490,3 +490,135 @@ test "the seconds in the reply to EXTEND leave out the time that it took to save
     expect send("ann", "EXTEND {code} 1000") == "OK 997"
   })
 }
+
+// ## Bringing a hold back
+
+// That short hold has just expired, and everyone has been told.
+fn with_expired_hold(scene: fn(Text)) {
+  with_short_hold(code => {
+    wait(3s)
+    expect receive("ann") == "ENDED {code} expired"
+    expect receive("a") == "ENDED {code} expired\nOFFER ann {red_and_wool}"
+    expect receive("b") == "OFFER ann {red_and_wool}"
+    scene(code)
+  })
+}
+
+fn ann_brings_back(code: Str, seconds: Int = 600) {
+  expect send("ann", "EXTEND {code} {seconds}")
+    == "OK {seconds}\nHELD {code} {seconds} a@example.org {red_and_wool}"
+}
+
+test "an expired hold comes back, and belongs to no shopper's connection" {
+  with_expired_hold(code => {
+    ann_brings_back(code)
+    for shopper in ["a", "b"] { expect receive(shopper) == "REPAIR ann {blue_and_levis}" }
+    expect reason(send("ann", "LIST red 30 300 m shirt+flannel")) == "held"
+    expect send("ann", "SOLD red wool") == "OK 2\nENDED {code} sold"
+    expect receive("a") == ""
+  })
+}
+
+test "a hold comes back with its own bill, whatever the shop's prices and terms are now" {
+  with_expired_hold(code => {
+    publish("ann", ["DISCOUNTS 2:50"])
+    for shopper in ["a", "b"] { expect brief(receive(shopper)) == "REPAIR ann total=14.50" }
+    ann_brings_back(code, 2)
+    for shopper in ["a", "b"] { expect brief(receive(shopper)) == "REPAIR ann total=23.47" }
+    expect checked("anyone", code) == "ann {red_and_wool}"
+
+    wait(3s)
+    expect receive("ann") == "ENDED {code} expired"
+    publish("ann", ["LIST red 30 900 xl shirt", "SHIPPING", "HOLDTIME 0"])
+    ann_brings_back(code)
+    power_loss()
+    start([])
+    expect send("later", "CHECK {code}") == "OK 600 ann {red_and_wool}"
+  })
+}
+
+test "only its own seller can bring a hold back, and not once it has come back and been released" {
+  with_expired_hold(code => {
+    sign_in("bo", "bo")
+    publish("bo", ["LIST red 12 300 m shirt+flannel", "LIST wool 8 150 os scarf"])
+    expect reason(send("bo", "EXTEND {code} 600")) == "nohold"
+    expect reason(send("a", "RELEASE {code}")) == "nohold"
+    ann_brings_back(code, 2)
+    expect send("anyone", "RELEASE {code}") == "OK"
+    expect receive("ann") == "ENDED {code} released"
+    expect reason(send("ann", "EXTEND {code} 600")) == "nohold"
+  })
+}
+
+test "a hold doesn't come back after six minutes, even if the broker was down for them" {
+  with_short_hold(code => {
+    is_down = each(false, true)
+    if is_down { kill() }
+    wait(6m + 2s)
+    if is_down { start([]) }
+    sign_in("till", "ann")
+    expect reason(send("till", "EXTEND {code} 600")) == "nohold"
+  })
+}
+
+test "a hold doesn't come back while one of its garments is sold, unlisted or held" {
+  with_expired_hold(code => {
+    sign_in("till", "ann")
+    publish("till", ["HOLDTIME 600"])
+    rival = code_in(send("cy", hold_line(send("cy", "WANT 40 1 scarf").lines()[1])))
+    expect reason(send("till", "EXTEND {code} 600")) == "nohold"
+    publish("till", ["RELEASE {rival}", "UNLIST wool"])
+    expect reason(send("till", "EXTEND {code} 600")) == "nohold"
+    expect send("till", "HOLDS") == "OK 0"
+
+    publish("till", ["LIST wool 8 150 os scarf"])
+    (line, reply) = each(("STOCK", "OK 600"), ("SOLD red", "ERR nohold"))
+    publish("till", [line])
+    expect send("till", "EXTEND {code} 600").starts_with(reply)
+  })
+}
+
+test "a hold that comes back needs one of the shop's 20 places, and is the newest" {
+  with_expired_hold(code => {
+    sign_in("till", "ann")
+    publish("till", ["HOLDTIME 600"])
+    for number in 0..20 { publish("till", ["LIST hat-{number} 5.00 100 os hat"]) }
+    hats = List.filled_by(20, i => {
+      code_in(send("cy-{i}", hold_line(send("cy-{i}", "WANT 40 1 hat").lines()[1])))
+    })
+
+    expect reason(send("till", "EXTEND {code} 600")) == "busy"
+    publish("till", ["UNLIST red"])
+    expect reason(send("till", "EXTEND {code} 600")) == "nohold"
+    publish("till", ["LIST red 12 300 m shirt+flannel"])
+
+    expect send("till", "EXTEND {hats[1]} 900") == "OK 900"
+    publish("till", ["RELEASE {hats[0]}"])
+    expect send("till", "EXTEND {code} 600") == "OK 600"
+    expect send("till", "HOLDS").lines()[1..].map(held => copy held.words().list()[1])
+      == hats[1..] + [code]
+  })
+}
+
+test "an EXTEND that comes just as the time has run out expires the hold, and brings it back" {
+  with_short_hold(code => {
+    move_clock(2s)  // The line then comes before the broker has looked for overdue holds.
+    expect brief(send("ann", "EXTEND {code} 600"))
+      == "OK 600; ENDED {code} expired; HELD {code} 600"
+    expect receive("a") == "ENDED {code} expired\nOFFER ann {blue_and_levis}"
+    for connection in ["ann", "b"] { expect receive(connection) == "" }
+  })
+}
+
+test "a holder who reads slowly is told of the expiry, and not of what came after it" {
+  with_short_hold(code => {
+    _ = scenarios.write_bytes("a", "WANT\n".repeat(3_000), 0s)
+    wait(3s)
+    expect receive("ann") == "ENDED {code} expired"
+    ann_brings_back(code)
+    expect receive("ann") == ""
+    expect send("ann", "SOLD red wool") == "OK 2\nENDED {code} sold"
+    expect receive("a").lines().filter(line => reason(line) != "args")
+      == ["ENDED {code} expired", "OFFER ann {blue_and_levis}"]
+  })
+}

@@ -4,6 +4,9 @@ import ./offers { Offer }
 
 pub const max_holds_per_seller = 20
 
+// How long after its time ran out a hold can be brought back.
+pub const grace_time = 5m
+
 // A hold's name. Any shopper who knows it can check the hold or release it.
 pub type Code = Text
 

@@ -2,7 +2,9 @@
 import server/saved_state
 import server/store
 import ./garments { Grams, ItemId, Label, Listing }
-import ./holds { Code, Contact, Ending, Event, ExtensionSeconds, Hold, max_holds_per_seller, Stint }
+import ./holds {
+  Code, Contact, Ending, Event, ExtensionSeconds, grace_time, Hold, max_holds_per_seller, Stint,
+}
 import ./offers { Offer }
 import ./rejection { Rejection }
 import ./terms { Bands, HoldSeconds, Terms, Tiers }
@@ -78,6 +80,9 @@ pub type Market {
 
   // How holds ended, until their connections have been told. No connection outlives a restart.
   pub readonly endings: store.Table<Stint, Ending, store.Unsaved> = store.Table(),
+
+  // The holds that their sellers may still bring back. They keep no garment off offer.
+  pub readonly expired: store.Table<Code, Hold, store.Unsaved> = store.Table(),
   pub readonly revision: Int = 0,
 }
 
@@ -395,7 +400,7 @@ pub fn Market.hold(
   ends_at
 }
 
-// Makes a hold last at least this long from now, and returns when it ends.
+// Makes a hold last at least this long from now, even if it has just expired. Returns when it ends.
 pub fn Market.extend(
   edit self,
   seller: Seller,
@@ -403,12 +408,28 @@ pub fn Market.extend(
   seconds: ExtensionSeconds,
   now: Moment,
 ) -> Moment {
+  if not @holds.has(code) { @revive(seller, code, now) }
   hold = @holds.get(code) else fail Rejection.nohold
   if hold.offer.seller != seller { fail Rejection.nohold }
   ends_at = max(hold.ends_at, now + Duration.from_seconds(seconds))
   @announce_listings(seller)
   @holds.put(code, Hold { ..hold, ends_at })
   ends_at
+}
+
+// Puts an expired hold back as the shop's newest, with the bill that it had.
+fn Market.revive(edit self, seller: Seller, code: Code, now: Moment) {
+  hold = @expired.get(code) else fail Rejection.nohold
+  if hold.offer.seller != seller or now - hold.ends_at > grace_time { fail Rejection.nohold }
+  if not hold.offer.lines.all(line => @is_on_sale((seller, line.item))) { fail Rejection.nohold }
+  if @holds.count_by(it => it.seller, seller) >= max_holds_per_seller { fail Rejection.busy }
+  @expired.remove(code)
+  @announce_listings(seller)
+  @holds.insert(code, Hold { ..hold, revision: @revision, revivals: hold.revivals + 1 })
+}
+
+fn Market.is_on_sale(self, key: ListingKey) -> Bool {
+  @listings.has(key) and not @sales.has(key) and not @is_held(key)
 }
 
 pub fn Market.release(edit self, seller: Seller, code: Code) {
@@ -479,6 +500,7 @@ spec fn Market.has_only_ended_holds(self, earlier: Market, seller: Seller) -> Bo
 fn Market.end_hold(edit self, code: Code, hold: Hold, ending: Ending) {
   @holds.remove(code)
   @endings.put((code, hold.revivals), ending)
+  if ending is :expired { @expired.put(code, hold) }
   @announce_listings(hold.offer.seller)
 }
 

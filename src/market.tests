@@ -191,3 +191,19 @@ test "the rules let a hold end later, but not sooner or with another contact" {
     market.announce_listings("ann")
   }) == rule
 }
+
+test "an expired hold can be brought back until five minutes after its time ran out" {
+  var market = hat_shop()
+  market.accept("code", market.offer_of(["0"]))
+  last_chance = Moment.epoch() + 6m
+  market.expire_holds("ann", each(Moment.epoch() + 1m, last_chance))
+  expect market.extend("ann", "code", 1, last_chance + 1ms) fails :nohold
+  expect market.extend("ann", "code", 1, last_chance) == last_chance + 1s
+}
+
+test "a hold that's brought back isn't shortened, even if the clock has been set back" {
+  var market = hat_shop()
+  market.accept("code", market.offer_of(["0"]))
+  market.expire_holds("ann", Moment.epoch() + 1m)
+  expect market.extend("ann", "code", 1, Moment.epoch()) == Moment.epoch() + 1m
+}

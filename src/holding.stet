@@ -15,6 +15,9 @@ import ./wishes { WishList }
 // A hold has to end within a second of its time, and that includes saving it and telling shoppers.
 const tidy_interval = 250ms
 
+// The rest wait for the next round, so that a backlog doesn't hold up a sale or an expiry.
+const max_forgotten_at_once = 1_000
+
 pub fn new_code() -> Code { codec.hex(Random.bytes(16)) }
 
 // Returns when the hold ends, once it's safely on disk.
@@ -54,6 +57,7 @@ pub fn keep_tidy() {
   while tasks.sleep(tidy_interval) is :woke {
     expire()
     forget_endings() catch _ {}
+    forget_expired() catch _ {}
   }
 }
 
@@ -76,5 +80,13 @@ fn forget_endings() {
   database.change(rules.no_caller(), (market, tx) => {
     tx.allow_when_full()
     market.forget_endings(stints)
+  })
+}
+
+fn forget_expired() {
+  if not database.state().has_expired_to_forget(Clock.now()) { return }
+  database.change(rules.no_caller(), (market, tx) => {
+    tx.allow_when_full()
+    market.forget_expired(tx.now, max_forgotten_at_once)
   })
 }

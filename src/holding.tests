@@ -561,6 +561,15 @@ test "a hold doesn't come back after six minutes, even if the broker was down fo
   })
 }
 
+test "the broker keeps an expired hold for five minutes, and then forgets it" {
+  with_expired_hold(code => {
+    (delay, reply) = each((290s, "OK 600"), (300s, "ERR nohold"))
+    wait(delay)
+    move_clock(-1m)  // One that was only too old, and not forgotten, would now come back.
+    expect send("ann", "EXTEND {code} 600").starts_with(reply)
+  })
+}
+
 test "a hold doesn't come back while one of its garments is sold, unlisted or held" {
   with_expired_hold(code => {
     sign_in("till", "ann")

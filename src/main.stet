@@ -31,6 +31,7 @@ claim never uses saved_state.Database.change except [
   holding.release,
   holding.expire_in_shop,
   holding.forget_endings,
+  holding.forget_expired,
 ]
 
 // The changes in holding.stet need no token, so they have no way to a shop's listings or terms.

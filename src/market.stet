@@ -71,6 +71,12 @@ pub HoldIndexes is store.Indexes<Code, Hold> {
   }
 }
 
+pub data ExpiredIndexes { end: store.Index<Moment> }
+
+pub ExpiredIndexes is store.Indexes<Code, Hold> {
+  fn add_keys(edit self, _code: Code, hold: Hold) { @end.add(hold.ends_at) }
+}
+
 pub type Market {
   pub readonly listings: store.Table<ListingKey, Listing, store.InMemory, ListingIndexes> =
     store.Table(),
@@ -82,7 +88,7 @@ pub type Market {
   pub readonly endings: store.Table<Stint, Ending, store.Unsaved> = store.Table(),
 
   // The holds that their sellers may still bring back. They keep no garment off offer.
-  pub readonly expired: store.Table<Code, Hold, store.Unsaved> = store.Table(),
+  pub readonly expired: store.Table<Code, Hold, store.Unsaved, ExpiredIndexes> = store.Table(),
   pub readonly revision: Int = 0,
 }
 
@@ -508,4 +514,15 @@ pub fn Market.forget_endings(edit self, stints: [Stint]) {
   claim identical(@holds, old @holds) and @has_same_shops(old self)
 
   for stint in stints { @endings.remove(stint) }
+}
+
+pub fn Market.has_expired_to_forget(self, now: Moment) -> Bool {
+  @expired.all_by(it => it.end).before(now - grace_time).limit(1).count() > 0
+}
+
+// Forgets up to `limit` of the expired holds that it's too late to bring back.
+pub fn Market.forget_expired(edit self, now: Moment, limit: Int) {
+  claim identical(@holds, old @holds) and @has_same_shops(old self)
+
+  _ = @expired.remove_range_by(it => it.end, :before(now - grace_time), limit)
 }

@@ -207,3 +207,23 @@ test "a hold that's brought back isn't shortened, even if the clock has been set
   market.expire_holds("ann", Moment.epoch() + 1m)
   expect market.extend("ann", "code", 1, Moment.epoch()) == Moment.epoch() + 1m
 }
+
+test "an expired hold is forgotten once it's too late to bring it back, and not before" {
+  var market = hat_shop()
+  for item in ["0", "1", "2"] { market.accept("code-{item}", market.offer_of([item])) }
+  _ = market.extend("ann", "code-0", 61, Moment.epoch())
+  last_chance = Moment.epoch() + 6m
+  market.expire_holds("ann", last_chance)
+  expect not market.has_expired_to_forget(last_chance)
+  market.forget_expired(last_chance, 9)
+  expect market.expired.size() == 3
+
+  too_late = last_chance + 1ms
+  for left in [2, 1] {
+    expect market.has_expired_to_forget(too_late)
+    market.forget_expired(too_late, 1)
+    expect market.expired.size() == left
+  }
+
+  expect not market.has_expired_to_forget(too_late) and market.expired.has("code-0")
+}

@@ -631,3 +631,77 @@ test "a holder who reads slowly is told of the expiry, and not of what came afte
       == ["ENDED {code} expired", "OFFER ann {blue_and_levis}"]
   })
 }
+
+test "a hold that's brought back as its garments are held, sold or brought back is made once at most" {
+  with_expired_hold(code => {
+    for connection in ["till", "phone"] { sign_in(connection, "ann") }
+    publish("till", ["HOLDTIME 600"])
+    (rival, line) =
+      each(("b", hold_red_and_wool), ("phone", "SOLD red"), ("phone", "EXTEND {code} 600"))
+    (extended, other) = simulate(only: [], () => {
+      tasks.all(() => send("till", "EXTEND {code} 600"), () => send(rival, line))
+    })
+
+    listed = brief(send("till", "HOLDS"))
+    if line.starts_with("SOLD") {
+      expect other == "OK 1" and listed == "OK 0"
+    } else if line.starts_with("HOLD") and other.starts_with("OK ") {
+      expect reason(extended) == "nohold" and listed == "OK 1; HELD {code_in(other)} 600"
+    } else {
+      expect extended == "OK 600" and listed == "OK 1; HELD {code} 600"
+      expect if rival == "b" {
+        other.lines().any(told => reason(told) == "stale")
+      } else {
+        other == "OK 600"
+      }
+    }
+  })
+}
+
+test "an EXTEND that can't be saved changes nothing, and can be sent again" {
+  with_short_hold(code => {
+    wait(each(0s, 3s))
+    sign_in("till", "ann")
+    (fault, expected) = each((scenarios.DiskFault.full, "unsaved"), (:error, "unsure"))
+    set_disk_fault(fault)
+    expect reason(send("till", "EXTEND {code} 600")) == expected
+    wait(3s)
+    expect checked("anyone", code) == "nohold"
+
+    set_disk_fault(:ok)
+    wait(1m)
+    expect send("till", "EXTEND {code} 600") == "OK 600"
+    expect brief(receive("ann")) == "ENDED {code} expired; HELD {code} 600"
+    expect checked("anyone", code) == "ann {red_and_wool}"
+  })
+}
+
+test "whatever fails, a hold has the time that EXTEND confirmed" {
+  with_short_hold(code => {
+    wait(each(0s, 3s))
+    sign_in("till", "ann")
+    sent_at = Clock.now()
+
+    // The second changes nothing if the first was made, but it still confirms that time.
+    replies = simulate(
+      () => tasks.all(
+        () => send("ann", "EXTEND {code} 3600"),
+        () => send("till", "EXTEND {code} 1800"),
+      )
+    )
+    wait(1m)  // A change that got no reply may still be on its way to the disk.
+    power_loss()
+    start([])
+
+    shown = send("after", "CHECK {code}")
+    for reply in [replies.0, replies.1].flat_map(lines => lines.lines().map(line => copy line)) {
+      confirmed = reply.strip_prefix("OK ")?.to_int() else continue
+      expect shown.ends_with(" ann {red_and_wool}")
+      left = shown.words().list()[1].to_int() else panic("no seconds in {shown}")
+      expect Clock.now() + 1s * left >= sent_at + 1s * (confirmed - 1)  // They're rounded up.
+    }
+
+    offer = if shown.starts_with("OK ") { blue_and_levis } else { red_and_wool }
+    expect send("new", want) == "OK\nOFFER ann {offer}"
+  })
+}

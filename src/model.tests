@@ -58,3 +58,12 @@ pub fn ending(ids: [Text], line: Str) -> Text? {
   if words[0] == "SOLD" and named == ids.size { return "sold" }
   if words[0] is "SOLD" | "UNLIST" and named > 0 { "broken" } else { none }
 }
+
+// Whether EXTEND brings back a hold of these ids, which ended that long ago for that reason.
+pub fn comes_back(shop: Shop, ids: [Text], ending: Str, minutes_ago: Int) -> Bool {
+  for id in ids {
+    if shop.held_ids.has(id) or not shop.garments.any(garment => garment.id == id) { return false }
+  }
+
+  ending == "expired" and minutes_ago <= 5
+}

@@ -180,8 +180,9 @@ test "a shopper who stops reading holds up nobody, and later skips to the latest
 
 // ## Holds
 
-// A hold as its shopper knows it, with the words of the offer that they accepted.
-data Accepted { shopper: Text, code: Text, offer: List<Text>, round: Int }
+// A hold as its shopper knows it, with the words of the offer that they accepted. A round is four
+// minutes, and the hold's time runs out halfway through `last_round`.
+data Accepted { shopper: Text, code: Text, offer: List<Text>, last_round: Int }
 
 fn ids_in(offer: [Text]) -> List<Text> { offer[6..].map(word => copy word.split(':').list()[1]) }
 
@@ -197,7 +198,7 @@ fn rush(edit clients: List<Client>, round: Int) -> List<Accepted> {
     if replies[i].starts_with("OK ") {
       offer = client.offered.swap_remove("ann") else panic("held without an offer")
       code = replies[i].words().list()[1]
-      made.push(Accepted { shopper: client.name, code, offer, round })
+      made.push(Accepted { shopper: client.name, code, offer, last_round: round + 4 })
     } else if not replies[i].is_empty() {
       expect replies[i].lines().any(line => reason(line) == "stale")
       client.read_notices(replies[i])
@@ -239,13 +240,57 @@ fn disturb(edit shop: Shop, holds: [Accepted], edit rng: random.Rng, round: Int)
   holds.map(hold => model.ending(ids_in(hold.offer), line))
 }
 
-// A round is an hour, and a hold lasts for four and a half. Returns the reasons that were seen.
-fn trade_with_holds(seed: u64, rounds: Int) -> Set<Text> {
+// Ann tries to extend one of the latest holds, whether or not it has ended. Returns what came of
+// it.
+fn extend_one(
+  edit shop: Shop,
+  edit holds: List<Accepted>,
+  edit ended: List<(Accepted, Text)>,
+  edit rng: random.Rng,
+  round: Int,
+) -> Text {
+  more_rounds = rng.below(3)
+  seconds = 240 * more_rounds + 120
+  just_expired =
+    ended.find_last_where(((hold, why)) => why == "expired" and round - hold.last_round <= 2)
+  if just_expired is none and not holds.is_empty() and rng.below(2) == 0 {
+    edit hold = holds[rng.below(holds.size)]
+    left = send("ann", "EXTEND {hold.code} {seconds}").trim_prefix("OK ").to_int() else panic("no")
+    if round + more_rounds < hold.last_round {
+      expect 0 <= 240 * (hold.last_round - round) + 120 - left < 60  // Rounds run a little over.
+      return "kept"
+    }
+
+    expect left == seconds
+    hold.last_round = round + more_rounds
+    return "extended"
+  }
+
+  if ended.is_empty() { return "untried" }
+  at = just_expired else ended.size - 1
+  (hold, why) = copy ended[at]
+  reply = send("ann", "EXTEND {hold.code} {seconds}")
+  if not model.comes_back(shop, ids_in(hold.offer), why, 4 * (round - hold.last_round) - 2) {
+    expect reason(reply) == "nohold"
+    return "refused"
+  }
+
+  expect reply == "OK {seconds}"
+  _ = ended.remove(at)
+  holds.push(Accepted { ..hold, shopper: "nobody", last_round: round + more_rounds })
+  shop.held_ids.append(ids_in(hold.offer))
+  "revived"
+}
+
+// A hold lasts for four and a half rounds. Returns the reasons that were seen, and what came of any
+// extensions.
+fn trade_with_holds(seed: u64, rounds: Int, extends: Bool = false) -> Set<Text> {
+  var ended = List<(Accepted, Text)>()
   var shop = Shop {}, holds = List<Accepted>(), rng = random.new(seed), reasons = Set<Text>()
   var clients =
     new_clients() + new_clients().map(twin => Client { ..twin, name: "twin-{twin.name}" })
   sign_in("ann", "ann")
-  publish("ann", ["HOLDTIME 16200"])
+  publish("ann", ["HOLDTIME 1080"])
   for i in 0..12 {
     publish("ann", [change_shop(edit shop, edit rng, "first-{i}")])
   }
@@ -257,19 +302,30 @@ fn trade_with_holds(seed: u64, rounds: Int) -> Set<Text> {
     shop.held_ids = holds.flat_map(hold => ids_in(hold.offer))
     expect Set.of(shop.held_ids).size == shop.held_ids.size
 
-    endings = disturb(edit shop, holds, edit rng, round)
-    move_clock(1h)
+    if extends {
+      reasons.add(extend_one(edit shop, edit holds, edit ended, edit rng, round))
+    }
+
+    // With quiet rounds, more holds live to expire.
+    endings: List<Text?> = if extends and rng.below(2) == 0 {
+      List.filled(holds.size, none)
+    } else {
+      disturb(edit shop, holds, edit rng, round)
+    }
+
+    move_clock(4m)
     scenarios.wait(1s)
     var owed = List<(Text, Text)>()
     for i, hold in replace(edit holds, []) {
-      if endings[i] is none and round - hold.round < 4 {
-        expect send("checker", "CHECK {hold.code}").words().list()[2..].join(" ")
+      if endings[i] is none and round < hold.last_round {
+        expect send("checker-{round}", "CHECK {hold.code}").words().list()[2..].join(" ")
           == hold.offer[1..].join(" ")
         holds.push(hold)
       } else {
         why = endings[i] else "expired"
         reasons.add(why)
         owed.push((hold.shopper, "ENDED {hold.code} {why}"))
+        ended.push((hold, why))
       }
     }
 
@@ -296,4 +352,11 @@ test "as holds come and go, each keeps its bill, and the others get the best of 
 
 test "that's so of holds in whatever order the broker's tasks run" {
   with_broker(() => { _ = simulate(only: [], () => trade_with_holds(4, 5)) })
+}
+
+test "that's so as holds are extended and brought back" {
+  with_broker(() => {
+    seen = trade_with_holds(each(1, 2, 3), 90, extends: true)
+    expect ["kept", "extended", "refused", "revived"].all(outcome => seen.has(outcome))
+  })
 }

@@ -16,10 +16,10 @@ def garment(group, n):
 
 
 def hold_everywhere(group):
-    """Holds this group's six garments in every shop. Returns the shopper, and the codes."""
+    """Holds this group's six garments in every shop. Returns the shopper, and each shop's code."""
     shopper = Client()
     shopper.send("WANT 1000000 6" + f" group-{group}" * 6)
-    offers = [shopper.read() for _ in SELLERS]
+    offers = sorted(shopper.read() for _ in SELLERS)
     return shopper, [shopper.send(hold_line(offer, CONTACT)).split()[1] for offer in offers]
 
 
@@ -32,6 +32,11 @@ with running(SELLERS):
 
     with timed("20 shoppers each hold six garments in 50 shops"):
         holders = [hold_everywhere(group) for group in range(20)]
+
+    with timed("each is extended, which doesn't change their order"):
+        for _, codes in reversed(holders):
+            for shop, code in zip(shops, codes):
+                assert shop.send(f"EXTEND {code} 86400").startswith("OK 86")
 
     with timed("HOLDS lists each shop's, oldest first"):
         for shop in shops:
@@ -46,6 +51,28 @@ with running(SELLERS):
             assert all(shop.read().endswith(" sold") for _ in holders)
         for shopper, codes in holders:
             assert {shopper.read() for _ in codes} == {f"ENDED {code} sold" for code in codes}
+
+with running(["ann"]), timed("20 of the largest holds expire and are brought back, three times"):
+    ann = seller("ann")
+    ann.send("SHIPPING 20000:5", "HOLDTIME 1")
+    ann.send(*(f"LIST {garment(group, n)} 99 90 m group-{group}+{TAGS}"
+               for group in range(20) for n in range(6)))
+    bills = {}
+    for group in range(20):
+        with contextlib.closing(Client()) as shopper:
+            shopper.send("WANT 1000000 6" + f" group-{group}" * 6)
+            offer = shopper.read()
+            bills[shopper.send(hold_line(offer, CONTACT)).split()[1]] = offer.split()[2:]
+
+    for seconds in [1, 1, 86400]:
+        time.sleep(1.5)
+        assert seller("ann").send("HOLDS") == "OK 0"
+        ann.send(*(f"EXTEND {code} {seconds}" for code in bills))
+
+    assert ann.send("HOLDS") == "OK 20"
+    for code, bill in bills.items():
+        _, listed, _, *rest = ann.read().split()
+        assert (listed, rest) == (code, [CONTACT, *bill])
 
 
 def flood(number, stop):

@@ -21,9 +21,9 @@ def fill_memory(replies):
     assert refusal.startswith("ERR unsaved "), refusal
 
 
-def hold_all(shop, name, bundles):
+def hold_all(shop, name, bundles, seconds=600):
     """Lists each bundle, and has a shopper hold it. Returns the codes."""
-    shop.send("SHIPPING 900:5", "HOLDTIME 600")
+    shop.send("SHIPPING 900:5", f"HOLDTIME {seconds}")
     codes = []
     for bundle in bundles:
         shop.send(*(f"LIST {item} 5 90 m {name}+{TAGS[33:]}" for item in bundle))
@@ -81,3 +81,12 @@ with running(["ann", "bo", "cy", *HOARDERS], STET_MEMORY="32M"):
         newcomer = Client()
         newcomer.send("WANT 1000 1 hat")
         assert items_in(newcomer.read()) == HATS[127:]
+
+with running(["ann", *HOARDERS], STET_MEMORY="32M"):
+    with timed("20 holds expire, though the broker has to keep them for EXTEND"):
+        till = seller("ann")
+        till.send("HOLDS")
+        codes = hold_all(seller("ann"), "ann", coats, seconds=15)
+        fill_memory(hoard())
+        endings = {line for line in (till.read() for _ in 2 * codes) if not line.startswith("HELD ")}
+        assert endings == {f"ENDED {code} expired" for code in codes}, endings

@@ -414,6 +414,23 @@ pub fn Market.extend(
   seconds: ExtensionSeconds,
   now: Moment,
 ) -> Moment {
+  claim if (old self).extension_refusal(seller, code, now) is some(reason) {
+    fails Rejection(found) and found == reason
+  } else {
+    succeeds and @is_extended(old self, code, now + Duration.from_seconds(seconds), result)
+  }
+
+  // Nobody pays for a garment that has gone to someone else, and nobody else's hold is touched.
+  claim if succeeds {
+    @holds.row(code) is some(hold)
+      and hold.offer.seller == seller
+      and ((old @holds).row(code) is not none or every line in hold.offer.lines {
+        @sales.row((seller, line.item)) is none and not (old self).has_hold_on((seller, line.item))
+      })
+  }
+
+  claim @holds.differs_only_at(old @holds, code) and @has_same_shops(old self)
+
   if not @holds.has(code) { @revive(seller, code, now) }
   hold = @holds.get(code) else fail Rejection.nohold
   if hold.offer.seller != seller { fail Rejection.nohold }
@@ -421,6 +438,49 @@ pub fn Market.extend(
   @announce_listings(seller)
   @holds.put(code, Hold { ..hold, ends_at })
   ends_at
+}
+
+// Why EXTEND is refused, if it is.
+pub spec fn Market.extension_refusal(self, seller: Seller, code: Code, now: Moment) -> Rejection? {
+  if @holds.row(code) is some(hold) {
+    return if hold.offer.seller == seller { none } else { :nohold }
+  }
+
+  hold = @expired.row(code) else return :nohold
+  may_come_back = hold.offer.seller == seller
+    and now - hold.ends_at <= 300s
+    and every line in hold.offer.lines {
+      @listings.row((seller, line.item)) is not none
+        and @sales.row((seller, line.item)) is none
+        and not @has_hold_on((seller, line.item))
+    }
+
+  if not may_come_back { return :nohold }
+  if @holds.rows_with(it => it.seller, seller).size() >= 20 { :busy } else { none }
+}
+
+// Whether the hold is running, and ends at `end`, which is the later of `asked` and the end that it
+// had. It's otherwise as it was, except that one that had expired is the newest, in a new stint.
+pub spec fn Market.is_extended(
+  self,
+  earlier: Market,
+  code: Code,
+  asked: Moment,
+  end: Moment,
+) -> Bool {
+  hold = @holds.row(code) else return false
+  if earlier.holds.row(code) is some(was) {
+    return end == max(was.ends_at, asked) and hold == Hold { ..was, ends_at: end }
+  }
+
+  earlier.expired.row(code) is some(was)
+    and end == max(was.ends_at, asked)
+    and hold.ends_at == end
+    and hold.offer == was.offer
+    and hold.contact == was.contact
+    and hold.revision > earlier.revision
+    and hold.revivals > was.revivals
+    and @expired.row(code) is none
 }
 
 // Puts an expired hold back as the shop's newest, with the bill that it had.
@@ -440,6 +500,7 @@ fn Market.is_on_sale(self, key: ListingKey) -> Bool {
 
 pub fn Market.release(edit self, seller: Seller, code: Code) {
   claim @holds.differs_only_at(old @holds, code) and @has_same_shops(old self)
+  claim identical(@expired, old @expired)
 
   hold = @holds.get(code) else fail Rejection.nohold
   if hold.offer.seller != seller { fail Rejection.nohold }
@@ -466,6 +527,7 @@ fn Market.end_holds(edit self, seller: Seller, event: Event) {
         @is_after(old self, other, seller, event)
       } else {
         @holds.row(other) == (old @holds).row(other)
+          and @expired.row(other) == (old @expired).row(other)
       }
     }
 
@@ -473,7 +535,8 @@ fn Market.end_holds(edit self, seller: Seller, event: Event) {
   }
 }
 
-// Whether the hold with this code has ended just if it's the seller's and the event ends it.
+// Whether the hold with this code has ended just if it's the seller's and the event ends it, and is
+// kept for EXTEND just if it has expired.
 pub spec fn Market.is_after(
   self,
   earlier: Market,
@@ -484,9 +547,12 @@ pub spec fn Market.is_after(
   if earlier.holds.row(code) is some(hold)
       and hold.offer.seller == seller
       and hold.ending_after(event) is some(ending) {
-    @holds.row(code) is none and @endings.row((code, hold.revivals)) == some(ending)
+    @holds.row(code) is none
+      and @endings.row((code, hold.revivals)) == some(ending)
+      and @expired.row(code)
+        == if ending is :expired { some(hold) } else { earlier.expired.row(code) }
   } else {
-    @holds.row(code) == earlier.holds.row(code)
+    @holds.row(code) == earlier.holds.row(code) and @expired.row(code) == earlier.expired.row(code)
   }
 }
 

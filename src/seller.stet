@@ -65,6 +65,9 @@ fn save(seller: Seller, change: Change) -> Outcome {
   // A change is only confirmed once it has been applied as it was given, and saved.
   claim before apply(_, name, applied, _) { name == seller and applied == change }
   claim if succeeds { saved_state.Database.change returned _ and apply returned _ }
+  claim if succeeds {
+    any apply(_, _, _, _) returned outcome { outcome == result }
+  }
 
   // A lack of room isn't a reason to refuse a sale.
   claim before apply(_, _, _, _) {
@@ -84,12 +87,19 @@ fn save(seller: Seller, change: Change) -> Outcome {
 fn apply(edit market: Market, seller: Seller, change: Change, now: Moment) -> Outcome {
   claim if succeeds { is_done(change, seller, old market, market) }
 
-  // A listing is only refused if its id is sold or held or the shop is full, and a release or an
-  // extension if the seller has no such hold. Nothing else is refused.
+  // A listing is only refused if its id is sold or held or the shop is full, a release if the
+  // seller has no such hold, and an extension as the market says. Nothing else is refused.
   claim fails == match change {
     :list(item, _) => cannot_list(old market, seller, item)
-    :release(code) | :extend(code, _) => (old market).holds.row(code)?.offer.seller != seller
+    :release(code) => (old market).holds.row(code)?.offer.seller != seller
+    :extend(code, _) => (old market).extension_refusal(seller, code, now) is not none
     else => false
+  }
+
+  // An extension's reply has the end that the hold now has.
+  claim if succeeds and change is :extend(code, seconds) {
+    result is :ends_at(end)
+      and market.is_extended(old market, code, now + Duration.from_seconds(seconds), end)
   }
 
   // An item that the change doesn't name is left alone, and so is every other seller's shop.

@@ -3,8 +3,8 @@
 ## Open questions about the spec
 - **Can EXTEND bring back a hold whose garment has gone since it expired?** No. If one is sold,
   unlisted or in another hold, the reply is `ERR nohold`, even in a shop with 20 holds. Rules 4 and
-  9 decide that for a sold or held garment. An unlisted one is refused since UNLIST would have broken
-  the hold. Once it's listed or free again, the hold can come back within its five minutes.
+  9 decide that for a sold or held garment. An unlisted one is refused since UNLIST would have
+  broken the hold. Once it's listed or free again, the hold can come back within its five minutes.
 - **What if a garment was listed again with another size, weight or tags?** An id names one garment,
   so that's treated like a new price. The hold comes back showing what the shopper accepted, and
   STOCK shows the new listing.
@@ -75,6 +75,9 @@
 - A SOLD, UNLIST or RELEASE that comes after a hold's time has run out leaves its reason as `expired`.
 - UNLIST breaks a hold even if it names the hold's only garment. A SOLD that names all of its
   garments and others too ends it as `sold`.
+- Expired holds are kept in memory for their five minutes, with no quota. If a very short HOLDTIME
+  lets strangers fill it that way, new holds and listings may get `ERR unsaved` until some are
+  forgotten.
 - A HOLD that gets `ERR unsure`, or no reply, may have been saved. Only the seller can then learn
   its code.
 - A holder who is busy with a slow search is sent ENDED up to a second late, and their next line,

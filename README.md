@@ -3,7 +3,8 @@
 A secondhand clothing broker. Shoppers subscribe over TCP with a wish list and a budget, and sellers
 publish listings, bundle discounts and shipping prices. When one seller's listings add up to an
 affordable bundle, the broker sends the cheapest one, and repairs or withdraws it as things sell.
-If the seller allows it, a shopper can hold a bundle while they pay.
+If the seller allows it, a shopper can hold a bundle while they pay, and the seller can give them
+more time.
 
 ## Running it
 
@@ -16,7 +17,9 @@ in the data folder. A subscription lasts as long as its connection.
 
 `STET_MEMORY`, as in `STET_MEMORY=2G`, limits the broker to less than the machine's memory. Allow
 twice what the shops and the shoppers need together, or new shoppers are told `BYE full`. A shopper
-needs 64 KB, and up to 5 KB for each seller whose offer they have.
+needs 64 KB, and up to 5 KB for each seller whose offer they have. An expired hold needs up to
+5 KB for five minutes. Strangers who keep letting a shop's holds expire can take 30 MB that way if
+its HOLDTIME is 1, and 0.5 MB if it's 60.
 
 Connect with any line client, such as `nc 127.0.0.1 7400`. This shopper would pay up to 35.00 for
 any two of three wishes:
@@ -71,11 +74,12 @@ rejected token. When the broker ends one for a reason of its own, it says `BYE r
 | `HOLDTIME seconds` | Sets how long a new hold lasts, from 0 to 86400. It starts at 0, which allows none. |
 | `HOLDS` | Shows the shop's holds, oldest first, as `OK n` and n HELD lines. From then on, the connection is sent the lines below between replies, and isn't closed for silence. |
 | `RELEASE code` | Ends one of the shop's holds. |
+| `EXTEND code seconds` | Makes one of the shop's holds end 1 to 86400 seconds from now, unless it already ends later, or brings back one that has just expired. The reply is `OK seconds`, with the seconds left. |
 | `STOCK`, `TERMS` | Shows the listings, or the discounts, shipping and any hold time, as `OK n` and n lines. |
 
 | After HOLDS, a seller is sent | |
 |-|-|
-| `HELD code seconds contact bill item…` | There's a new hold. One that ends before it can be shown is skipped. |
+| `HELD code seconds contact bill item…` | There's a new hold, or one has been brought back. One that ends before it can be shown is skipped. |
 | `ENDED code reason` | A hold that this connection was shown has ended. |
 
 An amount is at most 1,000,000.00, and a parcel at most 20,000 g. A garment or a wish has up to 10
@@ -87,11 +91,11 @@ A HOLD is refused by the first of these that applies: `ERR stale` if that isn't 
 or it no longer stands, `ERR noholds` if the seller allows none, and `ERR busy` if the shop already
 has 20 holds.
 
-While a hold lasts, its garments are offered to nobody, and its bill and its end are fixed. LIST of
-one gets `ERR held`, but SOLD and UNLIST work as usual. The holder's offer ends without a notice,
-and that connection gets no offers from that seller until it has been sent ENDED. A hold survives a
-hang-up, a restart and a crash, and its time runs while the broker is down. Seconds left are rounded
-up.
+While a hold lasts, its garments are offered to nobody, its bill is fixed, and only EXTEND moves its
+end. LIST of one gets `ERR held`, but SOLD and UNLIST work as usual. The holder's offer ends without
+a notice, and that connection gets no offers from that seller until it has been sent ENDED. A hold
+survives a hang-up, a restart and a crash, and its time runs while the broker is down. Seconds left
+are rounded up.
 
 | It ends as | When |
 |-|-|
@@ -103,6 +107,15 @@ up.
 Its garments that are still listed then go back on offer, at the shop's present terms. CHECK or
 RELEASE of a code that's unknown or ended gets `ERR nohold`, and so does another seller's RELEASE.
 
+EXTEND works whatever HOLDTIME says, and nobody is sent a notice of a running hold's new time. It
+also brings back a hold that expired in the last five minutes, with the code, contact, garments and
+bill that it had, whatever the shop's prices and terms are now. That hold is then the shop's newest,
+and belongs to no shopper's connection. A restart may forget expired holds.
+
+EXTEND gets `ERR nohold` if the code is unknown or another seller's, if the hold ended in any other
+way or longer ago, or if it has expired and one of its garments is now sold, unlisted or in another
+hold. Otherwise, an expired hold gets `ERR busy` if the shop already has 20.
+
 A code is 16 random bytes, in hex. A contact is only shown to the seller, and is never logged. It's
 saved in the data folder, where it can stay for a day after the hold has ended.
 
@@ -111,8 +124,8 @@ bundles from everyone else. The seller can see the contacts with HOLDS, and RELE
 short HOLDTIME limits how long an abandoned one lasts. Nothing stops a stranger from holding again,
 so if they keep at it, send `HOLDTIME 0` and then release theirs. Offers and sales go on as usual.
 
-Data from before there were holds opens as it is. Once holds are in use, that older broker refuses
-the data.
+Data from before there were holds, or before EXTEND, opens as it is. Once this broker has saved a
+hold, those older ones refuse the data.
 
 ## What's proved
 The proofs are about calls that return, so they don't rule out a panic. They take the libraries'
@@ -145,26 +158,32 @@ keep so, and that the store's index of tags agrees with the listings, which is o
   offer that they have.
 
 **Holds.**
-- No change to the store puts a garment in two holds, or alters a hold. Both are also checked as
-  each change is saved.
+- No change to the store puts a garment in two holds, shortens a hold, or alters its garments, bill
+  or contact. That's also checked as each change is saved.
 - What's held is the shopper's offer, bill and all, with the total and the garments that they named.
-  It's only confirmed once the store says that it's saved, and it ends after the shop's hold time.
+  It's only confirmed once the store says that it's saved, and it's set to end after the shop's
+  hold time.
 - The market refuses a hold just when it's stale, not allowed or the 21st, and in that order.
 - A seller's change ends just the holds that the table above says, each for that reason. So does a
   shop's check for holds whose time has run out.
+- EXTEND leaves a hold ending at the later of its old end and the time asked for, and changes no
+  other hold. It only works for the hold's own seller, and the market refuses it just as said above.
+  Turning that end into the reply's seconds is only tested.
+- A hold that ends is kept for EXTEND just if it expired, and is no longer kept once it's back. It
+  comes back with the garments, bill and contact that it had, and never with a sold or held garment.
 - A garment is only kept out of offers and searches as held while a saved hold has it.
 - The reply to CHECK has the hold's seller, bill and garments, and no contact.
 
 **Shops.**
 - A seller's change is only made in the name that the token check gave on that connection. It leaves
-  other sellers' shops alone, and the listing of any item that it doesn't name. Making, releasing or
-  expiring a hold changes no listing, sale or terms.
+  other sellers' shops alone, and the listing of any item that it doesn't name. Making, extending,
+  releasing or expiring a hold changes no listing, sale or terms.
 - A change is only confirmed once it's made and the store says that it's saved. For SOLD, each id in
   the line is then recorded as sold.
 - A shop refuses none of its seller's changes but a LIST of a sold or held id, one that it has no
-  room for, or a RELEASE of a hold that it doesn't have. That the broker passes each valid request
-  on to the shop is only tested. SOLD and UNLIST always ask for the room that the store keeps in
-  reserve.
+  room for, a RELEASE of a hold that it doesn't have, or an EXTEND as above. That the broker passes
+  each valid request on to the shop is only tested. SOLD and UNLIST always ask for the room that the
+  store keeps in reserve.
 - No change to the store forgets a sale, leaves a sold item listed, or alters a shop's listings,
   terms or holds without marking it as changed. That's also checked as each one is saved.
 
@@ -172,15 +191,18 @@ keep so, and that the store's index of tags agrees with the listings, which is o
 - That a change wakes each shopper to catch up, and that a slow search is swept every second. The
   whole broker is compared with a model that tries every bundle, with several clients at once.
 - That holds expire on time, that a holder is sent ENDED and then gets that seller's offers again,
-  and all that a seller is sent after HOLDS. The model is also compared with shoppers who hold.
+  and all that a seller is sent after HOLDS. The model is also compared with shoppers who hold,
+  and a seller who extends.
+- That an expired hold is kept for all of its five minutes and then forgotten, and that one that
+  comes back is last in HOLDS and sends its first holder no second ENDED.
 - That a contact only reaches its seller, and that no contact or code is logged.
 - That the index of tags agrees with the listings, and that the search works after a restart.
 - Reading requests other than SOLD, and writing replies, including when `ERR unsaved` or
   `ERR unsure` is due.
 - That only the right token signs a seller in, and that no token is logged, saved or sent back.
 - That a confirmed change survives a crash or a power failure, and a sold id is still refused.
-- That a broker that's short of memory takes SOLD, UNLIST and RELEASE. With a full disk, that isn't
-  tested.
+- That a broker that's short of memory takes SOLD, UNLIST and RELEASE, and expires holds. With a
+  full disk, that isn't tested.
 - That a crowd of clients with no token doesn't keep a seller out, by taking every connection or
   all of the memory. It still can if the shops have already filled the memory.
 - That slow searches of one shop don't hold up sellers, or shoppers who want nothing from it.
@@ -193,4 +215,5 @@ suit all six wishes and get cheaper by the gram, takes about 20 s and 40 MB for 
 That shopper's new offers wait meanwhile, but their withdrawals don't. Sellers and other shoppers are
 still served, except that shoppers at one address queue behind each other to search the same shop.
 
-Making or ending a hold is a change to the shop, so each of its shoppers searches it again.
+Making, extending or ending a hold is a change to the shop, so each of its shoppers searches it
+again.

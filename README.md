@@ -149,30 +149,34 @@ has a lower total, or the same total and more wishes filled. That's of the shop 
 search began, and supposes two things: that no sold item is listed, which each change is proved to
 keep so, and that the store's index of tags agrees with the listings, which is only tested.
 
-**Notices.** A search's answer is reviewed against the latest market.
+**Notices.** A shop may change during a search, so the bundle that's found is checked again.
 - If it may still be offered, the shopper is left with it, or with a true offer that's no dearer.
-- An offer that's still true is only replaced by a better one, as an OFFER, and a review never
-  withdraws it. One that has broken gets a REPAIR if the answer may be offered, or else a WITHDRAW.
-- Unless the connection ends, a shopper who catches up has each open shop searched that has changed
-  since the last time, except where they have a hold. A sweep during a slow search reviews every
-  offer that they have.
+- That check never withdraws an offer that's still true, and only replaces it with a better one, as
+  an OFFER. One that has broken gets a REPAIR if the new bundle may be offered, or else a WITHDRAW.
+- When a shopper catches up, each shop that has changed since the last time is searched, unless they
+  have a hold there, its seller has left SELLERS, or the connection ends.
+- When a shopper's offers are checked during a slow search, none is skipped.
 
-**Holds.**
-- No change to the store puts a garment in two holds, shortens a hold, or alters its garments, bill
-  or contact. That's also checked as each change is saved.
+**Holds.** The rules about time are proved for whatever time they're given as the present. That
+they're given the right time, so that no hold expires early, is only tested.
+- No change to the store puts a garment in two holds, gives a hold an earlier end time, or alters its
+  garments, bill or contact. That's also checked as each change is saved.
 - What's held is the shopper's offer, bill and all, with the total and the garments that they named.
   It's only confirmed once the store says that it's saved, and it's set to end after the shop's
   hold time.
-- The market refuses a hold just when it's stale, not allowed or the 21st, and in that order.
-- A seller's change ends just the holds that the table above says, each for that reason. So does a
-  shop's check for holds whose time has run out.
+- A shop refuses a hold just when the offer is stale, the seller allows none, or it already has 20,
+  and in that order.
+- A seller's change ends just the holds that the table above says, each for that reason. The check
+  for expiry ends just those of the shop's holds whose time has run out.
 - EXTEND leaves a hold ending at the later of its old end and the time asked for, and changes no
-  other hold. It only works for the hold's own seller, and the market refuses it just as said above.
+  other hold. It only works for the hold's own seller, and a shop refuses it just as said above.
   Turning that end into the reply's seconds is only tested.
-- A hold that ends is kept for EXTEND just if it expired, and is no longer kept once it's back. It
-  comes back with the garments, bill and contact that it had, and never with a sold or held garment.
+- Only a hold that expires is set aside for EXTEND. It comes back with the garments, bill and contact
+  that were set aside, and never with a sold or held garment. That it's kept unchanged for its five
+  minutes is only tested.
 - A garment is only kept out of offers and searches as held while a saved hold has it.
-- The reply to CHECK has the hold's seller, bill and garments, and no contact.
+- The line that's written for CHECK has the hold's seller, bill and garments, and no contact. That
+  CHECK finds the right hold, and sends nothing more, is only tested.
 
 **Shops.**
 - A seller's change is only made in the name that the token check gave on that connection. It leaves
@@ -188,13 +192,14 @@ keep so, and that the store's index of tags agrees with the listings, which is o
   terms or holds without marking it as changed. That's also checked as each one is saved.
 
 ## What's only tested
-- That a change wakes each shopper to catch up, and that a slow search is swept every second. The
-  whole broker is compared with a model that tries every bundle, with several clients at once.
+- That a change wakes each shopper to catch up, and that their offers are checked every second during
+  a slow search. The whole broker is compared with a model that tries every bundle, with several
+  clients at once.
 - That holds expire on time, that a holder is sent ENDED and then gets that seller's offers again,
   and all that a seller is sent after HOLDS. The model is also compared with shoppers who hold,
   and a seller who extends.
-- That an expired hold is kept for all of its five minutes and then forgotten, and that one that
-  comes back is last in HOLDS and sends its first holder no second ENDED.
+- That an expired hold is forgotten after its five minutes, and that one that comes back is last in
+  HOLDS and sends its first holder no second ENDED.
 - That a contact only reaches its seller, and that no contact or code is logged.
 - That the index of tags agrees with the listings, and that the search works after a restart.
 - Reading requests other than SOLD, and writing replies, including when `ERR unsaved` or

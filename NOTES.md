@@ -25,6 +25,7 @@
 11. A garment whose hold has ended is on offer again, unless it's sold, unlisted or held again.
 12. EXTEND never shortens a hold, and the time that it confirms survives a crash.
 13. Only a hold's own seller can extend it.
+14. A crowd of shoppers doesn't keep a seller waiting, or make a hold end late.
 
 ## Other rules that a user would notice
 - An item is known to be sold from the moment that the broker has saved the seller's report, which
@@ -42,8 +43,8 @@
 - A notice that's already on its way can't be called back. A shopper who reads slowly may read of an
   item that has since sold, and its repair or withdrawal follows. One who reads nothing for a minute
   while the broker waits to write is disconnected.
-- If searches keep a shopper busy for over a second, a broken offer is withdrawn first, and its
-  replacement comes later as an OFFER.
+- If a shopper's searches take over a second, counting their waits in line, a broken offer is
+  withdrawn first, and its replacement comes later as an OFFER.
 - A search has no time limit, and goes on even if its shopper has hung up.
 - SOLD records an id even if it isn't listed, and that id can never be listed again. Sales are kept
   in memory for good, with no quota. Once they fill it, new listings are refused for everyone, and a
@@ -80,7 +81,7 @@
   forgotten.
 - A HOLD that gets `ERR unsure`, or no reply, may have been saved. Only the seller can then learn
   its code.
-- A holder who is busy with a slow search is sent ENDED up to a second late, and their next line,
-  such as a HOLD, waits for the search.
+- A shopper's next line, such as a HOLD, waits for their searches, and so for any crowd that's ahead
+  of them in line. A holder's ENDED doesn't.
 - A second HOLDS on a connection lists every hold again, and each still gets one ENDED.
 - A seller who reads nothing for a minute while the broker waits to write is disconnected.

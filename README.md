@@ -210,7 +210,8 @@ they're given the right time, so that no hold expires early, is only tested.
   full disk, that isn't tested.
 - That a crowd of clients with no token doesn't keep a seller out, by taking every connection or
   all of the memory. It still can if the shops have already filled the memory.
-- That slow searches of one shop don't hold up sellers, or shoppers who want nothing from it.
+- That slow searches of one shop, or a crowd at it, don't hold up sellers, the end of a hold, or
+  shoppers who want nothing from it.
 - That a silent client, or a shopper who stops reading, is disconnected.
 
 ## Speed
@@ -222,3 +223,29 @@ still served, except that shoppers at one address queue behind each other to sea
 
 Making, extending or ending a hold is a change to the shop, so each of its shoppers searches it
 again.
+
+**Crowds.** Shoppers take turns on the core that serves the connections, and sellers and expiry need
+no turn. Each shop has its own line, and shoppers who have a hold don't wait behind those who don't.
+On four cores, with a full shop:
+
+| | Beside 5,000 shoppers | Beside 12,000 |
+|-|-|-|
+| 1,000 LISTs, each sent 5 ms after the last reply | 6 s | 6 to 9 s |
+| A seller's sign-in and sale, just after a sale in that shop | under 0.1 s | under 0.1 s |
+| From a hold's end to its ENDED and the next OFFER, likewise | under 0.3 s | under 0.3 s |
+| From a sale that breaks everyone's bundle to the last new one | 1.5 s | 3 to 4 s |
+
+These are the limits:
+- A shopper searches one shop at a time. So one who has no hold, and wishes for a tag that a crowded
+  shop has, gets new offers from other shops only after their turn there. That takes as long as the
+  table's last row. Their broken offers are still withdrawn meanwhile.
+- The other cores are shared by address. If thousands of addresses have slow searches waiting, any
+  search that weighs more than six garments waits behind them, even a holder's in another shop. That
+  took 16 s beside 5,000 addresses whose searches took 15 ms each. Sellers and ENDED don't wait.
+- Waking for a change, reading a line and hanging up take no turn. If 12,000 shoppers all do so at
+  the same moment, a seller waits up to 0.3 s. So a crowd of over 40,000, on a machine that admits
+  one, may keep a seller waiting for a second, or make a hold end that late.
+
+slow/crowd_times.py checks such times. It needs the machine to itself, so `stet test` leaves it out:
+
+    stet build && (cd tmp && PROGRAM=./main PORT=7400 ../slow/crowd_times.py)

@@ -15,10 +15,12 @@ import ./garments
 import ./holding
 import ./market { database }
 import ./replies
+import ./search
 import ./seller
 import ./shopper
 import ./subscription
 import ./talk
+import ./turns
 
 // A shop is only changed on a connection that gave its seller's token.
 claim before seller.save(name, _) inside talk.handle_connection {
@@ -50,6 +52,9 @@ claim never uses replies.notice except [shopper.notify]
 claim never uses shopper.notify except [shopper.Shopper.review, shopper.Shopper.withdraw_all]
 claim never uses subscription.Subscription.review except [shopper.Shopper.review]
 
+// Reading a shop is most of what a crowd costs this core, so it's only done in turn.
+claim never uses search.candidates except [shopper.search_in_turn]
+
 data Options is cli.Cli {
   listen: net.Address,  // where shoppers and sellers connect
   data: cli.File?,      // the folder that holds the shops (data by default)
@@ -75,7 +80,7 @@ fn run_listener(address: net.Address, sellers: config.Tokens) {
     port => Console.line("listening on {address.line_with_port(port)}"),
     connection => talk.handle_connection(edit connection, sellers),
     talk.send_goodbye,
-    background: holding.keep_tidy,
+    background: () => { _ = tasks.all(holding.keep_tidy, turns.hand_out) },
   )
   if not has_listened { tasks.quit(1) }
 }
@@ -88,7 +93,8 @@ fn main() {
   sellers = read_sellers()
   data: Path = options.data?.path() else "data"
   with saved_state.Store = database.open_in(data, saved_state.Options {}),
-      following.Tickets = following.TicketList() {
+      following.Tickets = following.TicketList(),
+      turns.Waiting = turns.Lanes() {
     database.upkeep().run(() => run_listener(options.listen, sellers))
   }
 }

@@ -81,6 +81,11 @@ fn list_wishes(set: Int, wish_count: Int) -> List<Int> {
   listed
 }
 
+// Whether `candidates` has any listings to read. This reads none, so it's quick in any shop.
+pub fn has_leads(market: Market, seller: Seller, wanted: WishList) -> Bool {
+  wanted.wishes.any(wished => wished.tags.all(tag => market.tagged(seller, tag).count() > 0))
+}
+
 // Returns the listings that the best bundle may need.
 pub fn candidates(market: Market, seller: Seller, wanted: WishList) -> List<Candidate> {
   claim has_unique_items(result)

@@ -1,6 +1,6 @@
 // A shopper's connection, which is their subscription. It searches each shop that changes, and
 // sends what follows from that. A shopper who falls behind skips to each shop's latest state, so
-// nothing queues up for them, and no seller waits for them.
+// nothing queues up for them. They take turns on the core, so no seller waits for a crowd of them.
 import cores
 import runtime
 import tasks
@@ -20,6 +20,7 @@ import ./room
 import ./search
 import ./subscription { Notice, Subscription }
 import ./terms { Terms }
+import ./turns { Job, Lane }
 import ./wishes { WishList }
 
 // After catching up, a shopper lets this long go by, so that a burst of changes takes few searches.
@@ -28,11 +29,18 @@ const rest_time = 100ms
 // A shopper who is busy searching still checks this often for offers that have broken.
 const sweep_interval = 1s
 
+// And this often for holds that have ended.
+const ending_interval = 100ms
+
+// A search of this few candidates takes no longer than reading a full shop does.
+const max_quick_search = 6
+
 type Shopper {
   subscription: Subscription,
   holds: Map<Seller, Ticket> = Map(),  // These sellers offer nothing until ENDED has been sent.
   seen_revision: Int = 0,              // Every change up to this one has been searched.
   next_sweep: MonotonicTime,
+  is_holder: Bool = false,  // whether they had a hold when they began to catch up
 }
 
 pub fn serve(edit connection: Connection, sellers: config.Tokens, first_line: Str) {
@@ -49,10 +57,17 @@ pub fn serve(edit connection: Connection, sellers: config.Tokens, first_line: St
     line = if edit shopper is some(subscribed) {
       subscribed.follow_market(edit connection, sellers).utf8_lossy()
     } else {
+      wait_for_turn(Lane { job: :glance, is_for_holders: false })
       connection.read_line(requests.max_line_size).utf8_lossy()
     }
   }
 }
+
+fn wait_for_turn(lane: Lane) {
+  if not turns.wait(lane) { fail EndReason.draining }
+}
+
+fn Shopper.lane(self, job: Job) -> Lane { Lane { job, is_for_holders: @is_holder } }
 
 fn respond(edit connection: Connection, edit shopper: Shopper?, sellers: config.Tokens, line: Str) {
   match requests.parse_shopper(line) {
@@ -150,6 +165,8 @@ fn Shopper.catch_up(edit self, edit connection: Connection, sellers: config.Toke
 
   connection.flush()
   connection.mark_idle()
+  @is_holder = not @holds.is_empty()
+  wait_for_turn(@lane(:glance))
   changed = @take_changes()
 
   // This comes second, or a hold could end in between, and its shop be skipped but count as seen.
@@ -208,18 +225,65 @@ fn Shopper.search_shop(edit self, edit connection: Connection, seller: Seller) {
   claim if (old @holds).has(seller) { Shopper.review never called }
 
   if @holds.has(seller) { return }
-  (items, shop_terms) = search_input(database.state(), seller, @subscription.wanted)
-  queue = search_queue(connection, seller, items)
-  proposal = runtime.with_source(queue, () => @propose(edit connection, items, shop_terms))
+  proposal = @propose(edit connection, seller)
   @review(edit connection, seller, proposal)
 }
 
-// Searches with the same number wait in one queue, and the queues take turns. The address isn't
-// enough, since shoppers behind a proxy share one, and a slow shop would hold up all of them. With
-// nothing to search, there's no reason to join the shop's queue.
-fn search_queue(connection: Connection, seller: Seller, items: [search.Candidate]) -> Int {
-  if items.is_empty() { return 0 }
-  1 + Int(xxh.xxh32("{connection.source()} {seller}"))
+// Searches a shop, and sweeps meanwhile.
+fn Shopper.propose(edit self, edit connection: Connection, seller: Seller) -> List<Pick>? {
+  claim if succeeds {
+    any search_input(_, name, wanted) returned input {
+      name == seller
+        and wanted == old @subscription.wanted
+        and result == search.cheapest(input.0, input.1, wanted)
+    }
+  }
+
+  wanted = @subscription.wanted
+  lane = @lane(:search)
+  source = connection.source()
+  (ending, proposal) = tasks.race(
+    () => @sweep_until_canceled(edit connection),
+    () => search_in_turn(lane, source, seller, wanted),
+  )
+  if ending is some(reason) { fail reason }
+
+  // With no deadline, only a shutdown cuts a search short.
+  proposal else fail EndReason.draining
+}
+
+// Reads the shop on this core, and searches it on another. Returns none if it's canceled.
+fn search_in_turn(lane: Lane, source: u64, seller: Seller, wanted: WishList) -> (List<Pick>?)? {
+  claim if result is some(proposal) {
+    any search_input(_, name, given) returned input {
+      name == seller and given == wanted and proposal == search.cheapest(input.0, input.1, wanted)
+    }
+  }
+
+  claim before search_input(_, _, _) {
+    last turns.wait returned true or last search.has_leads returned false
+  }
+
+  // With no listings to read, there's no reason to wait behind the shop's crowd.
+  has_leads = search.has_leads(database.state(), seller, wanted)
+  if has_leads and not turns.wait(lane, seller) { return none }
+  (items, shop_terms) = search_input(database.state(), seller, wanted)
+  if items.size <= max_quick_search { return some(search.cheapest(items, shop_terms, wanted)) }
+
+  // Searches with the same number wait in one queue, and the queues take turns. The address isn't
+  // enough, since shoppers behind a proxy share one, and a slow shop would hold up all of them.
+  queue = 1 + Int(xxh.xxh32("{source} {seller} {lane.is_for_holders}"))
+  runtime.with_source(queue, () => search_on_another_core(items, shop_terms, wanted))
+}
+
+fn search_on_another_core(
+  items: [search.Candidate],
+  shop_terms: Terms,
+  wanted: WishList,
+) -> (List<Pick>?)? {
+  claim if result is some(proposal) { proposal == search.cheapest(items, shop_terms, wanted) }
+
+  cores.compute(() => search.cheapest(items, shop_terms, wanted))
 }
 
 // A search may take seconds, so it's given copies, and doesn't hold on to the market.
@@ -234,40 +298,26 @@ fn search_input(
   (search.candidates(market, seller, wanted), market.shop(seller).terms)
 }
 
-// Searches on another core, and sweeps meanwhile.
-fn Shopper.propose(
-  edit self,
-  edit connection: Connection,
-  items: [search.Candidate],
-  shop_terms: Terms,
-) -> List<Pick>? {
-  claim if succeeds {
-    result == search.cheapest(items, shop_terms, old @subscription.wanted)
-  }
-
-  wanted = @subscription.wanted
-  (ending, proposal) = tasks.race(
-    () => @sweep_until_canceled(edit connection),
-    () => cores.compute(() => search.cheapest(items, shop_terms, wanted)),
-  )
-  if ending is some(reason) { fail reason }
-
-  // With no deadline, only a shutdown cuts a search short.
-  proposal else fail EndReason.draining
-}
-
 // A search can take seconds, and a sale mustn't wait for it. So this withdraws each offer that
 // breaks meanwhile, and reports each hold that ends. If the connection has to end, it returns why.
 fn Shopper.sweep_until_canceled(edit self, edit connection: Connection) -> EndReason? {
-  while tasks.sleep(@next_sweep - Clock.monotonic()) is :woke {
+  while tasks.sleep(@time_to_next_check()) is :woke {
     if listener.is_draining() { return :draining }
-    @next_sweep = Clock.monotonic() + sweep_interval
 
     // The end of the search mustn't cut a line in two. The listener limits how long a write takes.
+    tasks.uncanceled(forever, () => @report_endings(edit connection)) catch reason { return reason }
+    if Clock.monotonic() < @next_sweep { continue }
+
+    // Nor may it cost them their place in line, or a run of short searches would never be swept.
     tasks.uncanceled(forever, () => @sweep(edit connection)) catch reason { return reason }
   }
 
   none
+}
+
+fn Shopper.time_to_next_check(self) -> Duration {
+  time_to_sweep = @next_sweep - Clock.monotonic()
+  if @holds.is_empty() { time_to_sweep } else { min(time_to_sweep, ending_interval) }
 }
 
 fn Shopper.sweep(edit self, edit connection: Connection) {
@@ -275,7 +325,8 @@ fn Shopper.sweep(edit self, edit connection: Connection) {
     every name, _ in old @subscription.offered { Shopper.review(seller: name) returned _ }
   }
 
-  @report_endings(edit connection)
+  wait_for_turn(@lane(:sweep))
+  @next_sweep = Clock.monotonic() + sweep_interval
   for seller in @subscription.offered.keys() { @review(edit connection, seller, none) }
 }
 

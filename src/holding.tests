@@ -705,3 +705,63 @@ test "whatever fails, a hold has the time that EXTEND confirmed" {
     expect send("new", want) == "OK\nOFFER ann {offer}"
   })
 }
+
+// ## Holding just the garments that were accepted
+
+const whole_red = "1:red:12.00:300:m:shirt+flannel"
+const whole_wool = "2:wool:8.00:150:os:scarf"
+const bill = "total=22.50 subtotal=20.00 discount=2.00 shipping=4.50"
+const only_bundle = "{bill} {whole_red} {whole_wool}"
+
+// Ann has only red and wool, and has sent HOLDS. The shopper "a" has been offered them.
+fn with_one_bundle(scene: fn()) {
+  with_broker(() => {
+    sign_in("ann", "ann")
+    publish("ann", [
+      "SHIPPING 500:4.50 2000:7",
+      "DISCOUNTS 2:10 3:15",
+      "HOLDTIME 2",
+      "LIST red 12 300 m shirt+flannel",
+      "LIST wool 8 150 os scarf",
+      "HOLDS",
+    ])
+    expect send("a", "WANT 40 2 shirt scarf") == "OK\nOFFER ann {only_bundle}"
+    scene()
+  })
+}
+
+test "a whole item doesn't hold a garment that has been listed again as another" {
+  with_one_bundle(() => {
+    new_red = "1:red:12.00:300:xxl:shirt+polyester"
+    publish("ann", ["LIST red 12 300 xxl shirt+polyester"])
+    expect receive("a") == "REPAIR ann {bill} {new_red} {whole_wool}"
+    expect reason(send("a", "HOLD ann 22.50 a@example.org {whole_red} {whole_wool}")) == "stale"
+
+    code = code_in(send("a", "HOLD ann 22.50 a@example.org wool {new_red}"), 2)
+    expect checked("anyone", code) == "ann {bill} {new_red} {whole_wool}"
+  })
+}
+
+test "a whole item has to be letter for letter, and each garment is named once" {
+  with_one_bundle(() => {
+    for items in [
+      "1:red:12:300:m:shirt+flannel wool",
+      "{whole_red} red",
+      "{whole_red} {whole_red}",
+      "{whole_red} wool red",
+      "{whole_red} {whole_wool} {whole_wool}",
+      "{whole_red}",
+      "{whole_red.upper_ascii()} wool",
+      "1:red wool",
+      "red: wool",
+      "red wool :",
+      "red 2:wool:8.00:150:os:écharpe",
+    ] {
+      expect reason(send("a", "HOLD ann 22.50 x {items}")) == "stale"
+    }
+
+    items = each("wool red", "{whole_wool} {whole_red}", "red {whole_wool}", "{whole_red} wool")
+    expect checked("anyone", code_in(send("a", "HOLD ann 22.50 x {items}"), 2))
+      == "ann {only_bundle}"
+  })
+}

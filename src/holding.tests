@@ -765,3 +765,32 @@ test "a whole item has to be letter for letter, and each garment is named once" 
       == "ann {only_bundle}"
   })
 }
+
+test "however a listing changes as a HOLD arrives, what's held is what its whole items showed" {
+  with_one_bundle(() => {
+    red = "red {each("12.00 300", "12.00 301")} {each("m", "xl")} "
+      + each("shirt+flannel", "flannel+shirt", "shirt", "shirt+flannel+torn")
+    is_unchanged = red == "red 12.00 300 m shirt+flannel"
+    sign_in("till", "ann")
+
+    // With a pause, the broker has made its repair, and the shopper hasn't read it.
+    pause = each(0ms, 500ms)
+    (held, listed) = simulate(only: [], () => {
+      tasks.all(
+        () => {
+          _ = tasks.sleep(pause)
+          send("a", "HOLD ann 22.50 x {whole_red} {whole_wool}")
+        },
+        () => send("till", "LIST {red}"),
+      )
+    })
+
+    if held.starts_with("OK ") {
+      expect checked("anyone", code_in(held, 2)) == "ann {only_bundle}"
+      expect send("till", "STOCK").contains("\nred 12.00 300 m shirt+flannel\n")
+    } else {
+      expect held.lines().any(line => reason(line) == "stale")
+      expect listed == "OK" and not is_unchanged
+    }
+  })
+}

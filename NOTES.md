@@ -26,6 +26,7 @@
 12. EXTEND never shortens a hold, and the time that it confirms survives a crash.
 13. Only a hold's own seller can extend it.
 14. A crowd of shoppers doesn't keep a seller waiting, or make a hold end late.
+15. A hold that's made with whole items is for garments of the size and tags that I accepted.
 
 ## Other rules that a user would notice
 - An item is known to be sold from the moment that the broker has saved the seller's report, which
@@ -64,7 +65,7 @@
   told `BYE full`, so that sellers can still get in. One client may take all of them.
 - A new shopper is also told `BYE full` once memory is half full. From 60%, so is one who gains an
   offer from another seller. If the shops alone take that much, shoppers have a further 6 to 8%.
-- A HOLD that names an id twice, or a seller that doesn't exist, gets `ERR stale`.
+- A HOLD that names a garment twice, in either form, or a seller that doesn't exist, gets `ERR stale`.
 - A hold's time, or an EXTEND's, counts from just before it's saved, by the machine's clock, so
   setting that clock moves its end.
 - While the disk fails, CHECK and HOLDS no longer show a hold whose time has run out. But ENDED is

@@ -52,7 +52,7 @@ rejected token. When the broker ends one for a reason of its own, it says `BYE r
 |-|-|
 | `WANT budget enough wish…` | Subscribes, with 1 to 6 wishes. A wish is `tag+tag:size,size`, and takes a garment with all of its tags in any of its sizes. Without the colon, any size will do. A later `WANT` withdraws every offer, and starts again. |
 | `SYNC` | Is answered once every earlier change has been searched. |
-| `HOLD seller total contact id…` | Holds the shopper's present offer from that seller, given its total and its ids in any order. The reply is `OK code seconds`. A contact is 1 to 100 printable ASCII characters without spaces. |
+| `HOLD seller total contact garment…` | Holds the shopper's present offer from that seller, given its total and each of its garments once, in any order. A garment is its whole item or its bare id. The reply is `OK code seconds`. A contact is 1 to 100 printable ASCII characters without spaces. |
 | `CHECK code` | Shows a hold, as `OK seconds seller bill item…`. Any shopper's connection may send it. |
 | `RELEASE code` | Ends a hold. Any shopper's connection may send it. |
 
@@ -90,6 +90,15 @@ and sizes count as lower case.
 A HOLD is refused by the first of these that applies: `ERR stale` if that isn't the shopper's offer
 or it no longer stands, `ERR noholds` if the seller allows none, and `ERR busy` if the shop already
 has 20 holds.
+
+**Give each garment as its whole item,** just as the offer showed it:
+
+    HOLD ann 22.50 a@example.org 1:red:12.00:300:m:shirt+flannel 3:wool:8.00:150:os:scarf
+
+A word with a colon has to be one of the present offer's items, letter for letter, or the reply is
+`ERR stale`. A bare id, such as `red`, can't guard against a seller who lists that id again with
+another size, weight or tags at the same total. If the HOLD crosses with that REPAIR, it holds a
+garment that the shopper hasn't read of.
 
 While a hold lasts, its garments are offered to nobody, its bill is fixed, and only EXTEND moves its
 end. LIST of one gets `ERR held`, but SOLD and UNLIST work as usual. The holder's offer ends without
@@ -162,8 +171,8 @@ they're given the right time, so that no hold expires early, is only tested.
 - No change to the store puts a garment in two holds, gives a hold an earlier end time, or alters its
   garments, bill or contact. That's also checked as each change is saved.
 - What's held is the shopper's offer, bill and all, with the total and the garments that they named.
-  It's only confirmed once the store says that it's saved, and it's set to end after the shop's
-  hold time.
+  Each whole item that they gave is one of its items, letter for letter. It's only confirmed once
+  the store says that it's saved, and it's set to end after the shop's hold time.
 - A shop refuses a hold just when the offer is stale, the seller allows none, or it already has 20,
   and in that order.
 - A seller's change ends just the holds that the table above says, each for that reason. The check
@@ -202,8 +211,8 @@ they're given the right time, so that no hold expires early, is only tested.
   HOLDS and sends its first holder no second ENDED.
 - That a contact only reaches its seller, and that no contact or code is logged.
 - That the index of tags agrees with the listings, and that the search works after a restart.
-- Reading requests other than SOLD, and writing replies, including when `ERR unsaved` or
-  `ERR unsure` is due.
+- Reading requests, other than the garments in a SOLD or a HOLD, and writing replies, including when
+  `ERR unsaved` or `ERR unsure` is due.
 - That only the right token signs a seller in, and that no token is logged, saved or sent back.
 - That a confirmed change survives a crash or a power failure, and a sold id is still refused.
 - That a broker that's short of memory takes SOLD, UNLIST and RELEASE, and expires holds. With a

@@ -93,7 +93,7 @@ fn describe(party: Str, offer: Offer) -> Text {
   text
 }
 
-fn describe_item(line: Line) -> Text {
+pub fn describe_item(line: Line) -> Text {
   claim result == item_word(line) by { unfold item_fields(line).join(":") 7 }
 
   listing = line.listing
@@ -127,7 +127,7 @@ spec fn bill_words(party: [u8], offer: Offer) -> [[u8]] {
   ]
 }
 
-spec fn item_word(line: Line) -> [u8] { item_fields(line).join(":") }
+pub spec fn item_word(line: Line) -> [u8] { item_fields(line).join(":") }
 
 spec fn item_fields(line: Line) -> [[u8]] {
   [

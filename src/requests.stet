@@ -10,8 +10,9 @@ pub const max_line_size = 8_192
 
 pub type ShopperRequest = want(WishList) | sync | hold(HoldRequest) | check(Code) | release(Code)
 
-// The seller, the total and the items say which offer the shopper means to accept.
-pub data HoldRequest { seller: Text, total: Price, contact: Contact, items: List<ItemId> }
+// The seller, the total and the items say which offer the shopper means to accept. Each item is a
+// garment's id, or its whole item as the offer showed it.
+pub data HoldRequest { seller: Text, total: Price, contact: Contact, items: List<Text> }
 
 pub type SellerRequest = stock | terms | holds | change(Change)
 
@@ -29,6 +30,14 @@ pub type Change =
 pub fn parse_sign_in(line: Str) -> Str? { line.strip_prefix("SELLER ") }
 
 pub fn parse_shopper(line: Str) -> ShopperRequest {
+  // A HOLD's items are passed on letter for letter.
+  spec said = line.bytes.word_list()
+  claim if succeeds and said.size > 0 and said[0] == "HOLD" {
+    result is :hold(asked)
+      and asked.items.size == said.size - 4
+      and every i, item in asked.items { item == said[i + 4] }
+  }
+
   words = line.words().list()
   match words[..] {
     ["WANT", budget, count, _, ..] => {
@@ -47,7 +56,7 @@ pub fn parse_shopper(line: Str) -> ShopperRequest {
       seller,
       total: parse_price(total),
       contact: Contact.of(contact) else fail Rejection.contact,
-      items: words[4..].map(item => parse_item(item)),
+      items: words[4..].map(item => parse_held_item(item)),
     })
     ["CHECK", code] => :check(code)
     ["RELEASE", code] => :release(code)
@@ -129,6 +138,11 @@ fn parse_extension(word: Str) -> ExtensionSeconds {
 }
 
 fn parse_item(word: Str) -> ItemId { ItemId.of(word) else fail Rejection.item }
+
+// A whole item is only ever compared with an offer's, so one that's malformed is just stale.
+fn parse_held_item(word: Str) -> Text {
+  if word.has(':') { word } else { parse_item(word) }
+}
 
 fn parse_label(word: Str) -> Label { Label.of(word.lower_ascii()) else fail Rejection.label }
 

@@ -102,8 +102,7 @@ fn Shopper.hold(edit self, asked: HoldRequest) -> Text {
   claim before holding.hold(_, offer, _, contact) {
     (old @subscription.offered).get(asked.seller) == some(offer)
       and offer.bill.total == asked.total
-      and offer.lines.size == asked.items.size
-      and (every line in offer.lines { asked.items.has(line.item) })
+      and subscription.are_items_of(offer, asked.items)
       and contact == asked.contact
   }
 

@@ -20,7 +20,8 @@ def hold_everywhere(group):
     shopper = Client()
     shopper.send("WANT 1000000 6" + f" group-{group}" * 6)
     offers = sorted(shopper.read() for _ in SELLERS)
-    return shopper, [shopper.send(hold_line(offer, CONTACT)).split()[1] for offer in offers]
+    lines = [hold_line(offer, CONTACT, whole_items=True) for offer in offers]
+    return shopper, [shopper.send(line).split()[1] for line in lines]
 
 
 with running(SELLERS):

@@ -82,7 +82,8 @@ def items_in(notice):
     return [word.split(":")[1] for word in notice.split()[6:]]
 
 
-def hold_line(notice, contact):
+def hold_line(notice, contact, whole_items=False):
     """Returns the line that holds the offer in this notice."""
-    _, name, total, *_ = notice.split()
-    return f"HOLD {name} {total.removeprefix('total=')} {contact} {' '.join(items_in(notice))}"
+    _, name, total, *_ = words = notice.split()
+    items = words[6:] if whole_items else items_in(notice)
+    return f"HOLD {name} {total.removeprefix('total=')} {contact} {' '.join(items)}"

@@ -597,8 +597,11 @@ test "a hold that comes back needs one of the shop's 20 places, and is the newes
     })
 
     expect reason(send("till", "EXTEND {code} 600")) == "busy"
-    publish("till", ["UNLIST red"])
-    expect reason(send("till", "EXTEND {code} 600")) == "nohold"
+    for change in ["UNLIST red", "LIST red 12 300 xl shirt+flannel"] {
+      publish("till", [change])
+      expect reason(send("till", "EXTEND {code} 600")) == "nohold"
+    }
+
     publish("till", ["LIST red 12 300 m shirt+flannel"])
 
     expect send("till", "EXTEND {hats[1]} 900") == "OK 900"
@@ -792,5 +795,30 @@ test "however a listing changes as a HOLD arrives, what's held is what its whole
       expect held.lines().any(line => reason(line) == "stale")
       expect listed == "OK" and not is_unchanged
     }
+  })
+}
+
+// "a" has held the only bundle, and it has expired and been offered again. `scene` gets the code.
+fn with_only_hold_expired(scene: fn(Text)) {
+  with_one_bundle(() => {
+    code = code_in(send("a", "HOLD ann 22.50 x {whole_red} {whole_wool}"), 2)
+    wait(3s)
+    expect receive("ann") == "HELD {code} 2 x {only_bundle}\nENDED {code} expired"
+    expect receive("a") == "ENDED {code} expired\nOFFER ann {only_bundle}"
+    scene(code)
+  })
+}
+
+test "a hold doesn't come back while one of its garments has another size or other tags" {
+  with_only_hold_expired(code => {
+    for red in ["99 9000 xl coat", "12 300 xl shirt+flannel", "12 300 m shirt"] {
+      publish("ann", ["LIST red {red}"])
+      expect reason(send("ann", "EXTEND {code} 600")) == "nohold"
+      expect send("ann", "HOLDS") == "OK 0"
+    }
+
+    publish("ann", ["LIST red 15 340 m flannel+shirt"])
+    expect send("ann", "EXTEND {code} 600") == "OK 600\nHELD {code} 600 x {only_bundle}"
+    expect checked("anyone", code) == "ann {only_bundle}"
   })
 }

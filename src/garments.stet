@@ -16,6 +16,19 @@ pub type Grams = Int where 1 <= it <= max_parcel_grams
 pub data Listing { price: Price, grams: Grams, size: Label, tags: List<Label> }
   where 1 <= tags.size <= max_tags
 
+// Whether a shopper would take these for the same garment, whatever each costs or weighs.
+pub fn Listing.is_like(self, other: Listing) -> Bool {
+  claim result == are_alike(self, other)
+
+  @size == other.size
+    and @tags.all(tag => other.tags.has(tag))
+    and other.tags.all(tag => @tags.has(tag))
+}
+
+pub spec fn are_alike(one: Listing, other: Listing) -> Bool {
+  one.size == other.size and every tag: Label { one.tags.has(tag) == other.tags.has(tag) }
+}
+
 // A word has none of the characters that separate the parts of a line.
 pub fn is_word(text: Str, max_size: Int) -> Bool {
   1 <= text.size <= max_size

@@ -128,6 +128,14 @@ pub Market is saved_state.Stored {
     kept_holds_only_lengthen = tx.keeps_rule("a hold only gets longer", holds_only_lengthen)
     proved require kept_holds_only_lengthen
 
+    holds_begin_as_listed = after.holds.all_changes(before.holds, (_, was, now) => {
+      if was is none and now is some(hold) { after.lists_garments_of(hold) } else { true }
+    })
+
+    kept_holds_begin_as_listed =
+      tx.keeps_rule("a new hold's garments are as listed", holds_begin_as_listed)
+    proved require kept_holds_begin_as_listed
+
     // The unique index of held items also checks this as the broker runs.
     if not tx.skips_proof {
       proved require if before.holds_are_apart() { after.holds_are_apart() }
@@ -150,6 +158,13 @@ pub proof fn a_new_market_has_its_holds_apart() { claim Market {}.holds_are_apar
 
 // Whether the tables of sales and of listings agree about this item.
 fn Market.agrees_on(self, key: ListingKey) -> Bool { not (@sales.has(key) and @listings.has(key)) }
+
+// Whether each of the hold's garments is listed with the size and tags that its shopper accepted.
+fn Market.lists_garments_of(self, hold: Hold) -> Bool {
+  hold.offer.lines.all(line => {
+    @listings.get((hold.offer.seller, line.item)) is some(listing) and listing.is_like(line.listing)
+  })
+}
 
 // Whether a shopper who had caught up with `before` would search this shop again.
 fn Market.is_news(self, seller: Seller, before: Market) -> Bool {

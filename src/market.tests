@@ -192,6 +192,21 @@ test "the rules let a hold end later, but not sooner or with another contact" {
   }) == rule
 }
 
+test "the rules refuse a new hold on a garment that's listed with another size or other tags" {
+  broken = "a new hold's garments are as listed"
+  (listing, rule) = each(
+    (Listing { ..hat(), price: 9, grams: 200, tags: ["hat", "hat"] }, "none"),
+    (Listing { ..hat(), size: "xl" }, broken),
+    (Listing { ..hat(), tags: ["cap"] }, broken),
+    (Listing { ..hat(), tags: ["hat", "torn"] }, broken),
+  )
+  expect broken_hold_rule(market => {
+    offer = market.offer_of(["1"]) else panic("no offer")
+    market.list("ann", "1", listing)
+    market.holds.insert("new", Hold { offer, contact: "cy", ends_at: Moment.epoch(), revision: 0 })
+  }) == rule
+}
+
 test "an expired hold can be brought back until five minutes after its time ran out" {
   var market = hat_shop()
   market.accept("code", market.offer_of(["0"]))

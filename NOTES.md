@@ -1,13 +1,7 @@
 # Notes
 
 ## Open questions about the spec
-- **Can EXTEND bring back a hold whose garment has gone since it expired?** No. If one is sold,
-  unlisted or in another hold, the reply is `ERR nohold`, even in a shop with 20 holds. Rules 4 and
-  9 decide that for a sold or held garment. An unlisted one is refused since UNLIST would have
-  broken the hold. Once it's listed or free again, the hold can come back within its five minutes.
-- **What if a garment was listed again with another size, weight or tags?** An id names one garment,
-  so that's treated like a new price. The hold comes back showing what the shopper accepted, and
-  STOCK shows the new listing.
+None.
 
 ## Rules that must always hold
 1. No garment fills two of my wishes in the same bundle.
@@ -26,7 +20,8 @@
 12. EXTEND never shortens a hold, and the time that it confirms survives a crash.
 13. Only a hold's own seller can extend it.
 14. A crowd of shoppers doesn't keep a seller waiting, or make a hold end late.
-15. A hold that's made with whole items is for garments of the size and tags that I accepted.
+15. A hold that's made with whole items, or brought back, is for garments of the size and tags that
+    I accepted.
 
 ## Other rules that a user would notice
 - An item is known to be sold from the moment that the broker has saved the seller's report, which

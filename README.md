@@ -122,8 +122,10 @@ bill that it had, whatever the shop's prices and terms are now. That hold is the
 and belongs to no shopper's connection. A restart may forget expired holds.
 
 EXTEND gets `ERR nohold` if the code is unknown or another seller's, if the hold ended in any other
-way or longer ago, or if it has expired and one of its garments is now sold, unlisted or in another
-hold. Otherwise, an expired hold gets `ERR busy` if the shop already has 20.
+way or longer ago, or if it has expired and one of its garments is now sold, unlisted, in another
+hold, or listed with another size or set of tags. A new price or weight doesn't matter. Once its
+garments are free and listed as they were, it can come back within its five minutes. Otherwise, an
+expired hold gets `ERR busy` if the shop already has 20.
 
 A code is 16 random bytes, in hex. A contact is only shown to the seller, and is never logged. It's
 saved in the data folder, where it can stay for a day after the hold has ended.
@@ -169,7 +171,8 @@ keep so, and that the store's index of tags agrees with the listings, which is o
 **Holds.** The rules about time are proved for whatever time they're given as the present. That
 they're given the right time, so that no hold expires early, is only tested.
 - No change to the store puts a garment in two holds, gives a hold an earlier end time, or alters its
-  garments, bill or contact. That's also checked as each change is saved.
+  garments, bill or contact. None makes or brings back a hold unless each garment is listed with the
+  size and tags that the hold shows. That's also checked as each change is saved.
 - What's held is the shopper's offer, bill and all, with the total and the garments that they named.
   Each whole item that they gave is one of its items, letter for letter. It's only confirmed once
   the store says that it's saved, and it's set to end after the shop's hold time.

@@ -529,7 +529,7 @@ test "a hold comes back with its own bill, whatever the shop's prices and terms 
 
     wait(3s)
     expect receive("ann") == "ENDED {code} expired"
-    publish("ann", ["LIST red 30 900 xl shirt", "SHIPPING", "HOLDTIME 0"])
+    publish("ann", ["LIST red 30 900 m shirt+flannel", "SHIPPING", "HOLDTIME 0"])
     ann_brings_back(code)
     power_loss()
     start([])

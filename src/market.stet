@@ -465,7 +465,8 @@ pub spec fn Market.extension_refusal(self, seller: Seller, code: Code, now: Mome
   may_come_back = hold.offer.seller == seller
     and now - hold.ends_at <= 300s
     and every line in hold.offer.lines {
-      @listings.row((seller, line.item)) is not none
+      @listings.row((seller, line.item)) is some(listing)
+        and garments.are_alike(listing, line.listing)
         and @sales.row((seller, line.item)) is none
         and not @has_hold_on((seller, line.item))
     }
@@ -503,6 +504,7 @@ fn Market.revive(edit self, seller: Seller, code: Code, now: Moment) {
   hold = @expired.get(code) else fail Rejection.nohold
   if hold.offer.seller != seller or now - hold.ends_at > grace_time { fail Rejection.nohold }
   if not hold.offer.lines.all(line => @is_on_sale((seller, line.item))) { fail Rejection.nohold }
+  if not @lists_garments_of(hold) { fail Rejection.nohold }
   if @holds.count_by(it => it.seller, seller) >= max_holds_per_seller { fail Rejection.busy }
   @expired.remove(code)
   @announce_listings(seller)

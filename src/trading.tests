@@ -270,7 +270,7 @@ fn extend_one(
   at = just_expired else ended.size - 1
   (hold, why) = copy ended[at]
   reply = send("ann", "EXTEND {hold.code} {seconds}")
-  if not model.comes_back(shop, ids_in(hold.offer), why, 4 * (round - hold.last_round) - 2) {
+  if not model.comes_back(shop, hold.offer[6..], why, 4 * (round - hold.last_round) - 2) {
     expect reason(reply) == "nohold"
     return "refused"
   }

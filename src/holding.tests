@@ -822,3 +822,42 @@ test "a hold doesn't come back while one of its garments has another size or oth
     expect checked("anyone", code) == "ann {only_bundle}"
   })
 }
+
+// ## Calling off an expired hold
+
+test "an expired hold that's released never comes back, and nobody is told" {
+  with_only_hold_expired(code => {
+    sign_in("bo", "bo")
+    expect reason(send("bo", "RELEASE {code}")) == "nohold"
+    releaser = each("a", "ann", "anyone")
+    expect send(releaser, "RELEASE {code}") == "OK"
+    for connection in ["a", "ann"] { expect receive(connection) == "" }
+    expect reason(send(releaser, "RELEASE {code}")) == "nohold"
+    expect reason(send("ann", "EXTEND {code} 600")) == "nohold"
+
+    kill()
+    start([])
+    sign_in("till", "ann")
+    expect reason(send("till", "EXTEND {code} 600")) == "nohold"
+  })
+}
+
+test "an expired hold can be released for five minutes, whatever has become of its garments" {
+  with_only_hold_expired(code => {
+    sign_in("till", "ann")
+    publish("till", ["HOLDTIME 600"])
+    change = each("SOLD red", "UNLIST red", "LIST red 99 9000 xl coat", "")
+    if change.is_empty() {
+      _ = code_in(send("a", hold_red_and_wool))
+    } else {
+      publish("till", [change])
+    }
+
+    holds_before = send("till", "HOLDS").lines().size
+
+    (delay, reply) = each((290s, "OK"), (300s, "ERR nohold"))
+    move_clock(delay)  // The line then comes before the broker has forgotten the hold.
+    expect send(each("till", "anyone"), "RELEASE {code}").starts_with(reply)
+    expect send("till", "HOLDS").lines().size == holds_before
+  })
+}

@@ -861,3 +861,56 @@ test "an expired hold can be released for five minutes, whatever has become of i
     expect send("till", "HOLDS").lines().size == holds_before
   })
 }
+
+// Whether the hold is running, or Ann can make it so, before or after the power fails.
+fn can_come_back(code: Str) -> Bool {
+  if each(true, false) {
+    power_loss()
+    start([])
+  }
+
+  sign_in("after", "ann")
+  reason(send("after", "EXTEND {code} 600")) != "nohold"
+}
+
+test "whatever fails, and however it races with EXTEND, a confirmed RELEASE is final" {
+  with_short_hold(code => {
+    for connection in ["till", "phone"] { sign_in(connection, "ann") }
+    releaser = each("anyone", "phone")
+    if each(true, false) { wait(3s) } else { move_clock(2s) }  // The expiry may not be saved yet.
+    (_, released) = simulate(() => {
+      tasks.all(() => send("till", "EXTEND {code} 600"), () => send(releaser, "RELEASE {code}"))
+    })
+
+    wait(1m)  // A change that got no reply may still be on its way to the disk.
+    if released == "OK" { expect not can_come_back(code) }
+  })
+}
+
+test "in any order with EXTEND, a RELEASE within the five minutes is confirmed" {
+  with_expired_hold(code => {
+    (_, released) = simulate(only: [], () => {
+      tasks.all(() => send("ann", "EXTEND {code} 600"), () => send("anyone", "RELEASE {code}"))
+    })
+
+    expect released == "OK" and not can_come_back(code)
+  })
+}
+
+test "an EXTEND that may have reached a failing disk doesn't undo a later RELEASE" {
+  with_expired_hold(code => {
+    set_disk_fault(:error)
+    expect reason(send("ann", "EXTEND {code} 600")) == "unsure"
+    if each(true, false) {
+      set_disk_fault(:ok)
+      wait(each(0s, 1m))
+    }
+
+    released = send("anyone", "RELEASE {code}")
+    expect released == "OK" or reason(released) is "unsaved" | "unsure"
+    kill()
+    set_disk_fault(:ok)
+    start([])
+    if released == "OK" { expect not can_come_back(code) }
+  })
+}

@@ -519,6 +519,20 @@ pub fn Market.release(edit self, seller: Seller, code: Code) {
   claim @holds.differs_only_at(old @holds, code) and @has_same_shops(old self)
   claim identical(@expired, old @expired)
 
+  // Afterwards there's nothing left of the hold, so nobody can ever extend it or bring it back.
+  claim if succeeds {
+    every anyone: Seller {
+      every later: Moment {
+        @extension_refusal(anyone, code, later) == some(Rejection.nohold)
+      }
+    }
+  }
+
+  // So long as its seller could keep a hold going, it can be called off.
+  claim every now: Moment {
+    if (old self).extension_refusal(seller, code, now) is none { succeeds }
+  }
+
   hold = @holds.get(code) else fail Rejection.nohold
   if hold.offer.seller != seller { fail Rejection.nohold }
   @end_hold(code, hold, :released)

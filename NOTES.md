@@ -22,6 +22,7 @@ None.
 14. A crowd of shoppers doesn't keep a seller waiting, or make a hold end late.
 15. A hold that's made with whole items, or brought back, is for garments of the size and tags that
     I accepted.
+16. A hold whose RELEASE was confirmed never comes back.
 
 ## Other rules that a user would notice
 - An item is known to be sold from the moment that the broker has saved the seller's report, which
@@ -65,8 +66,7 @@ None.
   setting that clock moves its end.
 - While the disk fails, CHECK and HOLDS no longer show a hold whose time has run out. But ENDED is
   only sent, and its garments only go back on offer, when the expiry has been saved.
-- An expired hold's five minutes count from when its time ran out, however late ENDED was sent. A
-  RELEASE in that time gets `ERR nohold`, and doesn't stop the seller from bringing it back.
+- An expired hold's five minutes count from when its time ran out, however late ENDED was sent.
 - An EXTEND that comes just after a hold's time has run out expires it and then brings it back. So
   whoever was owed `ENDED code expired` still gets it, and a seller gets it before the new HELD line.
 - A SOLD, UNLIST or RELEASE that comes after a hold's time has run out leaves its reason as `expired`.

@@ -54,7 +54,7 @@ rejected token. When the broker ends one for a reason of its own, it says `BYE r
 | `SYNC` | Is answered once every earlier change has been searched. |
 | `HOLD seller total contact garment…` | Holds the shopper's present offer from that seller, given its total and each of its garments once, in any order. A garment is its whole item or its bare id. The reply is `OK code seconds`. A contact is 1 to 100 printable ASCII characters without spaces. |
 | `CHECK code` | Shows a hold, as `OK seconds seller bill item…`. Any shopper's connection may send it. |
-| `RELEASE code` | Ends a hold. Any shopper's connection may send it. |
+| `RELEASE code` | Ends a hold, or calls off one that has just expired. Any shopper's connection may send it. |
 
 | A shopper is sent | |
 |-|-|
@@ -73,7 +73,7 @@ rejected token. When the broker ends one for a reason of its own, it says `BYE r
 | `SHIPPING grams:price…` | Replaces the shipping prices. The lightest band that a parcel fits in applies, and nothing ships beyond the last. |
 | `HOLDTIME seconds` | Sets how long a new hold lasts, from 0 to 86400. It starts at 0, which allows none. |
 | `HOLDS` | Shows the shop's holds, oldest first, as `OK n` and n HELD lines. From then on, the connection is sent the lines below between replies, and isn't closed for silence. |
-| `RELEASE code` | Ends one of the shop's holds. |
+| `RELEASE code` | Ends one of the shop's holds, or calls off one that has just expired. |
 | `EXTEND code seconds` | Makes one of the shop's holds end 1 to 86400 seconds from now, unless it already ends later, or brings back one that has just expired. The reply is `OK seconds`, with the seconds left. |
 | `STOCK`, `TERMS` | Shows the listings, or the discounts, shipping and any hold time, as `OK n` and n lines. |
 
@@ -116,16 +116,20 @@ are rounded up.
 Its garments that are still listed then go back on offer, at the shop's present terms. CHECK or
 RELEASE of a code that's unknown or ended gets `ERR nohold`, and so does another seller's RELEASE.
 
+The exception is a hold that expired in the last five minutes. RELEASE of that gets `OK`, whatever
+has become of its garments, and the hold can then never come back, even after a crash. Its reason
+stays `expired`, nobody is sent another ENDED, and a second RELEASE gets `ERR nohold`.
+
 EXTEND works whatever HOLDTIME says, and nobody is sent a notice of a running hold's new time. It
 also brings back a hold that expired in the last five minutes, with the code, contact, garments and
 bill that it had, whatever the shop's prices and terms are now. That hold is then the shop's newest,
 and belongs to no shopper's connection. A restart may forget expired holds.
 
 EXTEND gets `ERR nohold` if the code is unknown or another seller's, if the hold ended in any other
-way or longer ago, or if it has expired and one of its garments is now sold, unlisted, in another
-hold, or listed with another size or set of tags. A new price or weight doesn't matter. Once its
-garments are free and listed as they were, it can come back within its five minutes. Otherwise, an
-expired hold gets `ERR busy` if the shop already has 20.
+way or longer ago, or if it has been released since. So does an expired hold while one of its
+garments is sold, unlisted, in another hold, or listed with another size or set of tags. A new price
+or weight doesn't matter, and once its garments are free and listed as they were, it can come back
+within its five minutes. Otherwise, an expired hold gets `ERR busy` if the shop already has 20.
 
 A code is 16 random bytes, in hex. A contact is only shown to the seller, and is never logged. It's
 saved in the data folder, where it can stay for a day after the hold has ended.
@@ -186,6 +190,9 @@ they're given the right time, so that no hold expires early, is only tested.
 - Only a hold that expires is set aside for EXTEND. It comes back with the garments, bill and contact
   that were set aside, and never with a sold or held garment. That it's kept unchanged for its five
   minutes is only tested.
+- A shop takes a RELEASE just for its own hold that's running or expired in the last five minutes.
+  It's only confirmed once the store says that it's saved, and it leaves nothing that EXTEND could
+  bring back. That a crash doesn't undo it is only tested.
 - A garment is only kept out of offers and searches as held while a saved hold has it.
 - The line that's written for CHECK has the hold's seller, bill and garments, and no contact. That
   CHECK finds the right hold, and sends nothing more, is only tested.
@@ -197,9 +204,8 @@ they're given the right time, so that no hold expires early, is only tested.
 - A change is only confirmed once it's made and the store says that it's saved. For SOLD, each id in
   the line is then recorded as sold.
 - A shop refuses none of its seller's changes but a LIST of a sold or held id, one that it has no
-  room for, a RELEASE of a hold that it doesn't have, or an EXTEND as above. That the broker passes
-  each valid request on to the shop is only tested. SOLD and UNLIST always ask for the room that the
-  store keeps in reserve.
+  room for, or a RELEASE or an EXTEND as above. That the broker passes each valid request on to the
+  shop is only tested. SOLD and UNLIST always ask for the room that the store keeps in reserve.
 - No change to the store forgets a sale, leaves a sold item listed, or alters a shop's listings,
   terms or holds without marking it as changed. That's also checked as each one is saved.
 

@@ -7,7 +7,7 @@ test "an ending is kept until each connection has been told of it, or has gone"
   gone[0] = follow(("c", 0))
   expect take_endings(edit told, market).is_empty()
 
-  market.release("ann", "c")
+  market.release("ann", "c", Moment.epoch())
   expect take_endings(edit told, market) == [("c", :released)]
   expect told.is_empty() and finished(market).is_empty()
   gone.clear()

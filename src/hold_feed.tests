@@ -17,6 +17,6 @@ test "a seller who falls behind is told that a hold expired before she's shown i
   }
 
   expect feed.take_news(market, now) == ""
-  market.release("ann", "c")
+  market.release("ann", "c", Moment.epoch())
   expect feed.take_news(market, now) == "ENDED c released\n"
 }

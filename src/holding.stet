@@ -41,11 +41,16 @@ pub fn hold(code: Code, offer: Offer, wanted: WishList, contact: Contact) -> Mom
 
 // The code is all that a shopper needs to release a hold.
 pub fn release(code: Code) {
-  hold = database.state().holds.get(code) else fail Rejection.nohold
+  claim before Market.release(_, _, named, _) { named == code }
+  claim if succeeds {
+    saved_state.Database.change returned _ and Market.release returned _
+  }
+
+  hold = database.state().releasable_hold(code, Clock.now()) else fail Rejection.nohold
   database.change(rules.no_caller(), (market, tx) => {
     tx.allow_when_full()
     market.expire_holds(hold.offer.seller, tx.now)
-    market.release(hold.offer.seller, code)
+    market.release(hold.offer.seller, code, tx.now)
   }) catch error.Error(failure) {
     fail rejection.of_failed_save(failure)
   }

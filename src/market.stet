@@ -144,7 +144,7 @@ pub Market is saved_state.Stored {
 }
 
 // Whether no garment is in two holds at once.
-spec fn Market.holds_are_apart(self) -> Bool {
+pub spec fn Market.holds_are_apart(self) -> Bool {
   every code: Code {
     every other: Code {
       if code != other and @holds.row(code) is some(hold) and @holds.row(other) is some(rival) {
@@ -501,8 +501,8 @@ pub spec fn Market.is_extended(
 
 // Puts an expired hold back as the shop's newest, with the bill that it had.
 fn Market.revive(edit self, seller: Seller, code: Code, now: Moment) {
-  hold = @expired.get(code) else fail Rejection.nohold
-  if hold.offer.seller != seller or now - hold.ends_at > grace_time { fail Rejection.nohold }
+  hold = @revivable_hold(code, now) else fail Rejection.nohold
+  if hold.offer.seller != seller { fail Rejection.nohold }
   if not hold.offer.lines.all(line => @is_on_sale((seller, line.item))) { fail Rejection.nohold }
   if not @lists_garments_of(hold) { fail Rejection.nohold }
   if @holds.count_by(it => it.seller, seller) >= max_holds_per_seller { fail Rejection.busy }
@@ -515,9 +515,11 @@ fn Market.is_on_sale(self, key: ListingKey) -> Bool {
   @listings.has(key) and not @sales.has(key) and not @is_held(key)
 }
 
-pub fn Market.release(edit self, seller: Seller, code: Code) {
+// Ends a running hold, or gives up an expired one, whose ending stays as it was.
+pub fn Market.release(edit self, seller: Seller, code: Code, now: Moment) {
   claim @holds.differs_only_at(old @holds, code) and @has_same_shops(old self)
-  claim identical(@expired, old @expired)
+  claim @expired.differs_only_at(old @expired, code)
+  claim fails == not (old self).is_releasable(seller, code, now)
 
   // Afterwards there's nothing left of the hold, so nobody can ever extend it or bring it back.
   claim if succeeds {
@@ -529,13 +531,29 @@ pub fn Market.release(edit self, seller: Seller, code: Code) {
   }
 
   // So long as its seller could keep a hold going, it can be called off.
-  claim every now: Moment {
-    if (old self).extension_refusal(seller, code, now) is none { succeeds }
-  }
+  claim if (old self).extension_refusal(seller, code, now) is none { succeeds }
 
-  hold = @holds.get(code) else fail Rejection.nohold
+  hold = @releasable_hold(code, now) else fail Rejection.nohold
   if hold.offer.seller != seller { fail Rejection.nohold }
-  @end_hold(code, hold, :released)
+  @expired.remove(code)
+  if @holds.has(code) { @end_hold(code, hold, :released) }
+}
+
+// Returns the hold, unless it has ended for good.
+pub fn Market.releasable_hold(self, code: Code, now: Moment) -> Hold? {
+  @holds.get(code) else @revivable_hold(code, now)
+}
+
+// Returns the hold, if it expired within the grace time.
+fn Market.revivable_hold(self, code: Code, now: Moment) -> Hold? {
+  hold = try @expired.get(code)
+  if now - hold.ends_at > grace_time { none } else { hold }
+}
+
+// Whether it's the seller's hold, and is running or expired in the last five minutes.
+pub spec fn Market.is_releasable(self, seller: Seller, code: Code, now: Moment) -> Bool {
+  if @holds.row(code) is some(hold) { return hold.offer.seller == seller }
+  @expired.row(code) is some(hold) and hold.offer.seller == seller and now - hold.ends_at <= 300s
 }
 
 // A change that may end a hold begins with this, so that one whose time has run out has expired.
@@ -594,10 +612,17 @@ spec fn Market.has_only_ended_holds(self, earlier: Market, seller: Seller) -> Bo
     and identical(@sales, earlier.sales)
     and @terms_of(seller) == earlier.terms_of(seller)
     and @shops.differs_only_at(earlier.shops, seller)
-    and ((identical(@holds, earlier.holds)
-        and identical(@shops, earlier.shops)
-        and @revision == earlier.revision)
-      or (@shops.row(seller) is some(shop) and earlier.revision < shop.revision <= @revision))
+    and @is_same_or_revised(earlier, seller)
+}
+
+// Whether nothing that shoppers see has changed since `earlier`, or else this shop has a new
+// revision.
+pub spec fn Market.is_same_or_revised(self, earlier: Market, seller: Seller) -> Bool {
+  (identical(@listings, earlier.listings)
+      and identical(@holds, earlier.holds)
+      and identical(@shops, earlier.shops)
+      and @revision == earlier.revision)
+    or (@shops.row(seller) is some(shop) and earlier.revision < shop.revision <= @revision)
 }
 
 fn Market.end_hold(edit self, code: Code, hold: Hold, ending: Ending) {

@@ -91,7 +91,7 @@ fn apply(edit market: Market, seller: Seller, change: Change, now: Moment) -> Ou
   // seller has no such hold, and an extension as the market says. Nothing else is refused.
   claim fails == match change {
     :list(item, _) => cannot_list(old market, seller, item)
-    :release(code) => (old market).holds.row(code)?.offer.seller != seller
+    :release(code) => not (old market).is_releasable(seller, code, now)
     :extend(code, _) => (old market).extension_refusal(seller, code, now) is not none
     else => false
   }
@@ -116,6 +116,10 @@ fn apply(edit market: Market, seller: Seller, change: Change, now: Moment) -> Ou
     every code: Code { is_hold_right(change, seller, code, old market, market) }
   }
 
+  // The store's rules are proved from these.
+  claim if succeeds and (old market).holds_are_apart() { market.holds_are_apart() }
+  claim if succeeds { market.is_same_or_revised(old market, seller) }
+
   match change {
     :list(item, listing) => market.list(seller, item, listing)
     :unlist(item) => return :count(if market.unlist(seller, item) { 1 } else { 0 })
@@ -123,7 +127,7 @@ fn apply(edit market: Market, seller: Seller, change: Change, now: Moment) -> Ou
     :discounts(tiers) => market.set_discounts(seller, tiers)
     :shipping(bands) => market.set_shipping(seller, bands)
     :hold_time(seconds) => market.set_hold_time(seller, seconds)
-    :release(code) => market.release(seller, code)
+    :release(code) => market.release(seller, code, now)
     :extend(code, seconds) => return :ends_at(market.extend(seller, code, seconds, now))
   }
 
@@ -143,7 +147,8 @@ spec fn is_done(change: Change, seller: Seller, before: Market, after: Market) -
     :discounts(tiers) => now == Terms { ..was, tiers }
     :shipping(bands) => now == Terms { ..was, bands }
     :hold_time(seconds) => now == Terms { ..was, hold_seconds: seconds }
-    :release(code) => after.holds.row(code) is none and now == was
+    :release(code) =>
+      after.holds.row(code) is none and after.expired.row(code) is none and now == was
     :extend(code, _) => after.holds.row(code) is not none and now == was
   }
 }
@@ -159,8 +164,11 @@ spec fn is_hold_right(
     :sold(items) => after.is_after(before, code, seller, :sale(items))
     :unlist(item) if before.listings.row((seller, item)) is not none =>
       after.is_after(before, code, seller, :unlisting(item))
-    :release(named) if named == code => before.holds.row(code) is some(hold)
-      and after.endings.row((code, hold.revivals)) == some(Ending.released)
+    :release(named) if named == code => if before.holds.row(code) is some(hold) {
+      after.endings.row((code, hold.revivals)) == some(Ending.released)
+    } else {
+      identical(after.endings, before.endings)
+    }
     :extend(named, _) if named == code => identical(after.endings, before.endings)
     else => after.holds.row(code) == before.holds.row(code)
   }

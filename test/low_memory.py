@@ -87,6 +87,13 @@ with running(["ann", *HOARDERS], STET_MEMORY="32M"):
         till = seller("ann")
         till.send("HOLDS")
         codes = hold_all(seller("ann"), "ann", coats, seconds=15)
-        fill_memory(hoard())
+        hoarding = hoard()
+        fill_memory(hoarding)
         endings = {line for line in (till.read() for _ in 2 * codes) if not line.startswith("HELD ")}
         assert endings == {f"ENDED {code} expired" for code in codes}, endings
+
+    with timed("its seller and a shopper each call off an expired hold"):
+        for client, code in zip([till, Client()], codes):
+            fill_memory(hoarding)
+            assert client.send(f"RELEASE {code}") == "OK"
+            assert till.ask(f"EXTEND {code} 600").startswith("ERR nohold ")

@@ -192,7 +192,7 @@ they're given the right time, so that no hold expires early, is only tested.
   minutes is only tested.
 - A shop takes a RELEASE just for its own hold that's running or expired in the last five minutes.
   It's only confirmed once the store says that it's saved, and it leaves nothing that EXTEND could
-  bring back. That a crash doesn't undo it is only tested.
+  bring back. That no crash or later change undoes it is only tested.
 - A garment is only kept out of offers and searches as held while a saved hold has it.
 - The line that's written for CHECK has the hold's seller, bill and garments, and no contact. That
   CHECK finds the right hold, and sends nothing more, is only tested.
@@ -258,8 +258,9 @@ These are the limits:
   shop has, gets new offers from other shops only after their turn there. That takes as long as the
   table's last row. Their broken offers are still withdrawn meanwhile.
 - The other cores are shared by address. If thousands of addresses have slow searches waiting, any
-  search that weighs more than six garments waits behind them, even a holder's in another shop. That
-  took 16 s beside 5,000 addresses whose searches took 15 ms each. Sellers and ENDED don't wait.
+  search with more than six garments worth trying waits behind them, even a holder's in another
+  shop. That took 16 s beside 5,000 addresses whose searches took 15 ms each. Sellers and ENDED
+  don't wait.
 - Waking for a change, reading a line and hanging up take no turn. If 12,000 shoppers all do so at
   the same moment, a seller waits up to 0.3 s. So a crowd of over 40,000, on a machine that admits
   one, may keep a seller waiting for a second, or make a hold end that late.

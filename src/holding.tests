@@ -7,17 +7,19 @@ import ./scenes { brief, publish, reason, receive, send, sign_in, with_broker }
 
 with scenarios
 
-const want = "WANT 40 2 shirt+flannel:m,l jeans:32 scarf"
+const want = "WANT 40 2 shirt+flannel:m,l scarf jeans:32"
 const hold_red_and_wool = "HOLD ann 22.50 a@example.org wool red"
 
-const red_and_wool = "total=22.50 subtotal=20.00 discount=2.00 shipping=4.50"
-  + " 1:red:12.00:300:m:shirt+flannel 3:wool:8.00:150:os:scarf"
+const bill = "total=22.50 subtotal=20.00 discount=2.00 shipping=4.50"
+const whole_red = "1:red:12.00:300:m:shirt+flannel"
+const whole_wool = "2:wool:8.00:150:os:scarf"
+const red_and_wool = "{bill} {whole_red} {whole_wool}"
 
 const blue_and_levis = "total=36.65 subtotal=32.95 discount=3.30 shipping=7.00"
-  + " 1:blue:14.00:320:l:shirt+flannel 2:levis:18.95:700:32:jeans"
+  + " 1:blue:14.00:320:l:shirt+flannel 3:levis:18.95:700:32:jeans"
 
-// Ann's shop is open, and the shoppers "a" and "b" have both been offered red and wool.
-fn with_two_shoppers(scene: fn()) {
+// Ann has signed in on the connection "ann". She has listed red and wool, and allows holds.
+fn with_shop(scene: fn()) {
   with_broker(() => {
     sign_in("ann", "ann")
     publish("ann", [
@@ -25,10 +27,24 @@ fn with_two_shoppers(scene: fn()) {
       "DISCOUNTS 2:10 3:15",
       "HOLDTIME 600",
       "LIST red 12 300 m shirt+flannel",
-      "LIST blue 14 320 l shirt+flannel",
-      "LIST levis 18.95 700 32 jeans",
       "LIST wool 8 150 os scarf",
     ])
+    scene()
+  })
+}
+
+// The shopper "a" wants any shirt and a scarf, and has been offered the shop's only bundle.
+fn with_one_shopper(scene: fn()) {
+  with_shop(() => {
+    expect send("a", "WANT 40 2 shirt scarf") == "OK\nOFFER ann {red_and_wool}"
+    scene()
+  })
+}
+
+// "a" and "b" have both been offered red and wool, and the shop has blue and levis to fall back on.
+fn with_two_shoppers(scene: fn()) {
+  with_shop(() => {
+    publish("ann", ["LIST blue 14 320 l shirt+flannel", "LIST levis 18.95 700 32 jeans"])
     for shopper in ["a", "b"] { expect send(shopper, want) == "OK\nOFFER ann {red_and_wool}" }
     scene()
   })
@@ -711,42 +727,20 @@ test "whatever fails, a hold has the time that EXTEND confirmed" {
 
 // ## Holding just the garments that were accepted
 
-const whole_red = "1:red:12.00:300:m:shirt+flannel"
-const whole_wool = "2:wool:8.00:150:os:scarf"
-const bill = "total=22.50 subtotal=20.00 discount=2.00 shipping=4.50"
-const only_bundle = "{bill} {whole_red} {whole_wool}"
-
-// Ann has only red and wool, and has sent HOLDS. The shopper "a" has been offered them.
-fn with_one_bundle(scene: fn()) {
-  with_broker(() => {
-    sign_in("ann", "ann")
-    publish("ann", [
-      "SHIPPING 500:4.50 2000:7",
-      "DISCOUNTS 2:10 3:15",
-      "HOLDTIME 2",
-      "LIST red 12 300 m shirt+flannel",
-      "LIST wool 8 150 os scarf",
-      "HOLDS",
-    ])
-    expect send("a", "WANT 40 2 shirt scarf") == "OK\nOFFER ann {only_bundle}"
-    scene()
-  })
-}
-
 test "a whole item doesn't hold a garment that has been listed again as another" {
-  with_one_bundle(() => {
+  with_one_shopper(() => {
     new_red = "1:red:12.00:300:xxl:shirt+polyester"
     publish("ann", ["LIST red 12 300 xxl shirt+polyester"])
     expect receive("a") == "REPAIR ann {bill} {new_red} {whole_wool}"
     expect reason(send("a", "HOLD ann 22.50 a@example.org {whole_red} {whole_wool}")) == "stale"
 
-    code = code_in(send("a", "HOLD ann 22.50 a@example.org wool {new_red}"), 2)
+    code = code_in(send("a", "HOLD ann 22.50 a@example.org wool {new_red}"))
     expect checked("anyone", code) == "ann {bill} {new_red} {whole_wool}"
   })
 }
 
 test "a whole item has to be letter for letter, and each garment is named once" {
-  with_one_bundle(() => {
+  with_one_shopper(() => {
     for items in [
       "1:red:12:300:m:shirt+flannel wool",
       "{whole_red} red",
@@ -764,16 +758,16 @@ test "a whole item has to be letter for letter, and each garment is named once" 
     }
 
     items = each("wool red", "{whole_wool} {whole_red}", "red {whole_wool}", "{whole_red} wool")
-    expect checked("anyone", code_in(send("a", "HOLD ann 22.50 x {items}"), 2))
-      == "ann {only_bundle}"
+    expect checked("anyone", code_in(send("a", "HOLD ann 22.50 x {items}"))) == "ann {red_and_wool}"
   })
 }
 
 test "however a listing changes as a HOLD arrives, what's held is what its whole items showed" {
-  with_one_bundle(() => {
+  with_one_shopper(() => {
     red = "red {each("12.00 300", "12.00 301")} {each("m", "xl")} "
       + each("shirt+flannel", "flannel+shirt", "shirt", "shirt+flannel+torn")
     is_unchanged = red == "red 12.00 300 m shirt+flannel"
+    publish("ann", ["HOLDS"])  // Her notices then race with the other two.
     sign_in("till", "ann")
 
     // With a pause, the broker has made its repair, and the shopper hasn't read it.
@@ -789,7 +783,7 @@ test "however a listing changes as a HOLD arrives, what's held is what its whole
     })
 
     if held.starts_with("OK ") {
-      expect checked("anyone", code_in(held, 2)) == "ann {only_bundle}"
+      expect checked("anyone", code_in(held)) == "ann {red_and_wool}"
       expect send("till", "STOCK").contains("\nred 12.00 300 m shirt+flannel\n")
     } else {
       expect held.lines().any(line => reason(line) == "stale")
@@ -798,19 +792,8 @@ test "however a listing changes as a HOLD arrives, what's held is what its whole
   })
 }
 
-// "a" has held the only bundle, and it has expired and been offered again. `scene` gets the code.
-fn with_only_hold_expired(scene: fn(Text)) {
-  with_one_bundle(() => {
-    code = code_in(send("a", "HOLD ann 22.50 x {whole_red} {whole_wool}"), 2)
-    wait(3s)
-    expect receive("ann") == "HELD {code} 2 x {only_bundle}\nENDED {code} expired"
-    expect receive("a") == "ENDED {code} expired\nOFFER ann {only_bundle}"
-    scene(code)
-  })
-}
-
 test "a hold doesn't come back while one of its garments has another size or other tags" {
-  with_only_hold_expired(code => {
+  with_expired_hold(code => {
     for red in ["99 9000 xl coat", "12 300 xl shirt+flannel", "12 300 m shirt"] {
       publish("ann", ["LIST red {red}"])
       expect reason(send("ann", "EXTEND {code} 600")) == "nohold"
@@ -818,20 +801,20 @@ test "a hold doesn't come back while one of its garments has another size or oth
     }
 
     publish("ann", ["LIST red 15 340 m flannel+shirt"])
-    expect send("ann", "EXTEND {code} 600") == "OK 600\nHELD {code} 600 x {only_bundle}"
-    expect checked("anyone", code) == "ann {only_bundle}"
+    ann_brings_back(code)
+    expect checked("anyone", code) == "ann {red_and_wool}"
   })
 }
 
 // ## Calling off an expired hold
 
 test "an expired hold that's released never comes back, and nobody is told" {
-  with_only_hold_expired(code => {
+  with_expired_hold(code => {
     sign_in("bo", "bo")
     expect reason(send("bo", "RELEASE {code}")) == "nohold"
     releaser = each("a", "ann", "anyone")
     expect send(releaser, "RELEASE {code}") == "OK"
-    for connection in ["a", "ann"] { expect receive(connection) == "" }
+    for connection in ["a", "b", "ann"] { expect receive(connection) == "" }
     expect reason(send(releaser, "RELEASE {code}")) == "nohold"
     expect reason(send("ann", "EXTEND {code} 600")) == "nohold"
 
@@ -843,7 +826,7 @@ test "an expired hold that's released never comes back, and nobody is told" {
 }
 
 test "an expired hold can be released for five minutes, whatever has become of its garments" {
-  with_only_hold_expired(code => {
+  with_expired_hold(code => {
     sign_in("till", "ann")
     publish("till", ["HOLDTIME 600"])
     change = each("SOLD red", "UNLIST red", "LIST red 99 9000 xl coat", "")

@@ -1,5 +1,8 @@
 import server/scenarios { checkpoint, count_writes_containing, send_sigterm, start, write_bytes }
-import ./scenes { publish, reason, send, sign_in, token_of, with_broker }
+import ./hold_scenes/setups { with_one_shopper }
+import ./scenes {
+  expect_not_a_command, publish, reason, receive, send, sign_in, token_of, with_broker,
+}
 
 with scenarios
 
@@ -40,6 +43,16 @@ test "a token is never logged, printed, saved or sent back" {
     expect since.places_reached(token).is_empty()
     expect since.output().contains("listening") and not since.output().contains(token)
     expect count_writes_containing("saved-hat") > 0 and count_writes_containing(token) == 0
+  })
+}
+
+test "a line may end in a carriage return, or be padded to the limit, but may not be empty" {
+  with_one_shopper(() => {
+    expect send("till", "SELLER {token_of("ann")}\r") == "OK ann"
+    expect send("till", "SOLD wool\r") == "OK 1"
+    expect receive("a") == "WITHDRAW ann"
+    expect send("a", "SYNC".pad_end(8_192)) == "OK"
+    expect_not_a_command("a", "")
   })
 }
 

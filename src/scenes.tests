@@ -4,9 +4,13 @@ import ./main
 
 pub fn token_of(seller: Str) -> Text { "{seller}-0123456789abcdef" }
 
+pub fn sellers_setting(names: [Str]) -> Text {
+  "SELLERS=" + names.map(name => "{name}:{token_of(name)}").join(",")
+}
+
 // Starts a broker whose sellers are ann and bo, and runs `scene` against it.
 pub fn with_broker(scene: fn()) {
-  sellers = "SELLERS=ann:{token_of("ann")},bo:{token_of("bo")}"
+  sellers = sellers_setting(["ann", "bo"])
   scenarios.run(main.main, settings: [sellers, "--listen", "127.0.0.1:8090"], scene)
 }
 
@@ -33,6 +37,12 @@ pub fn publish(connection: Str, lines: [Str]) {
 pub fn reason(reply: Str) -> Text {
   ["ERR", word, ..] = reply.words().list()[..] else return "not rejected: {reply}"
   word
+}
+
+// The line has to be refused as unknown, and end the connection.
+pub fn expect_not_a_command(connection: Str, line: Str) {
+  reply = write_bytes(connection, "{line}\n", 1s)
+  expect reason(reply.bytes().utf8_lossy()) == "unknown" and reply.is_closed()
 }
 
 // Returns each line's first three words, which for an offer end with its total.

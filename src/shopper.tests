@@ -1,5 +1,6 @@
 import server/scenarios { send_sigterm, start, wait, write_bytes }
-import ./scenes { brief, publish, reason, receive, send, sign_in, token_of, with_broker }
+import ./hold_scenes/setups { with_one_shopper }
+import ./scenes { brief, publish, reason, receive, sellers_setting, send, sign_in, with_broker }
 
 with scenarios
 
@@ -43,6 +44,16 @@ test "each seller has an offer of their own, and a bundle never mixes two" {
     expect brief(send("di", "WANT 99 1 hat")) == "OK; OFFER ann total=15.00; OFFER bo total=15.00"
     publish("bo", ["SHIPPING"])
     expect receive("di") == "WITHDRAW bo"
+  })
+}
+
+test "a garment that has a tag twice shows it twice, in lower case, but fills only one wish" {
+  with_one_shopper(() => {
+    publish("ann", ["LIST cap 5 90 OS Hat+hat"])
+    expect send("cy", "WANT 40 2 hat hat") == "OK"
+    expect send("cy", "WANT 40 1 hat")
+      == "OK\nOFFER ann total=9.50 subtotal=5.00 discount=0.00 shipping=4.50"
+        + " 1:cap:5.00:90:os:hat+hat"
   })
 }
 
@@ -106,7 +117,7 @@ test "after a restart the shops are offered again, unless their sellers have los
     send_sigterm()
     expect receive("cy") == "BYE stopping"
 
-    start(["SELLERS=bo:{token_of("bo")}"])
+    start([sellers_setting(["bo"])])
     expect brief(send("di", "WANT 20 1 hat")) == "OK; OFFER bo total=15.00"
   })
 }

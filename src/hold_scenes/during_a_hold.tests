@@ -1,8 +1,9 @@
 // What stays so while a hold lasts.
 import server/scenarios { checkpoint, close, kill, power_loss, send_sigterm, start, wait }
-import /src/scenes { brief, publish, reason, receive, send, sign_in }
+import /src/scenes { brief, publish, reason, receive, sellers_setting, send, sign_in }
 import ./setups {
-  a_holds, blue_and_levis, checked, hold_red_and_wool, red_and_wool, want, with_two_shoppers,
+  a_holds, blue_and_levis, checked, code_in, hold_red_and_wool, red_and_wool, want,
+  want_shirt_and_scarf, with_one_shopper, with_two_shoppers,
 }
 
 with scenarios
@@ -39,6 +40,22 @@ test "a hold survives a hang-up and any restart" {
     expect reason(send("bo", "RELEASE {code}")) == "nohold"
     expect send("other", "RELEASE {code}") == "OK"
     expect receive("new") == "OFFER ann {red_and_wool}"
+  })
+}
+
+test "a hold outlives its seller's token, but its garments are only offered once she's back" {
+  with_one_shopper(() => {
+    code = code_in(send("a", hold_red_and_wool))
+    send_sigterm()
+    start([sellers_setting(["bo"])])
+    expect send("new", want_shirt_and_scarf) == "OK"
+    expect checked("new", code) == "ann {red_and_wool}"
+    expect send("new", "RELEASE {code}") == "OK"
+    expect receive("new") == ""
+
+    send_sigterm()
+    start([sellers_setting(["ann", "bo"])])
+    expect send("later", want_shirt_and_scarf) == "OK\nOFFER ann {red_and_wool}"
   })
 }
 

@@ -74,6 +74,15 @@ test "a whole item doesn't hold a garment that has been listed again as another"
   })
 }
 
+test "a bare id holds the garment as it's listed now, if the total is the same" {
+  with_one_shopper(() => {
+    new_bundle = "{bill} 1:red:12.00:300:xxl:shirt+polyester {whole_wool}"
+    publish("ann", ["LIST red 12 300 xxl shirt+polyester"])
+    expect receive("a") == "REPAIR ann {new_bundle}"
+    expect checked("a", code_in(send("a", "HOLD ann 22.50 x red wool"))) == "ann {new_bundle}"
+  })
+}
+
 test "a whole item has to be letter for letter, and each garment is named once" {
   with_one_shopper(() => {
     for items in [

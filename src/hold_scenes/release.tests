@@ -3,8 +3,8 @@ import tasks
 import server/scenarios { kill, move_clock, power_loss, set_disk_fault, start, wait }
 import /src/scenes { brief, publish, reason, receive, send, sign_in }
 import ./setups {
-  a_holds, checked, code_in, hold_red_and_wool, red_and_wool, with_expired_hold, with_short_hold,
-  with_two_shoppers,
+  a_holds, checked, code_in, hold_red_and_wool, red_and_wool, with_expired_hold, with_one_shopper,
+  with_short_hold, with_two_shoppers,
 }
 
 with scenarios
@@ -58,6 +58,22 @@ test "an expired hold can be released for five minutes, whatever has become of i
     move_clock(delay)  // The line then comes before the broker has forgotten the hold.
     expect send(each("till", "anyone"), "RELEASE {code}").starts_with(reply)
     expect send("till", "HOLDS").lines().size == holds_before
+  })
+}
+
+test "the shopper can release a hold that has come back and expired again, with no second ENDED" {
+  with_one_shopper(() => {
+    publish("ann", ["HOLDTIME 1"])
+    code = code_in(send("a", hold_red_and_wool), 1)
+    wait(2s)
+    expect receive("a") == "ENDED {code} expired\nOFFER ann {red_and_wool}"
+    expect send("ann", "EXTEND {code} 1") == "OK 1"
+    expect receive("a") == "WITHDRAW ann"
+    wait(2s)
+    expect receive("a") == "OFFER ann {red_and_wool}"
+
+    expect send("a", "RELEASE {code}") == "OK"
+    expect reason(send("ann", "EXTEND {code} 600")) == "nohold"
   })
 }
 

@@ -1,7 +1,10 @@
 // What a seller is sent after HOLDS.
 import server/scenarios { send_sigterm, wait }
-import /src/scenes { publish, receive, send, sign_in }
-import ./setups { a_holds, blue_and_levis, code_in, hold_line, red_and_wool, with_two_shoppers }
+import /src/scenes { expect_not_a_command, publish, receive, send, sign_in }
+import ./setups {
+  a_holds, blue_and_levis, checked, code_in, hold_line, red_and_wool, with_one_shopper,
+  with_two_shoppers,
+}
 
 with scenarios
 
@@ -17,6 +20,15 @@ test "a seller who has sent HOLDS is told of each hold, and of its end after her
     expect send("ann", "SOLD wool red") == "OK 2\nENDED {code} sold"
     expect receive("a") == "ENDED {code} sold\nOFFER ann {blue_and_levis}"
     for other in ["till", "bo"] { expect receive(other) == "" }
+  })
+}
+
+test "a seller sees a hold and its contact by HOLDS, since CHECK is only for shoppers" {
+  with_one_shopper(() => {
+    code = code_in(send("a", "HOLD ann 22.50 tel:+15550100 red wool"))
+    expect send("ann", "HOLDS") == "OK 1\nHELD {code} 600 tel:+15550100 {red_and_wool}"
+    expect_not_a_command("ann", "CHECK {code}")
+    expect checked("a", code) == "ann {red_and_wool}"
   })
 }
 

@@ -3,6 +3,7 @@ import server/scenarios { wait }
 import /src/scenes { publish, reason, receive, send, sign_in, with_broker }
 
 pub const want = "WANT 40 2 shirt+flannel:m,l scarf jeans:32"
+pub const want_shirt_and_scarf = "WANT 40 2 shirt scarf"
 pub const hold_red_and_wool = "HOLD ann 22.50 a@example.org wool red"
 
 pub const bill = "total=22.50 subtotal=20.00 discount=2.00 shipping=4.50"
@@ -28,10 +29,10 @@ fn with_shop(scene: fn()) {
   })
 }
 
-// The shopper "a" wants any shirt and a scarf, and has been offered the shop's only bundle.
+// The shopper "a" has been offered the shop's only bundle.
 pub fn with_one_shopper(scene: fn()) {
   with_shop(() => {
-    expect send("a", "WANT 40 2 shirt scarf") == "OK\nOFFER ann {red_and_wool}"
+    expect send("a", want_shirt_and_scarf) == "OK\nOFFER ann {red_and_wool}"
     scene()
   })
 }

@@ -1,8 +1,4 @@
-import ./offers { Pick }
-import ./terms { Band }
-import ./wishes { Wish }
-
-fn hat() -> Listing { Listing { price: 5, grams: 90, size: "os", tags: ["hat"] } }
+import ./samples { accept, hat, hat_shop, market_with_a_hold, offer_of }
 
 test "a full shop can still change a listing, and doesn't hold up another" {
   var market = Market.new()
@@ -103,74 +99,52 @@ test "the index has each listing once under each of its tags, from the lightest 
   }
 }
 
-// Ann has hats named "0" to "29", and allows holds for a minute.
-fn hat_shop() -> Market {
-  var market = Market.new()
-  market.set_shipping("ann", [Band { max_grams: 1_000, price: 5 }])
-  market.set_hold_time("ann", 60)
-  for number in 0..30 { market.list("ann", "{number}", hat()) }
-  market
-}
-
-fn some_hats() -> WishList {
-  WishList { wishes: List.filled(2, Wish { tags: ["hat"] }), enough: 1, budget: 99 }
-}
-
-fn Market.offer_of(self, items: [ItemId]) -> Offer? {
-  picks = List.filled_by(items.size, wish => Pick { wish, item: items[wish] })
-  offers.quote(self, "ann", some_hats(), picks)
-}
-
-fn Market.accept(edit self, code: Code, offer: Offer?) {
-  _ = @hold(code, offer else panic("no offer"), some_hats(), "cy@example.org", Moment.epoch())
-}
+// ## Holds
 
 test "a held garment can't be offered, held again or listed again, but its namesake can" {
   var market = hat_shop()
-  rival = market.offer_of(["1", "2"])
-  market.accept("first", market.offer_of(["0", "1"]))
-  expect market.offer_of(["1"]) is none
-  expect market.accept("second", rival) fails :stale
+  rival = offer_of(market, ["1", "2"])
+  accept(edit market, "first", offer_of(market, ["0", "1"]))
+  expect offer_of(market, ["1"]) is none
+  expect accept(edit market, "second", rival) fails :stale
   expect market.list("ann", "1", hat()) fails :held
   market.list("bo", "1", hat())
-  market.accept("second", market.offer_of(["2"]))
+  accept(edit market, "second", offer_of(market, ["2"]))
 }
 
 test "a hold is refused as stale, then as not allowed, and then as one too many" {
   var market = hat_shop()
-  taken = market.offer_of(["0"])
+  taken = offer_of(market, ["0"])
   for number in 0..20 {
-    market.accept("code-{number}", market.offer_of(["{number}"]))
+    accept(edit market, "code-{number}", offer_of(market, ["{number}"]))
   }
 
-  expect market.accept("more", market.offer_of(["20"])) fails :busy
+  expect accept(edit market, "more", offer_of(market, ["20"])) fails :busy
   market.set_hold_time("ann", 0)
-  expect market.accept("more", market.offer_of(["20"])) fails :noholds
-  expect market.accept("more", taken) fails :stale
+  expect accept(edit market, "more", offer_of(market, ["20"])) fails :noholds
+  expect accept(edit market, "more", taken) fails :stale
 }
 
 test "taking a garment off sale ends its hold and no other, and frees the rest of it" {
   var market = hat_shop()
-  market.accept("pair", market.offer_of(["0", "1"]))
-  market.accept("single", market.offer_of(["2"]))
+  accept(edit market, "pair", offer_of(market, ["0", "1"]))
+  accept(edit market, "single", offer_of(market, ["2"]))
   _ = market.mark_sold("bo", ["0", "2"])
   if each(true, false) { _ = market.mark_sold("ann", ["0"]) } else { _ = market.unlist("ann", "0") }
   expect market.holds.all().keys() == ["single"]
-  expect market.offer_of(["1"]) is not none
+  expect offer_of(market, ["1"]) is not none
 }
 
 // Returns the rule that this edit breaks, where one of Ann's hats is held.
 fn broken_hold_rule(make_edit: fn(edit Market)) -> Text {
-  var before = hat_shop()
-  before.accept("code", before.offer_of(["0"]))
-  rule_broken_by(before, make_edit)
+  rule_broken_by(market_with_a_hold("code"), make_edit)
 }
 
 test "the rules refuse a change to a hold, or an end that shoppers wouldn't hear of" {
   expect broken_hold_rule(market => market.holds.remove("code"))
     == "a shop that changes gets a new revision"
   expect broken_hold_rule(market => {
-    dearer = market.offer_of(["1", "2"]) else panic("no offer")
+    dearer = offer_of(market, ["1", "2"]) else panic("no offer")
     _ = market.holds.update("code", hold => { hold.offer = dearer })
     market.announce_listings("ann")
   }) == "a hold only gets longer"
@@ -201,15 +175,14 @@ test "the rules refuse a new hold on a garment that's listed with another size o
     (Listing { ..hat(), tags: ["hat", "torn"] }, broken),
   )
   expect broken_hold_rule(market => {
-    offer = market.offer_of(["1"]) else panic("no offer")
+    offer = offer_of(market, ["1"]) else panic("no offer")
     market.list("ann", "1", listing)
     market.holds.insert("new", Hold { offer, contact: "cy", ends_at: Moment.epoch(), revision: 0 })
   }) == rule
 }
 
 test "an expired hold can be brought back until five minutes after its time ran out" {
-  var market = hat_shop()
-  market.accept("code", market.offer_of(["0"]))
+  var market = market_with_a_hold("code")
   last_chance = Moment.epoch() + 6m
   market.expire_holds("ann", each(Moment.epoch() + 1m, last_chance))
   expect market.extend("ann", "code", 1, last_chance + 1ms) fails :nohold
@@ -217,15 +190,14 @@ test "an expired hold can be brought back until five minutes after its time ran 
 }
 
 test "a hold that's brought back isn't shortened, even if the clock has been set back" {
-  var market = hat_shop()
-  market.accept("code", market.offer_of(["0"]))
+  var market = market_with_a_hold("code")
   market.expire_holds("ann", Moment.epoch() + 1m)
   expect market.extend("ann", "code", 1, Moment.epoch()) == Moment.epoch() + 1m
 }
 
 test "an expired hold is forgotten once it's too late to bring it back, and not before" {
   var market = hat_shop()
-  for item in ["0", "1", "2"] { market.accept("code-{item}", market.offer_of([item])) }
+  for item in ["0", "1", "2"] { accept(edit market, "code-{item}", offer_of(market, [item])) }
   _ = market.extend("ann", "code-0", 61, Moment.epoch())
   last_chance = Moment.epoch() + 6m
   market.expire_holds("ann", last_chance)

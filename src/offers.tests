@@ -1,4 +1,5 @@
 import ./money { Price }
+import ./samples { in_order }
 import ./terms { Band, Tier }
 import ./wishes { Wish }
 
@@ -19,10 +20,6 @@ fn sample_wishes(budget: Price = 23) -> WishList {
     enough: 2,
     budget,
   }
-}
-
-fn in_order(items: [ItemId]) -> List<Pick> {
-  List.filled_by(items.size, wish => Pick { wish, item: items[wish] })
 }
 
 test "a bundle may use the whole budget, but not a cent more" {

@@ -59,14 +59,12 @@ pub fn ending(ids: [Text], line: Str) -> Text? {
   if words[0] is "SOLD" | "UNLIST" and named > 0 { "broken" } else { none }
 }
 
-// Whether EXTEND brings back a hold of these whole items, which ended that long ago for that
-// reason.
-pub fn comes_back(shop: Shop, items: [Text], ending: Str, minutes_ago: Int) -> Bool {
-  for item in items {
-    [_, id, _, _, size, tags] = item.split(':').list()[..] else panic("not an item: {item}")
-    garment = shop.garments.first_where(each => each.id == id) else return false
-    if shop.held_ids.has(id) or garment.size != size { return false }
-    if Set.of(garment.tags) != Set.of(tags.split('+').map(tag => copy tag)) { return false }
+// Whether EXTEND brings back a hold of these garments, which ended that long ago for that reason.
+pub fn comes_back(shop: Shop, accepted: [Garment], ending: Str, minutes_ago: Int) -> Bool {
+  for was in accepted {
+    listed = shop.garments.first_where(each => each.id == was.id) else return false
+    if shop.held_ids.has(was.id) or listed.size != was.size { return false }
+    if Set.of(listed.tags) != Set.of(was.tags) { return false }
   }
 
   ending == "expired" and minutes_ago <= 5

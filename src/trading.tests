@@ -4,17 +4,12 @@ import random
 import tasks
 import server/scenarios { move_clock, power_loss, start, write_bytes }
 import ./model { Garment, Shop, Shopper, Wish }
+import ./offer_lines { amount, hold_line, ids_in, read_offer, ShownOffer }
 import ./scenes { publish, reason, receive, send, sign_in, with_broker }
 
 with scenarios
 
 const sellers: List<Text> = ["ann", "bo"]
-
-fn amount(cents: Int) -> Text { "{cents / 100}.{(cents % 100).zero_pad(2)}" }
-
-fn cents_in(field: Str) -> Int {
-  (field.cut('=').1 else "").replace(".", "").to_int() else panic("not an amount: {field}")
-}
 
 // Makes a random change to the model's shop, and returns the line that tells the broker.
 fn change_shop(edit shop: Shop, edit rng: random.Rng, new_id: Str) -> Text {
@@ -44,8 +39,8 @@ fn change_shop(edit shop: Shop, edit rng: random.Rng, new_id: Str) -> Text {
   "LIST {id} {amount(cents)} {grams} {size} any+{tag}"
 }
 
-// What a shopper knows: the last offer from each seller, as the words of its line.
-type Client { name: Text, wants: Shopper, offered: Map<Text, List<Text>> = Map() }
+// What a shopper knows: the last offer from each seller.
+type Client { name: Text, wants: Shopper, offered: Map<Text, ShownOffer> = Map() }
 
 fn Client.subscribe(edit self) {
   words = @wants.wishes.map(wish => {
@@ -60,34 +55,31 @@ fn Client.subscribe(edit self) {
 
 fn Client.read_notices(edit self, lines: Str) {
   for line in lines.lines() {
-    words: List<Text> = line.words().map(word => copy word)
-    if words[0] is "REPAIR" | "WITHDRAW" { expect @offered.swap_remove(words[1]) is not none }
-    if words[0] is "OFFER" | "REPAIR" { @offered[words[1]] = words }
+    [kind, seller, ..] = line.words().list()[..] else panic("not a notice: {line}")
+    if kind is "REPAIR" | "WITHDRAW" { expect @offered.swap_remove(seller) is not none }
+    if kind is "OFFER" | "REPAIR" { @offered[seller] = read_offer(line) }
   }
 }
 
 fn Client.expect_best_offer(self, seller: Str, shop: Shop) {
   best = model.best(shop, @wants)
-  words = @offered.get(seller) else {
+  offer = @offered.get(seller) else {
     expect best is none
     return
   }
 
   var bundle = List<Garment>(), filled = Set<Int>()
-  for word in words[6..] {
-    parts = word.split(':').list()
-    wish = (parts[0].to_int() else panic("no wish in {word}")) - 1
-    garment = shop.garments.first_where(each => each.id == parts[1]) else panic("{word} has gone")
-    expect parts[2] == amount(garment.cents) and model.suits(garment, @wants.wishes[wish])
+  for item in offer.items {
+    garment = item.garment
+    expect shop.garments.has(garment) and model.suits(garment, @wants.wishes[item.wish])
     expect not shop.held_ids.has(garment.id)
-    expect filled.add(wish) and not bundle.has(garment)
+    expect filled.add(item.wish) and not bundle.has(garment)
     bundle.push(garment)
   }
 
-  total = cents_in(words[2])
-  expect total == cents_in(words[3]) - cents_in(words[4]) + cents_in(words[5])
-  expect total == model.total(shop, bundle)
-  expect (total, bundle.size) == best
+  expect offer.total == offer.subtotal - offer.discount + offer.shipping
+  expect offer.total == model.total(shop, bundle)
+  expect (offer.total, bundle.size) == best
 }
 
 fn new_clients() -> List<Client> {
@@ -180,17 +172,15 @@ test "a shopper who stops reading holds up nobody, and later skips to the latest
 
 // ## Holds
 
-// A hold as its shopper knows it, with the words of the offer that they accepted. A round is four
+// A hold as its shopper knows it, with the offer that they accepted. A round is four
 // minutes, and the hold's time runs out halfway through `last_round`.
-data Accepted { shopper: Text, code: Text, offer: List<Text>, last_round: Int }
-
-fn ids_in(offer: [Text]) -> List<Text> { offer[6..].map(word => copy word.split(':').list()[1]) }
+data Accepted { shopper: Text, code: Text, offer: ShownOffer, last_round: Int }
 
 // Everyone who has an offer tries to hold it at the same time. Returns the holds that were made.
 fn rush(edit clients: List<Client>, round: Int) -> List<Accepted> {
   replies = tasks.map(clients, client => {
     offer = client.offered.get("ann") else return ""
-    send(client.name, "HOLD ann {amount(cents_in(offer[2]))} x {ids_in(offer).join(" ")}")
+    send(client.name, hold_line(offer))
   })
 
   var made = List<Accepted>()
@@ -270,7 +260,8 @@ fn extend_one(
   at = just_expired else ended.size - 1
   (hold, why) = copy ended[at]
   reply = send("ann", "EXTEND {hold.code} {seconds}")
-  if not model.comes_back(shop, hold.offer[6..], why, 4 * (round - hold.last_round) - 2) {
+  accepted = hold.offer.items.map(item => copy item.garment)
+  if not model.comes_back(shop, accepted, why, 4 * (round - hold.last_round) - 2) {
     expect reason(reply) == "nohold"
     return "refused"
   }
@@ -319,7 +310,7 @@ fn trade_with_holds(seed: u64, rounds: Int, extends: Bool = false) -> Set<Text> 
     for i, hold in replace(edit holds, []) {
       if endings[i] is none and round < hold.last_round {
         expect send("checker-{round}", "CHECK {hold.code}").words().list()[2..].join(" ")
-          == hold.offer[1..].join(" ")
+          == hold.offer.text
         holds.push(hold)
       } else {
         why = endings[i] else "expired"

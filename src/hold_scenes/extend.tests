@@ -3,7 +3,7 @@ import tasks
 import server/scenarios { kill, move_clock, power_loss, set_disk_fault, start, wait, write_bytes }
 import /src/scenes { brief, publish, reason, receive, send, sign_in }
 import ./setups {
-  a_holds, ann_brings_back, blue_and_levis, checked, code_in, hold_line, hold_red_and_wool,
+  a_holds, ann_brings_back, blue_and_levis, checked, code_in, hold_red_and_wool, line_to_hold,
   red_and_wool, want, with_expired_hold, with_short_hold, with_two_shoppers,
 }
 
@@ -141,7 +141,7 @@ test "a hold doesn't come back while one of its garments is sold, unlisted or he
   with_expired_hold(code => {
     sign_in("till", "ann")
     publish("till", ["HOLDTIME 600"])
-    rival = code_in(send("cy", hold_line(send("cy", "WANT 40 1 scarf").lines()[1])))
+    rival = code_in(send("cy", line_to_hold("cy", "WANT 40 1 scarf")))
     expect reason(send("till", "EXTEND {code} 600")) == "nohold"
     publish("till", ["RELEASE {rival}", "UNLIST wool"])
     expect reason(send("till", "EXTEND {code} 600")) == "nohold"
@@ -174,7 +174,7 @@ test "a hold that comes back needs one of the shop's 20 places, and is the newes
     publish("till", ["HOLDTIME 600"])
     for number in 0..20 { publish("till", ["LIST hat-{number} 5.00 100 os hat"]) }
     hats = List.filled_by(20, i => {
-      code_in(send("cy-{i}", hold_line(send("cy-{i}", "WANT 40 1 hat").lines()[1])))
+      code_in(send("cy-{i}", line_to_hold("cy-{i}", "WANT 40 1 hat")))
     })
 
     expect reason(send("till", "EXTEND {code} 600")) == "busy"

@@ -3,8 +3,8 @@ import tasks
 import server/scenarios { checkpoint, set_disk_fault, wait, write_bytes }
 import /src/scenes { publish, reason, receive, send, sign_in }
 import ./setups {
-  a_holds, bill, blue_and_levis, checked, code_in, hold_line, hold_red_and_wool, red_and_wool, want,
-  whole_red, whole_wool, with_one_shopper, with_two_shoppers,
+  a_holds, bill, blue_and_levis, checked, code_in, hold_red_and_wool, line_to_hold, red_and_wool,
+  want, whole_red, whole_wool, with_one_shopper, with_two_shoppers,
 }
 
 with scenarios
@@ -38,10 +38,10 @@ test "a shop has room for 20 holds" {
   with_two_shoppers(() => {
     for number in 0..21 { publish("ann", ["LIST hat-{number} 5.00 100 os hat"]) }
     codes = List.filled_by(20, i => {
-      code_in(send("cy-{i}", hold_line(send("cy-{i}", "WANT 40 1 hat").lines()[1])))
+      code_in(send("cy-{i}", line_to_hold("cy-{i}", "WANT 40 1 hat")))
     })
 
-    line = hold_line(send("last", "WANT 40 1 hat").lines()[1])
+    line = line_to_hold("last", "WANT 40 1 hat")
     expect reason(send("last", line)) == "busy"
     expect send("ann", "HOLDS").lines()[1..].map(held => copy held.words().list()[1]) == codes
 

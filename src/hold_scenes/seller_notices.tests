@@ -2,7 +2,7 @@
 import server/scenarios { send_sigterm, wait }
 import /src/scenes { expect_not_a_command, publish, receive, send, sign_in }
 import ./setups {
-  a_holds, blue_and_levis, checked, code_in, hold_line, red_and_wool, with_one_shopper,
+  a_holds, blue_and_levis, checked, code_in, line_to_hold, red_and_wool, with_one_shopper,
   with_two_shoppers,
 }
 
@@ -54,7 +54,7 @@ test "a seller who stops reading delays nobody, and later hears the end of all t
     expect send("ann", "HOLDS") == "OK 0"
 
     // These HELD lines are far more than the 64 KB that a connection holds.
-    line = hold_line(send("cy", "WANT 40 6{" hat".repeat(6)}").lines()[1])
+    line = line_to_hold("cy", "WANT 40 6{" hat".repeat(6)}")
     for _ in 0..60 {
       code = code_in(send("cy", line))
       expect send("cy", "RELEASE {code}").starts_with("OK\nENDED {code} released\nOFFER ann ")

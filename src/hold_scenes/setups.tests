@@ -1,5 +1,6 @@
 // Where this folder's scenes begin, and the steps that they share.
 import server/scenarios { wait }
+import /src/offer_lines { hold_line, read_offer }
 import /src/scenes { publish, reason, receive, send, sign_in, with_broker }
 
 pub const want = "WANT 40 2 shirt+flannel:m,l scarf jeans:32"
@@ -92,9 +93,7 @@ pub fn checked(connection: Str, code: Str) -> Text {
   if reply.starts_with("OK ") { reply.words().list()[2..].join(" ") } else { reason(reply) }
 }
 
-// Returns the line that holds an offer, given the notice of it.
-pub fn hold_line(notice: Str) -> Text {
-  words = notice.words().list()
-  items = words[6..].map(word => word.split(':').list()[1])
-  "HOLD {words[1]} {words[2].trim_prefix("total=")} cy@example.org {items.join(" ")}"
+// Subscribes with this WANT, and returns the line that holds the offer that follows.
+pub fn line_to_hold(shopper: Str, want_line: Str) -> Text {
+  hold_line(read_offer(send(shopper, want_line).lines()[1]))
 }

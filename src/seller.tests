@@ -150,7 +150,7 @@ test "whatever fails, a sale happens whole or not at all, and a confirmed one is
   sell_two_through_faults()
 }
 
-test "that's so if the connection is reset during a slow sync" {
+test "a sale happens whole or not at all if its connection is reset during a slow sync" {
   sell_two_through_faults(
     "random_fault(step, 1), random_fault(step, 2), random_fault(step, 6), order(3988161472),"
       + " dice(191734)"

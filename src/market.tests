@@ -146,7 +146,7 @@ test "the rules refuse a change to a hold, or an end that shoppers wouldn't hear
   expect broken_hold_rule(market => {
     dearer = offer_of(market, ["1", "2"]) else panic("no offer")
     _ = market.holds.update("code", hold => { hold.offer = dearer })
-    market.announce_listings("ann")
+    market.mark_changed("ann")
   }) == "a hold only gets longer"
 }
 
@@ -162,7 +162,7 @@ test "the rules let a hold end later, but not sooner or with another contact" {
       hold.contact = contact
     })
 
-    market.announce_listings("ann")
+    market.mark_changed("ann")
   }) == rule
 }
 

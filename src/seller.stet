@@ -161,9 +161,9 @@ spec fn is_hold_right(
   after: Market,
 ) -> Bool {
   match change {
-    :sold(items) => after.is_after(before, code, seller, :sale(items))
+    :sold(items) => after.ends_hold_just_if_due(before, code, seller, :sale(items))
     :unlist(item) if before.listings.row((seller, item)) is not none =>
-      after.is_after(before, code, seller, :unlisting(item))
+      after.ends_hold_just_if_due(before, code, seller, :unlisting(item))
     :release(named) if named == code => if before.holds.row(code) is some(hold) {
       after.endings.row((code, hold.revivals)) == some(Ending.released)
     } else {

@@ -47,7 +47,7 @@ pub fn Market.sellers_with_overdue_holds(self, now: Moment) -> List<Seller> {
 
 // A change that may end a hold begins with this, so that one whose time has run out has expired.
 pub fn Market.expire_holds(edit self, seller: Seller, now: Moment) {
-  claim every code: Code { @is_after(old self, code, seller, :time(now)) }
+  claim every code: Code { @ends_hold_just_if_due(old self, code, seller, :time(now)) }
   claim @has_same_shops(old self)
 
   @end_holds(seller, :time(now))
@@ -55,14 +55,14 @@ pub fn Market.expire_holds(edit self, seller: Seller, now: Moment) {
 
 fn Market.end_holds(edit self, seller: Seller, event: Event) {
   claim @has_only_ended_holds(old self, seller)
-  claim every code: Code { @is_after(old self, code, seller, event) }
+  claim every code: Code { @ends_hold_just_if_due(old self, code, seller, event) }
 
   shop_holds = @holds_of(seller)
   for done, (code, hold) in shop_holds {
     invariant @has_only_ended_holds(old self, seller)
     invariant every other: Code {
       if any i in 0..done { shop_holds[i].0 == other } {
-        @is_after(old self, other, seller, event)
+        @ends_hold_just_if_due(old self, other, seller, event)
       } else {
         @holds.row(other) == (old @holds).row(other)
           and @expired.row(other) == (old @expired).row(other)
@@ -75,7 +75,7 @@ fn Market.end_holds(edit self, seller: Seller, event: Event) {
 
 // Whether the hold with this code has ended just if it's the seller's and the event ends it, and is
 // kept for EXTEND just if it has expired.
-pub spec fn Market.is_after(
+pub spec fn Market.ends_hold_just_if_due(
   self,
   earlier: Market,
   code: Code,
@@ -108,7 +108,7 @@ fn Market.end_hold(edit self, code: Code, hold: Hold, ending: Ending) {
   @holds.remove(code)
   @endings.put((code, hold.revivals), ending)
   if ending is :expired { @expired.put(code, hold) }
-  @announce_listings(hold.offer.seller)
+  @mark_changed(hold.offer.seller)
 }
 
 // ## Forgetting

@@ -30,7 +30,7 @@ pub fn Market.extend(
   hold = @holds.get(code) else fail Rejection.nohold
   if hold.offer.seller != seller { fail Rejection.nohold }
   ends_at = max(hold.ends_at, now + Duration.from_seconds(seconds))
-  @announce_listings(seller)
+  @mark_changed(seller)
   @holds.put(code, Hold { ..hold, ends_at })
   ends_at
 }
@@ -83,17 +83,15 @@ pub spec fn Market.is_extended(
 fn Market.revive(edit self, seller: Seller, code: Code, now: Moment) {
   hold = @revivable_hold(code, now) else fail Rejection.nohold
   if hold.offer.seller != seller { fail Rejection.nohold }
-  if not hold.offer.lines.all(line => @is_on_sale((seller, line.item))) { fail Rejection.nohold }
   if not @lists_garments_of(hold) { fail Rejection.nohold }
+  if hold.offer.lines.any(line => @is_sold_or_held((seller, line.item))) { fail Rejection.nohold }
   if @holds.count_by(it => it.seller, seller) >= max_holds_per_seller { fail Rejection.busy }
   @expired.remove(code)
-  @announce_listings(seller)
+  @mark_changed(seller)
   @holds.insert(code, Hold { ..hold, revision: @revision, revivals: hold.revivals + 1 })
 }
 
-fn Market.is_on_sale(self, key: ListingKey) -> Bool {
-  @listings.has(key) and not @sales.has(key) and not @is_held(key)
-}
+fn Market.is_sold_or_held(self, key: ListingKey) -> Bool { @sales.has(key) or @is_held(key) }
 
 // Returns the hold, if it expired within the grace time.
 fn Market.revivable_hold(self, code: Code, now: Moment) -> Hold? {

@@ -61,7 +61,7 @@ pub fn Market.list(edit self, seller: Seller, item: ItemId, listing: Listing) {
   is_new = not @listings.has((seller, item))
   if is_new and @listings.count_under(seller) >= max_listings_per_seller { fail Rejection.full }
   @listings.put((seller, item), listing)
-  @announce_listings(seller)
+  @mark_changed(seller)
 }
 
 // Takes an item off sale, though it may be listed again. Returns whether it was listed.
@@ -69,7 +69,7 @@ pub fn Market.unlist(edit self, seller: Seller, item: ItemId) -> Bool {
   if not @listings.has((seller, item)) { return false }
   @end_holds(seller, :unlisting(item))
   @listings.remove((seller, item))
-  @announce_listings(seller)
+  @mark_changed(seller)
   true
 }
 
@@ -99,7 +99,7 @@ pub fn Market.mark_sold(edit self, seller: Seller, items: [ItemId]) -> Size {
     @sales.put((seller, item), Sale {})
   }
 
-  @announce_listings(seller)
+  @mark_changed(seller)
   listed_before - @listings.size()
 }
 

@@ -83,7 +83,7 @@ pub fn Market.hold(
 
   if @hold_refusal(offer, wanted) is some(reason) { fail reason }
   ends_at = now + Duration.from_seconds(@shop(offer.seller).terms.hold_seconds)
-  @announce_listings(offer.seller)
+  @mark_changed(offer.seller)
   @holds.insert(code, Hold { offer, contact, ends_at, revision: @revision })
   ends_at
 }

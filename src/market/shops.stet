@@ -39,7 +39,8 @@ fn Market.revise(edit self, seller: Seller, take new_terms: Terms) {
   @shops.put(seller, Shop { terms: new_terms, revision: @revision })
 }
 
-fn Market.announce_listings(edit self, seller: Seller) { @revise(seller, @shop(seller).terms) }
+// Gives the shop a new revision, so that a change to its listings or holds is noticed.
+fn Market.mark_changed(edit self, seller: Seller) { @revise(seller, @shop(seller).terms) }
 
 // Whether every shop has the listings, sales and terms that it had in `earlier`.
 spec fn Market.has_same_shops(self, earlier: Market) -> Bool {

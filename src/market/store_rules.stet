@@ -8,12 +8,14 @@ pub Market is saved_state.Stored {
     kept_sales_are_final = tx.keeps_rule("a sale is never forgotten", sales_are_final)
     proved require kept_sales_are_final
 
-    sold_is_unlisted = after.sales.all_changes(before.sales, (key, _, _) => after.agrees_on(key))
-      and after.listings.all_changes(before.listings, (key, _, _) => after.agrees_on(key))
+    sold_is_unlisted = after.sales.all_changes(
+      before.sales,
+      (key, _, _) => after.is_unlisted_if_sold(key),
+    ) and after.listings.all_changes(before.listings, (key, _, _) => after.is_unlisted_if_sold(key))
     kept_sold_is_unlisted = tx.keeps_rule("a sold item isn't listed", sold_is_unlisted)
     proved require kept_sold_is_unlisted
 
-    is_announced = after.shops.all_changes(before.shops, (key, _, _) => after.is_news(key, before))
+    is_marked = after.shops.all_changes(before.shops, (key, _, _) => after.is_news(key, before))
       and after.listings.all_changes(before.listings, (key, _, _) => after.is_news(key.0, before))
       and after.holds.all_old_rows(before.holds, hold => after.is_news(hold.offer.seller, before))
       and after.holds.all_new_values(
@@ -21,8 +23,8 @@ pub Market is saved_state.Stored {
         hold => hold.offer.seller,
         seller => after.is_news(seller, before),
       )
-    kept_is_announced = tx.keeps_rule("a shop that changes gets a new revision", is_announced)
-    proved require kept_is_announced
+    kept_is_marked = tx.keeps_rule("a shop that changes gets a new revision", is_marked)
+    proved require kept_is_marked
 
     holds_only_lengthen = after.holds.all_changes(before.holds, (_, was, now) => {
       if was is some(earlier) and now is some(hold) { hold.continues(earlier) } else { true }
@@ -59,8 +61,9 @@ pub spec fn Market.holds_are_apart(self) -> Bool {
 
 pub proof fn a_new_market_has_its_holds_apart() { claim Market {}.holds_are_apart() }
 
-// Whether the tables of sales and of listings agree about this item.
-fn Market.agrees_on(self, key: ListingKey) -> Bool { not (@sales.has(key) and @listings.has(key)) }
+fn Market.is_unlisted_if_sold(self, key: ListingKey) -> Bool {
+  not (@sales.has(key) and @listings.has(key))
+}
 
 // Whether a shopper who had caught up with `before` would search this shop again.
 fn Market.is_news(self, seller: Seller, before: Market) -> Bool {

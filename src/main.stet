@@ -12,7 +12,8 @@ import server/listener
 import server/saved_state
 import ./following
 import ./garments
-import ./holding
+import ./shopper_holds
+import ./hold_upkeep
 import ./market { database }
 import ./replies
 import ./search
@@ -29,14 +30,14 @@ claim before seller.save(name, _) inside talk.handle_connection {
 
 claim never uses saved_state.Database.change except [
   seller.save,
-  holding.hold,
-  holding.release,
-  holding.expire_in_shop,
-  holding.forget_endings,
-  holding.forget_expired,
+  shopper_holds.hold,
+  shopper_holds.release,
+  hold_upkeep.expire_in_shop,
+  hold_upkeep.forget_endings,
+  hold_upkeep.forget_expired,
 ]
 
-// The changes in holding.stet need no token, so they have no way to a shop's listings or terms.
+// The last five of those need no token, so they have no way to a shop's listings or terms.
 claim never uses market.Market.list except [seller.apply]
 claim never uses market.Market.unlist except [seller.apply]
 claim never uses market.Market.mark_sold except [seller.apply]
@@ -72,7 +73,7 @@ fn read_sellers() -> config.Tokens {
 }
 
 fn run_listener(address: net.Address, sellers: config.Tokens) {
-  holding.expire()  // Time ran on while the broker was down.
+  hold_upkeep.expire()  // Time ran on while the broker was down.
   has_listened = listener.serve(
     address.host,
     address.port,
@@ -80,7 +81,7 @@ fn run_listener(address: net.Address, sellers: config.Tokens) {
     port => Console.line("listening on {address.line_with_port(port)}"),
     connection => talk.handle_connection(edit connection, sellers),
     talk.send_goodbye,
-    background: () => { _ = tasks.all(holding.keep_tidy, turns.hand_out) },
+    background: () => { _ = tasks.all(hold_upkeep.run, turns.hand_out) },
   )
   if not has_listened { tasks.quit(1) }
 }

@@ -3,6 +3,7 @@
 part market/store_rules, market/shops, market/listings
 part market/making_holds, market/ending_holds, market/extending_holds
 
+import server/rules
 import server/saved_state
 import server/store
 import ./garments { Grams, ItemId, Label, Listing }
@@ -99,3 +100,12 @@ pub Market is store.Tables
 pub const database = saved_state.Database<Market>.new()
 
 pub fn Market.new() -> Market { Market {} }
+
+// Saves a small change that has to go through even if memory or the disk is full. `make_change` is
+// given the time.
+pub fn change_even_when_full<E: Copy + Owned>(make_change: pure fn(edit Market, Moment) fails E) {
+  database.change(rules.no_caller(), (market, tx) => {
+    tx.allow_when_full()
+    make_change(edit market, tx.now)
+  })
+}

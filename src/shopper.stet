@@ -9,7 +9,7 @@ import server/config
 import server/listener { Connection, EndReason }
 import server/saved_state { Database }
 import ./following { Ticket }
-import ./holding
+import ./shopper_holds
 import ./holds
 import ./market { database, Market, Seller }
 import ./offers { Pick }
@@ -90,7 +90,7 @@ fn respond(edit connection: Connection, edit shopper: Shopper?, sellers: config.
       hold = database.state().running_hold(code, now) else fail Rejection.nohold
       return connection.send(replies.check(hold, now))
     }
-    :release(code) => holding.release(code)
+    :release(code) => shopper_holds.release(code)
   }
 
   connection.send("OK\n")
@@ -99,7 +99,7 @@ fn respond(edit connection: Connection, edit shopper: Shopper?, sellers: config.
 // Returns the reply.
 fn Shopper.hold(edit self, asked: HoldRequest) -> Text {
   // What's held is the offer that the shopper has, with the total and the garments that they named.
-  claim before holding.hold(_, offer, _, contact) {
+  claim before shopper_holds.hold(_, offer, _, contact) {
     (old @subscription.offered).get(asked.seller) == some(offer)
       and offer.bill.total == asked.total
       and subscription.are_items_of(offer, asked.items)
@@ -107,15 +107,15 @@ fn Shopper.hold(edit self, asked: HoldRequest) -> Text {
   }
 
   claim if succeeds {
-    holding.hold returned _
+    shopper_holds.hold returned _
       and @holds.has(asked.seller)
       and not @subscription.offered.has(asked.seller)
   }
 
   offer = @subscription.offer_with(asked.seller, asked.total, asked.items) else fail Rejection.stale
-  code = holding.new_code()
+  code = shopper_holds.new_code()
   ticket = following.follow((code, 0))
-  ends_at = holding.hold(code, offer, @subscription.wanted, asked.contact)
+  ends_at = shopper_holds.hold(code, offer, @subscription.wanted, asked.contact)
   @subscription.accept(asked.seller)
   @holds[asked.seller] = ticket
   "OK {code} {holds.seconds_until(ends_at, Clock.now())}\n"

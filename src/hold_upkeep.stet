@@ -1,7 +1,7 @@
 // The background work that expires holds, and forgets those that have ended. It needs no token, so
 // it mustn't reach a shop's listings or terms.
 import tasks
-import ./following
+import ./ending_tickets
 import ./market { change_even_when_full, database, Seller }
 
 // A hold has to end within a second of its time, and that includes saving it and telling shoppers.
@@ -31,7 +31,7 @@ fn expire_in_shop(seller: Seller) {
 }
 
 fn forget_endings() {
-  stints = following.finished(database.state())
+  stints = ending_tickets.unawaited_endings(database.state())
   if stints.is_empty() { return }
   change_even_when_full((market, _) => market.forget_endings(stints))
 }

@@ -10,7 +10,7 @@ import server/auth_throttle
 import server/config
 import server/listener
 import server/saved_state
-import ./following
+import ./ending_tickets
 import ./garments
 import ./shopper_holds
 import ./hold_upkeep
@@ -94,7 +94,7 @@ fn main() {
   sellers = read_sellers()
   data: Path = options.data?.path() else "data"
   with saved_state.Store = database.open_in(data, saved_state.Options {}),
-      following.Tickets = following.TicketList(),
+      ending_tickets.Tickets = ending_tickets.TicketList(),
       turns.Waiting = turns.Lanes() {
     database.upkeep().run(() => run_listener(options.listen, sellers))
   }

@@ -7,7 +7,7 @@ import server/rules
 import server/saved_state
 import server/store
 import ./garments { Grams, ItemId, Label, Listing }
-import ./holds {
+import ./hold_rules {
   Code, Contact, Ending, Event, ExtensionSeconds, grace_time, Hold, max_holds_per_seller, Stint,
 }
 import ./offers { Offer }

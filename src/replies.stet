@@ -2,7 +2,7 @@
 part proofs/replies
 
 import ./garments { ItemId, Listing }
-import ./holds { Code, Ending, Hold, seconds_until }
+import ./hold_rules { Code, Ending, Hold, seconds_until }
 import ./money { Money }
 import ./offers { Line, Offer }
 import ./rejection { Rejection }

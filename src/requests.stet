@@ -1,6 +1,6 @@
 // Parses the lines that clients send. README.md lists the commands.
 import ./garments { Grams, ItemId, Label, Listing }
-import ./holds { Code, Contact, ExtensionSeconds }
+import ./hold_rules { Code, Contact, ExtensionSeconds }
 import ./money { Money, Price }
 import ./rejection { Rejection }
 import ./terms { Band, Bands, HoldSeconds, ItemCount, Percent, Tier, Tiers }

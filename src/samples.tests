@@ -1,6 +1,6 @@
 // Ann's hat shop, for the tests that don't run the broker.
 import ./garments { ItemId, Listing }
-import ./holds { Code }
+import ./hold_rules { Code }
 import ./market { Market }
 import ./money { Price }
 import ./offers { Offer, Pick }

@@ -4,8 +4,8 @@ import server/listener
 import server/rules
 import server/saved_state
 import ./garments { ItemId }
-import ./hold_feed { Feed }
-import ./holds { Code, Ending, seconds_until }
+import ./seller_notices { Feed }
+import ./hold_rules { Code, Ending, seconds_until }
 import ./market { database, ListingKey, Market, Seller }
 import ./rejection { Rejection }
 import ./replies
@@ -21,7 +21,7 @@ pub fn serve(edit connection: listener.Connection, seller: Seller) {
   loop {
     connection.mark_idle()  // A shutdown doesn't wait for a connection that is between requests.
     line = if edit feed is some(started) {
-      started.follow_shop(edit connection).utf8_lossy()
+      started.update_until_line(edit connection).utf8_lossy()
     } else {
       connection.read_line(requests.max_line_size).utf8_lossy()
     }

@@ -8,9 +8,9 @@ import xxh
 import server/config
 import server/listener { Connection, EndReason }
 import server/saved_state { Database }
-import ./following { Ticket }
+import ./ending_tickets { Ticket }
 import ./shopper_holds
-import ./holds
+import ./hold_rules
 import ./market { database, Market, Seller }
 import ./offers { Pick }
 import ./rejection { Rejection }
@@ -55,7 +55,7 @@ pub fn serve(edit connection: Connection, sellers: config.Tokens, first_line: St
 
     connection.mark_idle()
     line = if edit shopper is some(subscribed) {
-      subscribed.follow_market(edit connection, sellers).utf8_lossy()
+      subscribed.update_until_line(edit connection, sellers).utf8_lossy()
     } else {
       wait_for_turn(Lane { job: :glance, is_for_holders: false })
       connection.read_line(requests.max_line_size).utf8_lossy()
@@ -114,11 +114,11 @@ fn Shopper.hold(edit self, asked: HoldRequest) -> Text {
 
   offer = @subscription.offer_with(asked.seller, asked.total, asked.items) else fail Rejection.stale
   code = shopper_holds.new_code()
-  ticket = following.follow((code, 0))
+  ticket = ending_tickets.issue((code, 0))
   ends_at = shopper_holds.hold(code, offer, @subscription.wanted, asked.contact)
   @subscription.accept(asked.seller)
   @holds[asked.seller] = ticket
-  "OK {code} {holds.seconds_until(ends_at, Clock.now())}\n"
+  "OK {code} {hold_rules.seconds_until(ends_at, Clock.now())}\n"
 }
 
 fn Shopper.withdraw_all(self, edit connection: Connection) {
@@ -131,7 +131,7 @@ fn Shopper.withdraw_all(self, edit connection: Connection) {
 }
 
 // Keeps the shopper's offers up to date until they send a line, and returns that.
-fn Shopper.follow_market(
+fn Shopper.update_until_line(
   edit self,
   edit connection: Connection,
   sellers: config.Tokens,
@@ -202,7 +202,7 @@ fn Shopper.take_changes(edit self) -> List<Seller> {
 }
 
 fn Shopper.report_endings(edit self, edit connection: Connection) {
-  ended = following.take_endings(edit @holds, database.state())
+  ended = ending_tickets.take_endings(edit @holds, database.state())
   if ended.is_empty() { return }
   connection.send(replies.endings(ended))
   connection.flush()

@@ -4,7 +4,7 @@ import codec
 import error
 import server/rules
 import server/saved_state
-import ./holds { Code, Contact }
+import ./hold_rules { Code, Contact }
 import ./market { change_even_when_full, database, Market }
 import ./offers { Offer }
 import ./rejection { Rejection }

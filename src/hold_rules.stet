@@ -1,4 +1,5 @@
-// An offer that a shopper has accepted, which is kept for them while they pay.
+// What a hold is, and what ends one. A hold is an offer that a shopper has accepted, which is kept
+// for them while they pay.
 import ./garments { ItemId }
 import ./offers { Offer }
 

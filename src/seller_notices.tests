@@ -1,4 +1,4 @@
-import ./following { TicketList, Tickets }
+import ./ending_tickets { TicketList, Tickets }
 import ./samples { market_with_a_hold }
 import ./scenes { brief }
 

@@ -1,6 +1,6 @@
 // Which holds the connections are waiting to hear the end of. The market remembers how a hold ended
 // for as long as one is, so a slow reader misses no ending, and strangers can't pile them up.
-import ./holds { Code, Ending, Stint }
+import ./hold_rules { Code, Ending, Stint }
 import ./market { Market }
 
 pub shared port Tickets = TicketList { add, remove, stints }
@@ -23,7 +23,7 @@ fn TicketList.stints(self) -> Set<Stint> { Set.of(@stint_by_number.values()) }
 pub unique type Ticket { pub readonly stint: Stint, number: Int } cleanup Tickets.remove(number)
 
 // Call this before the hold can have ended, or its ending may already be forgotten.
-pub fn follow(stint: Stint) -> Ticket { Ticket { stint, number: Tickets.add(stint) } }
+pub fn issue(stint: Stint) -> Ticket { Ticket { stint, number: Tickets.add(stint) } }
 
 // Gives up the tickets of the holds that have ended, and returns how each did.
 pub fn take_endings<K: Key + Copy>(
@@ -37,8 +37,8 @@ pub fn take_endings<K: Key + Copy>(
 }
 
 // Returns the stints that have ended, and that nobody still has to be told of.
-pub fn finished(market: Market) -> List<Stint> {
+pub fn unawaited_endings(market: Market) -> List<Stint> {
   if market.endings.size() == 0 { return [] }
-  followed = Tickets.stints()
-  market.endings.all().keys().filter(stint => not followed.has(stint))
+  awaited = Tickets.stints()
+  market.endings.all().keys().filter(stint => not awaited.has(stint))
 }

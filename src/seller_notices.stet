@@ -1,8 +1,8 @@
 // Tells a seller who has sent HOLDS of each hold that begins or ends. It reads the shop's latest
 // state, so nothing queues up for a seller who falls behind, and nobody waits for them.
 import server/listener { Connection, EndReason }
-import ./following { Ticket }
-import ./holds { Code }
+import ./ending_tickets { Ticket }
+import ./hold_rules { Code }
 import ./market { database, Market, Seller }
 import ./replies
 import ./requests
@@ -18,17 +18,17 @@ pub fn Feed.new(seller: Seller) -> Feed { Feed { seller } }
 // Returns the reply to HOLDS. Any endings that are owed come first, since after it they could be
 // taken for those of holds that have been brought back.
 pub fn Feed.list(edit self, market: Market, now: Moment) -> Text {
-  ended = following.take_endings(edit @shown, market)
+  ended = ending_tickets.take_endings(edit @shown, market)
   running = market.running_holds(@seller, now)
   for (code, hold) in running {
-    if not @shown.has(code) { @shown[code] = following.follow((code, hold.revivals)) }
+    if not @shown.has(code) { @shown[code] = ending_tickets.issue((code, hold.revivals)) }
   }
 
   "{replies.endings(ended)}OK {running.size}\n{replies.held(running, now)}"
 }
 
 // Keeps the seller up to date until they send a line, and returns that.
-pub fn Feed.follow_shop(edit self, edit connection: Connection) -> List<u8> {
+pub fn Feed.update_until_line(edit self, edit connection: Connection) -> List<u8> {
   connection.idle_timeout = forever  // A seller may only listen. TCP keepalive drops a dead one.
   loop {
     lines = @take_news(database.state(), Clock.now())
@@ -52,8 +52,8 @@ fn Feed.take_news(edit self, market: Market, now: Moment) -> Text {
   if revision == @seen_revision { return "" }
   @seen_revision = revision
 
-  ended = following.take_endings(edit @shown, market)
+  ended = ending_tickets.take_endings(edit @shown, market)
   begun = market.running_holds(@seller, now).filter(((code, _)) => not @shown.has(code))
-  for (code, hold) in begun { @shown[code] = following.follow((code, hold.revivals)) }
+  for (code, hold) in begun { @shown[code] = ending_tickets.issue((code, hold.revivals)) }
   replies.endings(ended) + replies.held(begun, now)
 }

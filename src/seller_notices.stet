@@ -1,11 +1,11 @@
 // Tells a seller who has sent HOLDS of each hold that begins or ends. It reads the shop's latest
 // state, so nothing queues up for a seller who falls behind, and nobody waits for them.
-import server/listener { Connection, EndReason }
+import server/listener { Connection }
 import ./ending_tickets { Ticket }
 import ./hold_rules { Code }
 import ./market { database, Market, Seller }
+import ./market_watch { read_line_or_news }
 import ./replies
-import ./requests
 
 pub type Feed {
   seller: Seller,
@@ -35,14 +35,8 @@ pub fn Feed.update_until_line(edit self, edit connection: Connection) -> List<u8
     connection.send(lines)
     seen = @seen_revision
     seller = @seller
-    news = database.watch(market => market.shop(seller).revision > seen) catch failure {
-      Log.line("can't watch the market: {failure}")
-      fail EndReason.aborted
-    }
-
-    connection.mark_idle()
-    return connection.read_line_or(requests.max_line_size, news.key, () => news.is_due())
-      else continue
+    line = read_line_or_news(edit connection, market => market.shop(seller).revision > seen)
+    if line is some(request) { return request }
   }
 }
 

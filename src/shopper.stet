@@ -12,6 +12,7 @@ import ./ending_tickets { Ticket }
 import ./shopper_holds
 import ./hold_rules
 import ./market { database, Market, Seller }
+import ./market_watch { read_line_or_news }
 import ./offers { Pick }
 import ./rejection { Rejection }
 import ./replies
@@ -140,13 +141,7 @@ fn Shopper.update_until_line(
     @catch_up(edit connection, sellers)
     rested_at = Clock.monotonic() + rest_time
     seen = @seen_revision
-    news = database.watch(market => market.revision > seen) catch failure {
-      Log.line("can't watch the market: {failure}")
-      fail EndReason.aborted
-    }
-
-    connection.mark_idle()
-    line = connection.read_line_or(requests.max_line_size, news.key, () => news.is_due())
+    line = read_line_or_news(edit connection, market => market.revision > seen)
     if line is some(request) { return request }
     if tasks.sleep(rested_at - Clock.monotonic()) is not :woke { fail EndReason.draining }
   }

@@ -12,13 +12,13 @@ import server/listener
 import server/saved_state
 import ./ending_tickets
 import ./garments
-import ./shopper_holds
 import ./hold_upkeep
 import ./market { database }
 import ./replies
 import ./search
 import ./seller
 import ./shopper
+import ./shopper_holds
 import ./subscription
 import ./talk
 import ./turns

@@ -10,9 +10,11 @@ pub const max_line_size = 8_192
 
 pub type ShopperRequest = want(WishList) | sync | hold(HoldRequest) | check(Code) | release(Code)
 
-// The seller, the total and the items say which offer the shopper means to accept. Each item is a
-// garment's id, or its whole item as the offer showed it.
-pub data HoldRequest { seller: Text, total: Price, contact: Contact, items: List<Text> }
+// How a HOLD names a garment: by its bare id, or by its whole item as the offer showed it.
+pub type GarmentName = Text
+
+// The seller, the total and the names say which offer the shopper means to accept.
+pub data HoldRequest { seller: Text, total: Price, contact: Contact, names: List<GarmentName> }
 
 pub type SellerRequest = stock | terms | holds | change(Change)
 
@@ -30,12 +32,12 @@ pub type Change =
 pub fn parse_sign_in(line: Str) -> Str? { line.strip_prefix("SELLER ") }
 
 pub fn parse_shopper(line: Str) -> ShopperRequest {
-  // A HOLD's items are passed on letter for letter.
+  // The names of a HOLD's garments are passed on letter for letter.
   spec said = line.bytes.word_list()
   claim if succeeds and said.size > 0 and said[0] == "HOLD" {
     result is :hold(asked)
-      and asked.items.size == said.size - 4
-      and every i, item in asked.items { item == said[i + 4] }
+      and asked.names.size == said.size - 4
+      and every i, name in asked.names { name == said[i + 4] }
   }
 
   words = line.words().list()
@@ -56,7 +58,7 @@ pub fn parse_shopper(line: Str) -> ShopperRequest {
       seller,
       total: parse_price(total),
       contact: Contact.of(contact) else fail Rejection.contact,
-      items: words[4..].map(item => parse_held_item(item)),
+      names: words[4..].map(word => parse_garment_name(word)),
     })
     ["CHECK", code] => :check(code)
     ["RELEASE", code] => :release(code)
@@ -140,7 +142,7 @@ fn parse_extension(word: Str) -> ExtensionSeconds {
 fn parse_item(word: Str) -> ItemId { ItemId.of(word) else fail Rejection.item }
 
 // A whole item is only ever compared with an offer's, so one that's malformed is just stale.
-fn parse_held_item(word: Str) -> Text {
+fn parse_garment_name(word: Str) -> GarmentName {
   if word.has(':') { word } else { parse_item(word) }
 }
 

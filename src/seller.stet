@@ -4,12 +4,12 @@ import server/listener
 import server/rules
 import server/saved_state
 import ./garments { ItemId }
-import ./seller_notices { Feed }
 import ./hold_rules { Code, Ending, seconds_until }
 import ./market { database, ListingKey, Market, Seller }
 import ./rejection { Rejection }
 import ./replies
 import ./requests { Change }
+import ./seller_notices { Feed }
 import ./terms { Terms }
 
 // What a change's reply says after OK.

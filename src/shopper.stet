@@ -9,7 +9,6 @@ import server/config
 import server/listener { Connection, EndReason }
 import server/saved_state { Database }
 import ./ending_tickets { Ticket }
-import ./shopper_holds
 import ./hold_rules
 import ./market { database, Market, Seller }
 import ./market_watch { read_line_or_news }
@@ -19,6 +18,7 @@ import ./replies
 import ./requests { HoldRequest }
 import ./room
 import ./search
+import ./shopper_holds
 import ./subscription { Notice, Subscription }
 import ./terms { Terms }
 import ./turns { Job, Lane }
@@ -103,7 +103,7 @@ fn Shopper.hold(edit self, asked: HoldRequest) -> Text {
   claim before shopper_holds.hold(_, offer, _, contact) {
     (old @subscription.offered).get(asked.seller) == some(offer)
       and offer.bill.total == asked.total
-      and subscription.are_items_of(offer, asked.items)
+      and shopper_holds.are_garments_of(offer, asked.names)
       and contact == asked.contact
   }
 
@@ -113,7 +113,7 @@ fn Shopper.hold(edit self, asked: HoldRequest) -> Text {
       and not @subscription.offered.has(asked.seller)
   }
 
-  offer = @subscription.offer_with(asked.seller, asked.total, asked.items) else fail Rejection.stale
+  offer = shopper_holds.named_offer(@subscription, asked) else fail Rejection.stale
   code = shopper_holds.new_code()
   ticket = ending_tickets.issue((code, 0))
   ends_at = shopper_holds.hold(code, offer, @subscription.wanted, asked.contact)

@@ -1,14 +1,50 @@
-// Saves a shopper's HOLD or RELEASE. These need no token, so they mustn't reach a shop's listings
-// or terms.
+// A shopper's HOLD and RELEASE. These need no token, so they mustn't reach a shop's listings or
+// terms.
 import codec
 import error
 import server/rules
 import server/saved_state
 import ./hold_rules { Code, Contact }
 import ./market { change_even_when_full, database, Market }
-import ./offers { Offer }
+import ./offers { Line, Offer }
 import ./rejection { Rejection }
+import ./replies
+import ./requests { GarmentName, HoldRequest }
+import ./subscription { Subscription }
 import ./wishes { WishList }
+
+// Returns the shopper's offer from that seller, if the HOLD gives its total and just its garments.
+pub fn named_offer(subscription: Subscription, asked: HoldRequest) -> Offer? {
+  claim result
+    == if subscription.offered.get(asked.seller) is some(offer)
+        and offer.bill.total == asked.total
+        and are_garments_of(offer, asked.names) {
+          some(offer)
+        } else {
+          none
+        }
+
+  offer = try subscription.offered.get(asked.seller)
+  has_garments = offer.lines.size == asked.names.size
+    and offer.lines.all(line => asked.names.any(name => is_name_of(name, line)))
+    and asked.names.all(name => offer.lines.any(line => is_name_of(name, line)))
+  if has_garments and offer.bill.total == asked.total { offer } else { none }
+}
+
+fn is_name_of(name: Str, line: Line) -> Bool {
+  name == line.item or name == replies.describe_item(line)
+}
+
+// Whether these name the offer's garments in any order, each by its id or as a notice writes it.
+pub spec fn are_garments_of(offer: Offer, names: [GarmentName]) -> Bool {
+  offer.lines.size == names.size
+    and every line in offer.lines {
+      any name in names { name == line.item or name == replies.item_word(line) }
+    }
+    and every name in names {
+      any line in offer.lines { name == line.item or name == replies.item_word(line) }
+    }
+}
 
 pub fn new_code() -> Code { codec.hex(Random.bytes(16)) }
 

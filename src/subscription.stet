@@ -1,9 +1,7 @@
 // One shopper's wish list, and the offer that they have from each seller. It decides what they have
 // to be told.
 import ./market { Market, Seller }
-import ./money { Price }
-import ./offers { is_true, Line, may_offer, Offer, Pick, total_of }
-import ./replies
+import ./offers { is_true, may_offer, Offer, Pick, total_of }
 import ./wishes { WishList }
 
 pub type Notice =
@@ -86,37 +84,6 @@ pub fn Subscription.review(
   if not is_broken { return none }
   @offered.swap_remove(seller)
   :withdraw(seller)
-}
-
-// Returns the seller's offer, if it has this total and just these items, in any order.
-pub fn Subscription.offer_with(self, seller: Seller, total: Price, items: [Text]) -> Offer? {
-  claim result
-    == if @offered.get(seller) is some(offer)
-        and offer.bill.total == total
-        and are_items_of(offer, items) {
-          some(offer)
-        } else {
-          none
-        }
-
-  offer = try @offered.get(seller)
-  has_items = offer.lines.size == items.size
-    and offer.lines.all(line => items.any(item => names(item, line)))
-    and items.all(item => offer.lines.any(line => names(item, line)))
-  if has_items and offer.bill.total == total { offer } else { none }
-}
-
-fn names(item: Str, line: Line) -> Bool { item == line.item or item == replies.describe_item(line) }
-
-// Whether these are the offer's garments, each as its id or in the words that a notice has for it.
-pub spec fn are_items_of(offer: Offer, items: [Text]) -> Bool {
-  offer.lines.size == items.size
-    and every line in offer.lines {
-      any item in items { item == line.item or item == replies.item_word(line) }
-    }
-    and every item in items {
-      any line in offer.lines { item == line.item or item == replies.item_word(line) }
-    }
 }
 
 // Ends an offer that the shopper has held, which needs no notice.

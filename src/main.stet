@@ -16,6 +16,7 @@ import ./hold_upkeep
 import ./market { database }
 import ./replies
 import ./search
+import ./search_scheduling
 import ./seller
 import ./shopper
 import ./shopper_holds
@@ -54,7 +55,7 @@ claim never uses shopper.notify except [shopper.Shopper.review, shopper.Shopper.
 claim never uses subscription.Subscription.review except [shopper.Shopper.review]
 
 // Reading a shop is most of what a crowd costs this core, so it's only done in turn.
-claim never uses search.candidates except [shopper.search_in_turn]
+claim never uses search.candidates except [search_scheduling.search_in_turn]
 
 data Options is cli.Cli {
   listen: net.Address,  // where shoppers and sellers connect

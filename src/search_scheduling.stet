@@ -1,0 +1,59 @@
+// When and where a shopper's search runs, so that a crowd or a slow shop holds up as few as it can.
+import cores
+import runtime
+import xxh
+import ./market { database, Market, Seller }
+import ./offers { Pick }
+import ./search
+import ./terms { Terms }
+import ./turns { Lane }
+import ./wishes { WishList }
+
+// A search of this few candidates takes no longer than reading a full shop does.
+const max_quick_search = 6
+
+// Reads the shop on this core, and searches it on another. Returns none if it's canceled.
+pub fn search_in_turn(lane: Lane, source: u64, seller: Seller, wanted: WishList) -> (List<Pick>?)? {
+  claim if result is some(proposal) {
+    any search_input(_, name, given) returned input {
+      name == seller and given == wanted and proposal == search.cheapest(input.0, input.1, wanted)
+    }
+  }
+
+  claim before search_input(_, _, _) {
+    last turns.wait returned true or last search.has_leads returned false
+  }
+
+  // With no listings to read, there's no reason to wait behind the shop's crowd.
+  has_leads = search.has_leads(database.state(), seller, wanted)
+  if has_leads and not turns.wait(lane, seller) { return none }
+  (items, shop_terms) = search_input(database.state(), seller, wanted)
+  if items.size <= max_quick_search { return some(search.cheapest(items, shop_terms, wanted)) }
+
+  // Searches with the same number wait in one queue, and the queues take turns. The address isn't
+  // enough, since shoppers behind a proxy share one, and a slow shop would hold up all of them.
+  queue = 1 + Int(xxh.xxh32("{source} {seller} {lane.is_for_holders}"))
+  runtime.with_source(queue, () => search_on_another_core(items, shop_terms, wanted))
+}
+
+fn search_on_another_core(
+  items: [search.Candidate],
+  shop_terms: Terms,
+  wanted: WishList,
+) -> (List<Pick>?)? {
+  claim if result is some(proposal) { proposal == search.cheapest(items, shop_terms, wanted) }
+
+  cores.compute(() => search.cheapest(items, shop_terms, wanted))
+}
+
+// A search may take seconds, so it's given copies, and doesn't hold on to the market.
+pub fn search_input(
+  market: Market,
+  seller: Seller,
+  wanted: WishList,
+) -> (List<search.Candidate>, Terms) {
+  claim result.0 == search.candidates(market, seller, wanted)
+  claim result.1 == market.terms_of(seller)
+
+  (search.candidates(market, seller, wanted), market.shop(seller).terms)
+}

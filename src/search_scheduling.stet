@@ -12,9 +12,12 @@ import ./wishes { WishList }
 // A search of this few candidates takes no longer than reading a full shop does.
 const max_quick_search = 6
 
-// Reads the shop on this core, and searches it on another. Returns none if it's canceled.
-pub fn search_in_turn(lane: Lane, source: u64, seller: Seller, wanted: WishList) -> (List<Pick>?)? {
-  claim if result is some(proposal) {
+// A search that finishes has the cheapest bundle, or none if the shop has no bundle.
+pub type SearchOutcome = finished(List<Pick>?) | canceled
+
+// Reads the shop on this core, and searches it on another unless that would be quick.
+pub fn search_in_turn(lane: Lane, source: u64, seller: Seller, wanted: WishList) -> SearchOutcome {
+  claim if result is :finished(proposal) {
     any search_input(_, name, given) returned input {
       name == seller and given == wanted and proposal == search.cheapest(input.0, input.1, wanted)
     }
@@ -26,12 +29,13 @@ pub fn search_in_turn(lane: Lane, source: u64, seller: Seller, wanted: WishList)
 
   // With no listings to read, there's no reason to wait behind the shop's crowd.
   has_leads = search.has_leads(database.state(), seller, wanted)
-  if has_leads and not turns.wait(lane, seller) { return none }
+  if has_leads and not turns.wait(lane, seller) { return :canceled }
   (items, shop_terms) = search_input(database.state(), seller, wanted)
-  if items.size <= max_quick_search { return some(search.cheapest(items, shop_terms, wanted)) }
+  if items.size <= max_quick_search { return :finished(search.cheapest(items, shop_terms, wanted)) }
 
   // Searches with the same number wait in one queue, and the queues take turns. The address isn't
   // enough, since shoppers behind a proxy share one, and a slow shop would hold up all of them.
+  // The numbers start at 1, since `with_source` takes 0 to mean that no queue was named.
   queue = 1 + Int(xxh.xxh32("{source} {seller} {lane.is_for_holders}"))
   runtime.with_source(queue, () => search_on_another_core(items, shop_terms, wanted))
 }
@@ -40,10 +44,11 @@ fn search_on_another_core(
   items: [search.Candidate],
   shop_terms: Terms,
   wanted: WishList,
-) -> (List<Pick>?)? {
-  claim if result is some(proposal) { proposal == search.cheapest(items, shop_terms, wanted) }
+) -> SearchOutcome {
+  claim if result is :finished(proposal) { proposal == search.cheapest(items, shop_terms, wanted) }
 
-  cores.compute(() => search.cheapest(items, shop_terms, wanted))
+  found = cores.compute(() => search.cheapest(items, shop_terms, wanted)) else return :canceled
+  :finished(found)
 }
 
 // A search may take seconds, so it's given copies, and doesn't hold on to the market.

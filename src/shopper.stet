@@ -27,7 +27,10 @@ type Shopper {
   holds: Map<Seller, Ticket> = Map(),  // These sellers offer nothing until ENDED has been sent.
   seen_revision: Int = 0,              // Every change up to this one has been searched.
   next_sweep: MonotonicTime,
-  is_holder: Bool = false,  // whether they had a hold when they began to catch up
+
+  // Whether they had a hold when they began to catch up. This stays true after that hold has left
+  // `holds`, or the offer that follows its ENDED would have to wait behind the crowd.
+  uses_holder_lanes: Bool = false,
 }
 
 pub fn serve(edit connection: Connection, sellers: config.Tokens, first_line: Str) {
@@ -44,7 +47,9 @@ pub fn serve(edit connection: Connection, sellers: config.Tokens, first_line: St
     line = if edit shopper is some(subscribed) {
       subscribed.update_until_line(edit connection, sellers).utf8_lossy()
     } else {
-      wait_for_turn(Lane { job: :glance, is_for_holders: false })
+      // A subscriber takes a turn before each line, as they catch up. So does this client, or a
+      // crowd with no wish lists could keep the core just by sending requests.
+      wait_for_turn(Lane { job: :light_work, is_for_holders: false })
       connection.read_line(requests.max_line_size).utf8_lossy()
     }
   }
@@ -54,7 +59,7 @@ fn wait_for_turn(lane: Lane) {
   if not turns.wait(lane) { fail EndReason.draining }
 }
 
-fn Shopper.lane(self, job: Job) -> Lane { Lane { job, is_for_holders: @is_holder } }
+fn Shopper.lane(self, job: Job) -> Lane { Lane { job, is_for_holders: @uses_holder_lanes } }
 
 fn respond(edit connection: Connection, edit shopper: Shopper?, sellers: config.Tokens, line: Str) {
   match requests.parse_shopper(line) {

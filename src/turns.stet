@@ -5,15 +5,15 @@ import tasks
 import ./market { Seller }
 
 // How long the shoppers in one lane keep the core before the next lane has it. Counting turns
-// wouldn't do, since a search takes as long as a hundred glances.
+// wouldn't do, since a search takes a hundred times as long as light work.
 const time_slice = 1ms
 
 const joined = tasks.Notify.new()
 
 pub type Job =
-  | glance  // seeing which shops have changed
-  | sweep   // checking the offers that a shopper has
-  | search  // reading one shop's listings
+  | light_work  // seeing which shops have changed, or a request from a client with no wish list
+  | sweep       // checking the offers that a shopper has
+  | search      // reading one shop's listings
 
 // The lanes share the core equally, so a crowd in one doesn't hold up another.
 pub data Lane { job: Job, is_for_holders: Bool }
@@ -24,10 +24,11 @@ pub type Lanes { rotas: Map<Lane, Rota> = Map() }
 
 pub fn Lanes.new() -> Lanes { Lanes {} }
 
-// One lane's shoppers, in a line for each shop. The lines take turns, and none is empty.
-type Rota { order: Deque<Seller> = Deque(), lines: Map<Seller, Deque<tasks.Notify>> = Map() }
+// One lane's shoppers, in a line for each shop, or in a single line if their job isn't about one
+// shop. The lines take turns, and no line is empty.
+type Rota { order: Deque<Seller?> = Deque(), lines: Map<Seller?, Deque<tasks.Notify>> = Map() }
 
-fn Lanes.join(edit self, lane: Lane, shop: Seller, call: tasks.Notify) {
+fn Lanes.join(edit self, lane: Lane, shop: Seller?, call: tasks.Notify) {
   edit rota = @rotas.get_or_insert(lane, Rota {})
   if not rota.lines.has(shop) { rota.order.push_back(shop) }
   rota.lines.get_or_insert(shop, Deque()).push_back(call)
@@ -52,7 +53,7 @@ fn Lanes.call_next(edit self, lane: Lane) -> Bool {
 
 // Waits for a turn, which lasts until the caller's next wait. Returns false if it's canceled first.
 // There's nothing to give back, so a shopper who hangs up or stops reading can't block a line.
-pub fn wait(lane: Lane, shop: Seller = "") -> Bool {
+pub fn wait(lane: Lane, shop: Seller? = none) -> Bool {
   call = tasks.Notify.new()
   Waiting.join(lane, shop, call)
   call.wait() is :woke

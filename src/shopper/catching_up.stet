@@ -39,8 +39,8 @@ fn Shopper.catch_up(edit self, edit connection: Connection, sellers: config.Toke
 
   connection.flush()
   connection.mark_idle()
-  @is_holder = not @holds.is_empty()
-  wait_for_turn(@lane(:glance))
+  @uses_holder_lanes = not @holds.is_empty()
+  wait_for_turn(@lane(:light_work))
   changed = @take_changes()
 
   // This comes second, or a hold could end in between, and its shop be skipped but count as seen.
@@ -95,7 +95,7 @@ fn Shopper.search_shop(edit self, edit connection: Connection, seller: Seller) {
   @review(edit connection, seller, proposal)
 }
 
-// Searches a shop, and sweeps meanwhile.
+// Searches a shop, and keeps the shopper informed meanwhile.
 fn Shopper.propose(edit self, edit connection: Connection, seller: Seller) -> List<Pick>? {
   claim if succeeds {
     any search_input(_, name, wanted) returned input {
@@ -108,21 +108,22 @@ fn Shopper.propose(edit self, edit connection: Connection, seller: Seller) -> Li
   wanted = @subscription.wanted
   lane = @lane(:search)
   source = connection.source()
-  (ending, proposal) = tasks.race(
-    () => @sweep_until_canceled(edit connection),
+  (end_reason, outcome) = tasks.race(
+    () => @keep_informed_until_canceled(edit connection),
     () => search_in_turn(lane, source, seller, wanted),
   )
-  if ending is some(reason) { fail reason }
+  if end_reason is some(reason) { fail reason }
 
   // With no deadline, only a shutdown cuts a search short.
-  proposal else fail EndReason.draining
+  :finished(proposal) = outcome else fail EndReason.draining
+  proposal
 }
 
 // ## During a search
 
 // A search can take seconds, and a sale mustn't wait for it. So this withdraws each offer that
 // breaks meanwhile, and reports each hold that ends. If the connection has to end, it returns why.
-fn Shopper.sweep_until_canceled(edit self, edit connection: Connection) -> EndReason? {
+fn Shopper.keep_informed_until_canceled(edit self, edit connection: Connection) -> EndReason? {
   while tasks.sleep(@time_to_next_check()) is :woke {
     if listener.is_draining() { return :draining }
 
@@ -142,6 +143,7 @@ fn Shopper.time_to_next_check(self) -> Duration {
   if @holds.is_empty() { time_to_sweep } else { min(time_to_sweep, ending_interval) }
 }
 
+// Withdraws each offer that has broken, without searching for another.
 fn Shopper.sweep(edit self, edit connection: Connection) {
   claim if succeeds {
     every name, _ in old @subscription.offered { Shopper.review(seller: name) returned _ }

@@ -55,7 +55,7 @@ claim never uses shopper.notify except [shopper.Shopper.review, shopper.Shopper.
 claim never uses subscription.Subscription.review except [shopper.Shopper.review]
 
 // Reading a shop is most of what a crowd costs this core, so it's only done in turn.
-claim never uses search.candidates except [search_scheduling.search_in_turn]
+claim never uses search.find_candidates except [search_scheduling.search_in_turn]
 
 data Options is cli.Cli {
   listen: net.Address,  // where shoppers and sellers connect

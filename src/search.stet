@@ -1,8 +1,8 @@
 // Finds the cheapest bundle among one seller's listings. It only proposes, since the market may
 // change meanwhile: offers.quote decides.
 //
-// The cheapest item for each wish isn't always the answer. A dearer one may keep the parcel in a
-// lighter band, one more item may earn a discount, and a garment may be the only one for two
+// The cheapest garment for each wish isn't always the answer. A dearer one may keep the parcel in a
+// lighter band, one more may earn a discount, and a garment may be the only one for two
 // wishes. So for each set of wishes, the search keeps every way of filling it that no other way
 // beats on both weight and price. That's at most one for each gram that a parcel may weigh.
 part proofs/candidates, proofs/cheapest, proofs/exchange, proofs/fronts
@@ -19,15 +19,15 @@ pub proof fn finds_the_best(
   market: Market,
   seller: Seller,
   wanted: WishList,
-  items: List<Candidate>,
+  candidates: List<Candidate>,
   found: List<Pick>?,
 ) {
   require market.is_searchable(seller)
-  require candidates(market, seller, wanted) == items
-  require cheapest(items, market.terms_of(seller), wanted) == found
+  require find_candidates(market, seller, wanted) == candidates
+  require cheapest(candidates, market.terms_of(seller), wanted) == found
   claim is_best(found, market, seller, wanted)
 
-  the_best_candidates_are_best(found, items, market, seller, wanted)
+  the_best_candidates_are_best(found, candidates, market, seller, wanted)
 }
 
 // Whether this bundle may be offered and is as good as any that may, or there's no such bundle.
@@ -81,13 +81,13 @@ fn list_wishes(set: Int, wish_count: Int) -> List<Int> {
   listed
 }
 
-// Whether `candidates` has any listings to read. This reads none, so it's quick in any shop.
+// Whether `find_candidates` has any listings to read. This reads none, so it's quick in any shop.
 pub fn has_leads(market: Market, seller: Seller, wanted: WishList) -> Bool {
   wanted.wishes.any(wished => wished.tags.all(tag => market.tagged(seller, tag).count() > 0))
 }
 
 // Returns the listings that the best bundle may need.
-pub fn candidates(market: Market, seller: Seller, wanted: WishList) -> List<Candidate> {
+pub fn find_candidates(market: Market, seller: Seller, wanted: WishList) -> List<Candidate> {
   claim has_unique_items(result)
   claim if market.is_indexed(seller) {
     are_enough(result, wanted.wishes.size, market, seller, wanted)
@@ -180,17 +180,17 @@ fn add_for_wish(edit found: Map<ItemId, Candidate>, kept: [Candidate], wish: Int
 
 // Returns the bundle with the lowest total that fills enough wishes within the budget. If several
 // cost the same, it's one that fills the most wishes.
-pub fn cheapest(items: [Candidate], shop_terms: Terms, wanted: WishList) -> List<Pick>? {
-  claim if has_unique_items(items) { is_best_of(result, items, shop_terms, wanted) }
+pub fn cheapest(candidates: [Candidate], shop_terms: Terms, wanted: WishList) -> List<Pick>? {
+  claim if has_unique_items(candidates) { is_best_of(result, candidates, shop_terms, wanted) }
 
   max_grams = (try shop_terms.bands.last()).max_grams
-  fronts = fronts_by_set(items, wanted.wishes.size, max_grams)
+  fronts = fronts_by_set(candidates, wanted.wishes.size, max_grams)
   var best: List<Pick>? = none, best_total: Money = wanted.budget
   for set, front in fronts {
     filled = list_wishes(set, wanted.wishes.size)
     if filled.size < wanted.enough { continue }
     for done, filling in front {
-      invariant is_best_so_far(best, best_total.units, items, shop_terms, wanted)
+      invariant is_best_so_far(best, best_total.units, candidates, shop_terms, wanted)
 
       // The best so far is as good as each filling of the earlier sets, and of this one so far.
       invariant every s in 0..set {
@@ -210,9 +210,9 @@ pub fn cheapest(items: [Candidate], shop_terms: Terms, wanted: WishList) -> List
         else panic("a front has only parcels that can be shipped")
       if bill.total < best_total
           or (bill.total == best_total and filled.size > (best?.size else 0)) {
-        picks = filled.map(wish => Pick { wish, item: items[Int(filling.chosen[wish])].item })
-        proof if has_unique_items(items) {
-          a_filling_is_a_choice(picks, filling, items, set, wanted.wishes.size)
+        picks = filled.map(wish => Pick { wish, item: candidates[Int(filling.chosen[wish])].item })
+        proof if has_unique_items(candidates) {
+          a_filling_is_a_choice(picks, filling, candidates, set, wanted.wishes.size)
         }
 
         best = picks
@@ -221,34 +221,38 @@ pub fn cheapest(items: [Candidate], shop_terms: Terms, wanted: WishList) -> List
     }
   }
 
-  proof no_rival_is_better(best, best_total.units, fronts, items, shop_terms, wanted, max_grams)
+  proof no_rival_is_better(
+    best, best_total.units, fronts, candidates, shop_terms, wanted, max_grams,
+  )
   best
 }
 
-fn fronts_by_set(items: [Candidate], wish_count: Int, max_grams: Int) -> List<Front> {
+fn fronts_by_set(candidates: [Candidate], wish_count: Int, max_grams: Int) -> List<Front> {
   proved require 1 <= wish_count <= max_wishes and max_grams >= 0
   claim result.size == 1 << wish_count
-  claim are_sound(result, items, items.size)
-  claim are_complete(result, items, items.size, wish_count, max_grams)
+  claim are_sound(result, candidates, candidates.size)
+  claim are_complete(result, candidates, candidates.size, wish_count, max_grams)
 
   var fronts = List.filled(1 << wish_count, Front())
   fronts[0].push(Filling { grams: 0, cents: 0, chosen: [0; max_wishes] })
-  proof the_empty_filling_starts(fronts, items, wish_count, max_grams)
-  for position, item in items {
+  proof the_empty_filling_starts(fronts, candidates, wish_count, max_grams)
+  for position, candidate in candidates {
     spec before = fronts
-    add_item(edit fronts, u16(position), item, wish_count, max_grams)
-    proof an_item_keeps_them_sound(before, fronts, items, u16(position), wish_count)
-    proof an_item_keeps_them_complete(before, fronts, items, position, wish_count, max_grams)
+    add_candidate(edit fronts, u16(position), candidate, wish_count, max_grams)
+    proof a_candidate_keeps_them_sound(before, fronts, candidates, u16(position), wish_count)
+    proof a_candidate_keeps_them_complete(
+      before, fronts, candidates, position, wish_count, max_grams,
+    )
   }
 
   fronts
 }
 
-// Adds the fillings that have this item.
-fn add_item(
+// Adds the fillings that have this candidate.
+fn add_candidate(
   edit fronts: List<Front>,
   position: u16,
-  item: Candidate,
+  candidate: Candidate,
   wish_count: Int,
   max_grams: Int,
 ) {
@@ -256,15 +260,16 @@ fn add_item(
   proved require every front in fronts { is_by_weight(front) }
   claim fronts.size == old fronts.size
   claim every front in fronts { is_by_weight(front) }
-  claim every set, front in fronts { comes_from(front, old fronts, set, position, item) }
+  claim every set, front in fronts { comes_from(front, old fronts, set, position, candidate) }
   claim every set, front in fronts { covers_all(front, (old fronts)[set]) }
   claim every set in 0..fronts.size {
     every wish in 0..wish_count {
-      has_tried(fronts, (old fronts)[set], set, wish, item, max_grams)
+      has_tried(fronts, (old fronts)[set], set, wish, candidate, max_grams)
     }
   }
 
-  // Going down, a set is extended before it gains this item, so no filling has the item twice.
+  // Going down, a set is extended before it gains this candidate, so no filling has the candidate
+  // twice.
   for set in reverse 0..fronts.size {
     invariant every front in fronts { is_by_weight(front) }
 
@@ -272,15 +277,17 @@ fn add_item(
       invariant every s in 0..set + 1 { fronts[s] == (old fronts)[s] }
       invariant every s, front in fronts { covers_all(front, (old fronts)[s]) }
       invariant every s in set + 1..fronts.size {
-        every w in 0..wish_count { has_tried(fronts, (old fronts)[s], s, w, item, max_grams) }
+        every w in 0..wish_count {
+          has_tried(fronts, (old fronts)[s], s, w, candidate, max_grams)
+        }
       }
 
       invariant every w in 0..wish {
-        has_tried(fronts, (old fronts)[set], set, w, item, max_grams)
+        has_tried(fronts, (old fronts)[set], set, w, candidate, max_grams)
       }
 
-      if has_wish(set, wish) or not item.fills[wish] { continue }
-      extended = extend(fronts[set], wish, position, item, max_grams)
+      if has_wish(set, wish) or not candidate.fills[wish] { continue }
+      extended = extend(fronts[set], wish, position, candidate, max_grams)
       larger = set | (1 << wish)
       proof adding_a_wish(set, wish, wish_count)
       fronts[larger] = merge(fronts[larger], extended)
@@ -288,29 +295,35 @@ fn add_item(
   }
 }
 
-// Returns each filling with this item added for the wish, unless that makes it too heavy.
-fn extend(front: [Filling], wish: Int, position: u16, item: Candidate, max_grams: Int) -> Front {
+// Returns each filling with this candidate added for the wish, unless that makes it too heavy.
+fn extend(
+  front: [Filling],
+  wish: Int,
+  position: u16,
+  candidate: Candidate,
+  max_grams: Int,
+) -> Front {
   proved require is_by_weight(front) and 0 <= wish < max_wishes
   claim is_by_weight(result)
   claim every longer in result {
-    any filling in front { extends(longer, filling, wish, position, item) }
+    any filling in front { extends(longer, filling, wish, position, candidate) }
   }
 
-  claim covers_extended(result, front, item, max_grams)
+  claim covers_extended(result, front, candidate, max_grams)
 
   var extended = Front()
   for filling in front {
-    if filling.grams + item.grams > max_grams { break }
-    extended.push(filling.with_item(wish, position, item))
+    if filling.grams + candidate.grams > max_grams { break }
+    extended.push(filling.with_candidate(wish, position, candidate))
   }
 
   extended
 }
 
-fn Filling.with_item(self, wish: Int, position: u16, item: Candidate) -> Filling {
+fn Filling.with_candidate(self, wish: Int, position: u16, candidate: Candidate) -> Filling {
   var chosen = @chosen
   chosen[wish] = position
-  Filling { grams: @grams + item.grams, cents: @cents + item.cents, chosen }
+  Filling { grams: @grams + candidate.grams, cents: @cents + candidate.cents, chosen }
 }
 
 // Returns the fillings of both fronts, without those that another one beats or equals.
@@ -352,71 +365,71 @@ pub spec fn is_as_good(total: Int, size: Int, other_total: Int, other_size: Int)
 // This is `is_best`, for bundles of these candidates.
 spec fn is_best_of(
   found: List<Pick>?,
-  items: [Candidate],
+  candidates: [Candidate],
   shop_terms: Terms,
   wanted: WishList,
 ) -> Bool {
   picks = found
-    else return every rival: List<Pick> { not is_affordable(rival, items, shop_terms, wanted) }
-  is_affordable(picks, items, shop_terms, wanted) and every rival: List<Pick> {
-    if is_affordable(rival, items, shop_terms, wanted) {
+    else return every rival: List<Pick> { not is_affordable(rival, candidates, shop_terms, wanted) }
+  is_affordable(picks, candidates, shop_terms, wanted) and every rival: List<Pick> {
+    if is_affordable(rival, candidates, shop_terms, wanted) {
       is_as_good(
-        total_in(items, shop_terms, picks),
+        total_in(candidates, shop_terms, picks),
         picks.size,
-        total_in(items, shop_terms, rival),
+        total_in(candidates, shop_terms, rival),
         rival.size,
       )
     }
   }
 }
 
-spec fn has_unique_items(items: [Candidate]) -> Bool {
-  every j in 0..items.size {
-    every i in 0..j { items[i].item != items[j].item }
+spec fn has_unique_items(candidates: [Candidate]) -> Bool {
+  every j in 0..candidates.size {
+    every i in 0..j { candidates[i].item != candidates[j].item }
   }
 }
 
 spec fn is_affordable(
   picks: [Pick],
-  items: [Candidate],
+  candidates: [Candidate],
   shop_terms: Terms,
   wanted: WishList,
 ) -> Bool {
   picks.size >= wanted.enough
-    and is_choice(picks, items, items.size, wanted.wishes.size)
-    and shop_terms.ships(grams_in(items, picks))
-    and total_in(items, shop_terms, picks) <= wanted.budget.units
+    and is_choice(picks, candidates, candidates.size, wanted.wishes.size)
+    and shop_terms.ships(grams_in(candidates, picks))
+    and total_in(candidates, shop_terms, picks) <= wanted.budget.units
 }
 
-spec fn total_in(items: [Candidate], shop_terms: Terms, picks: [Pick]) -> Int {
-  shop_terms.total(picks.size, cents_in(items, picks), grams_in(items, picks))
+spec fn total_in(candidates: [Candidate], shop_terms: Terms, picks: [Pick]) -> Int {
+  shop_terms.total(picks.size, cents_in(candidates, picks), grams_in(candidates, picks))
 }
 
 // Whether each pick is one of the first `count` candidates, and one that's worth trying for its
 // wish.
-spec fn is_choice(picks: [Pick], items: [Candidate], count: Int, wish_count: Int) -> Bool {
+spec fn is_choice(picks: [Pick], candidates: [Candidate], count: Int, wish_count: Int) -> Bool {
   has_no_repeats(picks) and every pick in picks {
-    at = position_of(items, pick.item)
+    at = position_of(candidates, pick.item)
     pick.wish < min(wish_count, max_wishes)
-      and at < min(count, items.size)
-      and items[at].fills[pick.wish]
+      and at < min(count, candidates.size)
+      and candidates[at].fills[pick.wish]
   }
 }
 
-spec fn position_of(items: [Candidate], item: ItemId) -> Int {
+spec fn position_of(candidates: [Candidate], item: ItemId) -> Int {
   opaque
 
-  claim 0 <= result <= items.size
-  claim if result < items.size { items[result].item == item }
-  claim every i in 0..result { items[i].item != item }
+  claim 0 <= result <= candidates.size
+  claim if result < candidates.size { candidates[result].item == item }
+  claim every i in 0..result { candidates[i].item != item }
 
-  items.find_where(candidate => candidate.item == item) else items.size
+  candidates.find_where(candidate => candidate.item == item) else candidates.size
 }
 
-spec fn grams_in(items: [Candidate], picks: [Pick]) -> Int {
-  picks.sum(pick => items.get(position_of(items, pick.item))?.grams else 0)
+spec fn grams_in(candidates: [Candidate], picks: [Pick]) -> Int {
+  picks.sum(pick => candidates.get(position_of(candidates, pick.item))?.grams else 0)
 }
 
-spec fn cents_in(items: [Candidate], picks: [Pick]) -> Int {
-  picks.sum(pick => items.get(position_of(items, pick.item))?.cents else 0)
+spec fn cents_in(candidates: [Candidate], picks: [Pick]) -> Int {
+  picks.sum(pick => candidates.get(position_of(candidates, pick.item))?.cents else 0)
 }

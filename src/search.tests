@@ -38,7 +38,7 @@ fn best_offer(shop: model.Shop, shopper: model.Shopper) -> offers.Offer? {
     budget: price(shopper.budget_cents),
   }
 
-  picks = try cheapest(candidates(market, "ann", wanted), market.shop("ann").terms, wanted)
+  picks = try cheapest(find_candidates(market, "ann", wanted), market.shop("ann").terms, wanted)
   offers.quote(market, "ann", wanted, picks) else panic("the search's bundle was refused")
 }
 

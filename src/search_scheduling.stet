@@ -30,24 +30,28 @@ pub fn search_in_turn(lane: Lane, source: u64, seller: Seller, wanted: WishList)
   // With no listings to read, there's no reason to wait behind the shop's crowd.
   has_leads = search.has_leads(database.state(), seller, wanted)
   if has_leads and not turns.wait(lane, seller) { return :canceled }
-  (items, shop_terms) = search_input(database.state(), seller, wanted)
-  if items.size <= max_quick_search { return :finished(search.cheapest(items, shop_terms, wanted)) }
+  (candidates, shop_terms) = search_input(database.state(), seller, wanted)
+  if candidates.size <= max_quick_search {
+    return :finished(search.cheapest(candidates, shop_terms, wanted))
+  }
 
   // Searches with the same number wait in one queue, and the queues take turns. The address isn't
   // enough, since shoppers behind a proxy share one, and a slow shop would hold up all of them.
   // The numbers start at 1, since `with_source` takes 0 to mean that no queue was named.
   queue = 1 + Int(xxh.xxh32("{source} {seller} {lane.is_for_holders}"))
-  runtime.with_source(queue, () => search_on_another_core(items, shop_terms, wanted))
+  runtime.with_source(queue, () => search_on_another_core(candidates, shop_terms, wanted))
 }
 
 fn search_on_another_core(
-  items: [search.Candidate],
+  candidates: [search.Candidate],
   shop_terms: Terms,
   wanted: WishList,
 ) -> SearchOutcome {
-  claim if result is :finished(proposal) { proposal == search.cheapest(items, shop_terms, wanted) }
+  claim if result is :finished(proposal) {
+    proposal == search.cheapest(candidates, shop_terms, wanted)
+  }
 
-  found = cores.compute(() => search.cheapest(items, shop_terms, wanted)) else return :canceled
+  found = cores.compute(() => search.cheapest(candidates, shop_terms, wanted)) else return :canceled
   :finished(found)
 }
 
@@ -57,8 +61,8 @@ pub fn search_input(
   seller: Seller,
   wanted: WishList,
 ) -> (List<search.Candidate>, Terms) {
-  claim result.0 == search.candidates(market, seller, wanted)
+  claim result.0 == search.find_candidates(market, seller, wanted)
   claim result.1 == market.terms_of(seller)
 
-  (search.candidates(market, seller, wanted), market.shop(seller).terms)
+  (search.find_candidates(market, seller, wanted), market.shop(seller).terms)
 }

@@ -186,14 +186,14 @@ spec fn is_merged(after: [Candidate], before: [Candidate], kept: [Candidate], wi
 // Whether the candidates are right, and whatever suits one of the first `count` wishes has a
 // stand-in among them, whichever items the other wishes have taken.
 spec fn are_enough(
-  items: [Candidate],
+  candidates: [Candidate],
   count: Int,
   market: Market,
   seller: Seller,
   wanted: WishList,
 ) -> Bool {
-  (every candidate in items { is_right(candidate, market, seller, wanted) })
-    and every wish in 0..count { has_stand_ins(items, wish, market, seller, wanted) }
+  (every candidate in candidates { is_right(candidate, market, seller, wanted) })
+    and every wish in 0..count { has_stand_ins(candidates, wish, market, seller, wanted) }
 }
 
 spec fn is_right(candidate: Candidate, market: Market, seller: Seller, wanted: WishList) -> Bool {
@@ -203,7 +203,7 @@ spec fn is_right(candidate: Candidate, market: Market, seller: Seller, wanted: W
 }
 
 spec fn has_stand_ins(
-  items: [Candidate],
+  candidates: [Candidate],
   wish: Int,
   market: Market,
   seller: Seller,
@@ -214,7 +214,7 @@ spec fn has_stand_ins(
       if suits(item, wanted.wishes[wish], market, seller)
           and taken.size < wanted.wishes.size
           and not taken.has(item) {
-        any candidate in items {
+        any candidate in candidates {
           candidate.fills[wish] and stands_in(candidate, item, taken, market, seller)
         }
       }

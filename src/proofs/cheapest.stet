@@ -4,15 +4,15 @@ part of search
 spec fn is_best_so_far(
   best: List<Pick>?,
   total: Int,
-  items: [Candidate],
+  candidates: [Candidate],
   shop_terms: Terms,
   wanted: WishList,
 ) -> Bool {
   picks = best else return total == wanted.budget.units
   total <= wanted.budget.units
-    and (not has_unique_items(items)
-      or (is_affordable(picks, items, shop_terms, wanted)
-        and total == total_in(items, shop_terms, picks)))
+    and (not has_unique_items(candidates)
+      or (is_affordable(picks, candidates, shop_terms, wanted)
+        and total == total_in(candidates, shop_terms, picks)))
 }
 
 // Whether a bundle with this total and size is as good as each filling of `count` wishes.
@@ -38,32 +38,38 @@ proof fn the_wishes_in_a_set(set: Int, wish_count: Int) {
 proof fn a_filling_is_a_choice(
   picks: [Pick],
   filling: Filling,
-  items: [Candidate],
+  candidates: [Candidate],
   set: Int,
   wish_count: Int,
 ) {
   require 1 <= wish_count <= max_wishes, 0 <= set < 1 << wish_count
-  require has_unique_items(items), is_filling(filling, items, items.size, set)
+  require has_unique_items(candidates), is_filling(filling, candidates, candidates.size, set)
   require picks.size == wishes_in(set).size,
     every i, pick in picks {
       pick.wish == wishes_in(set)[i]
         and pick.wish < max_wishes
-        and pick.item == items.get(Int(filling.chosen[pick.wish]))?.item
+        and pick.item == candidates.get(Int(filling.chosen[pick.wish]))?.item
     }
 
-  claim is_choice(picks, items, items.size, wish_count)
-  claim grams_in(items, picks) == filling.grams and cents_in(items, picks) == filling.cents
+  claim is_choice(picks, candidates, candidates.size, wish_count)
+  claim grams_in(candidates, picks) == filling.grams
+    and cents_in(candidates, picks) == filling.cents
 
-  unfold is_filling(filling, items, items.size, set)
+  unfold is_filling(filling, candidates, candidates.size, set)
   the_wishes_in_a_set(set, wish_count)
   prove every pick in picks { is_in(set, pick.wish) }
-  prove every pick in picks { position_of(items, pick.item) == filling.chosen[pick.wish] }
+  prove every pick in picks {
+    position_of(candidates, pick.item) == filling.chosen[pick.wish]
+  }
+
   prove every j in 0..picks.size {
     every i in 0..j { picks[i].wish < picks[j].wish }
   }
 
-  prove grams_in(items, picks) == wishes_in(set).sum(wish => grams_for(filling, items, set, wish))
-  prove cents_in(items, picks) == wishes_in(set).sum(wish => cents_for(filling, items, set, wish))
+  prove grams_in(candidates, picks)
+    == wishes_in(set).sum(wish => grams_for(filling, candidates, set, wish))
+  prove cents_in(candidates, picks)
+    == wishes_in(set).sum(wish => cents_for(filling, candidates, set, wish))
 }
 
 // A rival's set has a filling that's as light and as cheap, and the best is as good as that one.
@@ -71,7 +77,7 @@ proof fn no_rival_is_better(
   best: List<Pick>?,
   total: Int,
   fronts: [Front],
-  items: [Candidate],
+  candidates: [Candidate],
   shop_terms: Terms,
   wanted: WishList,
   max_grams: Int,
@@ -79,18 +85,18 @@ proof fn no_rival_is_better(
   spec size = best?.size else 0
 
   require shop_terms.bands.last()?.max_grams == max_grams
-  require are_complete(fronts, items, items.size, wanted.wishes.size, max_grams)
+  require are_complete(fronts, candidates, candidates.size, wanted.wishes.size, max_grams)
   require every set, front in fronts {
     size_of(set) < wanted.enough or beats_all(total, size, front, size_of(set), shop_terms)
   }
 
   claim every rival: List<Pick> {
-    if is_affordable(rival, items, shop_terms, wanted) {
-      is_as_good(total, size, total_in(items, shop_terms, rival), rival.size)
+    if is_affordable(rival, candidates, shop_terms, wanted) {
+      is_as_good(total, size, total_in(candidates, shop_terms, rival), rival.size)
     }
   } by {
     picks_make_a_set(rival, wanted.wishes.size)
-    (grams, cents) = (grams_in(items, rival), cents_in(items, rival))
+    (grams, cents) = (grams_in(candidates, rival), cents_in(candidates, rival))
     front = fronts[set_of(rival)]
     if front.first_where(each => each.grams <= grams and each.cents <= cents) is some(filling) {
       terms.less_never_costs_more(

@@ -2,39 +2,40 @@
 // exchanged for a candidate, and the total never goes up.
 part of search
 
-spec fn is_candidate(pick: Pick, items: [Candidate]) -> Bool {
+spec fn is_candidate(pick: Pick, candidates: [Candidate]) -> Bool {
   pick.wish < max_wishes
-    and any candidate in items { candidate.item == pick.item and candidate.fills[pick.wish] }
+    and any candidate in candidates { candidate.item == pick.item and candidate.fills[pick.wish] }
 }
 
 spec fn stands_for_the_shop(
-  items: [Candidate],
+  candidates: [Candidate],
   market: Market,
   seller: Seller,
   wanted: WishList,
 ) -> Bool {
-  has_unique_items(items)
-    and are_enough(items, wanted.wishes.size, market, seller, wanted)
-    and every candidate in items { market.sales.row((seller, candidate.item)) is none }
+  has_unique_items(candidates)
+    and are_enough(candidates, wanted.wishes.size, market, seller, wanted)
+    and every candidate in candidates { market.sales.row((seller, candidate.item)) is none }
 }
 
 // A bundle of candidates is judged alike by the search and by the check on offers.
 proof fn candidates_are_priced_as_listed(
   picks: [Pick],
-  items: [Candidate],
+  candidates: [Candidate],
   market: Market,
   seller: Seller,
   wanted: WishList,
 ) {
-  require stands_for_the_shop(items, market, seller, wanted),
-    every pick in picks { is_candidate(pick, items) }
+  require stands_for_the_shop(candidates, market, seller, wanted),
+    every pick in picks { is_candidate(pick, candidates) }
 
   spec shop_terms = market.terms_of(seller)
-  claim total_in(items, shop_terms, picks) == total_of(market, seller, picks)
-  claim is_affordable(picks, items, shop_terms, wanted) == may_offer(market, seller, wanted, picks)
+  claim total_in(candidates, shop_terms, picks) == total_of(market, seller, picks)
+  claim is_affordable(picks, candidates, shop_terms, wanted)
+    == may_offer(market, seller, wanted, picks)
 
-  prove grams_in(items, picks) == offers.grams_of(market, seller, picks)
-  prove cents_in(items, picks) == offers.cents_of(market, seller, picks)
+  prove grams_in(candidates, picks) == offers.grams_of(market, seller, picks)
+  prove cents_in(candidates, picks) == offers.cents_of(market, seller, picks)
   prove every pick in picks {
     offers.is_on_sale_for(market, seller, wanted, pick) == (pick.wish < wanted.wishes.size)
   }
@@ -85,26 +86,26 @@ proof fn exchanging_the_rest(
   rival: [Pick],
   done: Int,
   found: List<Pick>?,
-  items: [Candidate],
+  candidates: [Candidate],
   market: Market,
   seller: Seller,
   wanted: WishList,
 ) {
-  require stands_for_the_shop(items, market, seller, wanted),
-    is_best_of(found, items, market.terms_of(seller), wanted)
+  require stands_for_the_shop(candidates, market, seller, wanted),
+    is_best_of(found, candidates, market.terms_of(seller), wanted)
   require may_offer(market, seller, wanted, rival), 0 <= done <= rival.size <= wanted.wishes.size
-  require every i in 0..done { is_candidate(rival[i], items) }
+  require every i in 0..done { is_candidate(rival[i], candidates) }
   decreases rival.size - done
   claim found is some(picks)
     and is_as_good(
-      total_in(items, market.terms_of(seller), picks),
+      total_in(candidates, market.terms_of(seller), picks),
       picks.size,
       total_of(market, seller, rival),
       rival.size,
     )
 
   if done == rival.size {
-    candidates_are_priced_as_listed(rival, items, market, seller, wanted)
+    candidates_are_priced_as_listed(rival, candidates, market, seller, wanted)
     return
   }
 
@@ -112,28 +113,28 @@ proof fn exchanging_the_rest(
   taken = other_items(rival, done)
   prove suits(pick.item, wanted.wishes[pick.wish], market, seller) and not taken.has(pick.item)
 
-  if items.first_where(
+  if candidates.first_where(
     each => each.fills[pick.wish] and stands_in(each, pick.item, taken, market, seller)
   ) is some(candidate) {
     one_exchange(rival, done, candidate, market, seller, wanted)
     better = rival.with_item_at(done, Pick { wish: pick.wish, item: candidate.item })
-    exchanging_the_rest(better, done + 1, found, items, market, seller, wanted)
+    exchanging_the_rest(better, done + 1, found, candidates, market, seller, wanted)
   }
 }
 
 proof fn the_best_candidates_are_best(
   found: List<Pick>?,
-  items: [Candidate],
+  candidates: [Candidate],
   market: Market,
   seller: Seller,
   wanted: WishList,
 ) {
-  require stands_for_the_shop(items, market, seller, wanted),
-    is_best_of(found, items, market.terms_of(seller), wanted)
+  require stands_for_the_shop(candidates, market, seller, wanted),
+    is_best_of(found, candidates, market.terms_of(seller), wanted)
   claim is_best(found, market, seller, wanted)
 
   if found is some(picks) {
-    candidates_are_priced_as_listed(picks, items, market, seller, wanted)
+    candidates_are_priced_as_listed(picks, candidates, market, seller, wanted)
   }
 
   prove every rival: List<Pick> {
@@ -148,6 +149,6 @@ proof fn the_best_candidates_are_best(
     }
   } by {
     pigeonhole_in_range(rival, pick => pick.wish, 0, wanted.wishes.size)
-    exchanging_the_rest(rival, 0, found, items, market, seller, wanted)
+    exchanging_the_rest(rival, 0, found, candidates, market, seller, wanted)
   }
 }

@@ -65,27 +65,28 @@ spec fn covers_all(front: [Filling], others: [Filling]) -> Bool {
 spec fn covers_extended(
   front: [Filling],
   shorter: [Filling],
-  item: Candidate,
+  candidate: Candidate,
   max_grams: Int,
 ) -> Bool {
   every other in shorter {
-    if other.grams + item.grams <= max_grams {
-      covers(front, other.grams + item.grams, other.cents + item.cents)
+    if other.grams + candidate.grams <= max_grams {
+      covers(front, other.grams + candidate.grams, other.cents + candidate.cents)
     }
   }
 }
 
-// Whether the fronts allow for adding the item to each of a set's fillings, for this wish.
+// Whether the fronts allow for adding the candidate to each of a set's fillings, for this wish.
 spec fn has_tried(
   fronts: [Front],
   front: [Filling],
   set: Int,
   wish: Int,
-  item: Candidate,
+  candidate: Candidate,
   max_grams: Int,
 ) -> Bool {
-  if 0 <= wish < max_wishes and item.fills[wish] and not is_in(set, wish) {
-    fronts.get(set + bit(wish)) is some(larger) and covers_extended(larger, front, item, max_grams)
+  if 0 <= wish < max_wishes and candidate.fills[wish] and not is_in(set, wish) {
+    fronts.get(set + bit(wish)) is some(larger)
+      and covers_extended(larger, front, candidate, max_grams)
   } else {
     true
   }
@@ -96,213 +97,223 @@ spec fn extends(
   filling: Filling,
   wish: Int,
   position: u16,
-  item: Candidate,
+  candidate: Candidate,
 ) -> Bool {
-  longer.grams == filling.grams + item.grams
-    and longer.cents == filling.cents + item.cents
+  longer.grams == filling.grams + candidate.grams
+    and longer.cents == filling.cents + candidate.cents
     and every w in 0..max_wishes {
       longer.chosen[w] == if w == wish { position } else { filling.chosen[w] }
     }
 }
 
-// Whether each filling was there before, or is a smaller set's with the item added.
+// Whether each filling was there before, or is a smaller set's with the candidate added.
 spec fn comes_from(
   front: [Filling],
   before: [Front],
   set: Int,
   position: u16,
-  item: Candidate,
+  candidate: Candidate,
 ) -> Bool {
   0 <= set < before.size and every longer in front {
     before[set].has(longer) or any wish in 0..max_wishes {
-      item.fills[wish]
+      candidate.fills[wish]
         and not is_in(set - bit(wish), wish)
         and before.get(set - bit(wish)) is some(shorter)
-        and any filling in shorter { extends(longer, filling, wish, position, item) }
+        and any filling in shorter { extends(longer, filling, wish, position, candidate) }
     }
   }
 }
 
 // ## Every filling is real
 
-spec fn is_filling(filling: Filling, items: [Candidate], count: Int, set: Int) -> Bool {
+spec fn is_filling(filling: Filling, candidates: [Candidate], count: Int, set: Int) -> Bool {
   opaque
   (every wish in 0..max_wishes {
     at = Int(filling.chosen[wish])
     if is_in(set, wish) {
-      at < min(count, items.size) and items[at].fills[wish] and every other in 0..wish {
+      at < min(count, candidates.size) and candidates[at].fills[wish] and every other in 0..wish {
         not is_in(set, other) or filling.chosen[other] != filling.chosen[wish]
       }
     }
   })
-    and filling.grams == range_list(0, max_wishes).sum(wish => grams_for(filling, items, set, wish))
-    and filling.cents == range_list(0, max_wishes).sum(wish => cents_for(filling, items, set, wish))
+    and filling.grams
+      == range_list(0, max_wishes).sum(wish => grams_for(filling, candidates, set, wish))
+    and filling.cents
+      == range_list(0, max_wishes).sum(wish => cents_for(filling, candidates, set, wish))
 }
 
-spec fn grams_for(filling: Filling, items: [Candidate], set: Int, wish: Int) -> Int {
+spec fn grams_for(filling: Filling, candidates: [Candidate], set: Int, wish: Int) -> Int {
   if 0 <= wish < max_wishes and is_in(set, wish) {
-    items.get(Int(filling.chosen[wish]))?.grams else 0
+    candidates.get(Int(filling.chosen[wish]))?.grams else 0
   } else {
     0
   }
 }
 
-spec fn cents_for(filling: Filling, items: [Candidate], set: Int, wish: Int) -> Int {
+spec fn cents_for(filling: Filling, candidates: [Candidate], set: Int, wish: Int) -> Int {
   if 0 <= wish < max_wishes and is_in(set, wish) {
-    items.get(Int(filling.chosen[wish]))?.cents else 0
+    candidates.get(Int(filling.chosen[wish]))?.cents else 0
   } else {
     0
   }
 }
 
-spec fn are_sound(fronts: [Front], items: [Candidate], count: Int) -> Bool {
+spec fn are_sound(fronts: [Front], candidates: [Candidate], count: Int) -> Bool {
   every set, front in fronts {
-    is_by_weight(front) and every filling in front { is_filling(filling, items, count, set) }
+    is_by_weight(front) and every filling in front { is_filling(filling, candidates, count, set) }
   }
 }
 
 proof fn an_extension_is_real(
   longer: Filling,
   filling: Filling,
-  items: [Candidate],
+  candidates: [Candidate],
   position: u16,
   set: Int,
   wish: Int,
 ) {
   require 0 <= set < 1 << max_wishes, 0 <= wish < max_wishes, not is_in(set, wish)
-  require position < items.size, items[position].fills[wish]
-  require is_filling(filling, items, position, set),
-    extends(longer, filling, wish, position, items[position])
-  claim is_filling(longer, items, position + 1, set + bit(wish))
+  require position < candidates.size, candidates[position].fills[wish]
+  require is_filling(filling, candidates, position, set),
+    extends(longer, filling, wish, position, candidates[position])
+  claim is_filling(longer, candidates, position + 1, set + bit(wish))
 
   adding_a_wish(set, wish, max_wishes)
-  unfold is_filling(filling, items, position, set)
-  unfold is_filling(longer, items, position + 1, set + bit(wish))
+  unfold is_filling(filling, candidates, position, set)
+  unfold is_filling(longer, candidates, position + 1, set + bit(wish))
   cases wish
 }
 
-proof fn an_item_keeps_them_sound(
+proof fn a_candidate_keeps_them_sound(
   before: [Front],
   after: [Front],
-  items: [Candidate],
+  candidates: [Candidate],
   position: u16,
   wish_count: Int,
 ) {
-  require position < items.size, before.size <= 1 << max_wishes, are_sound(before, items, position)
+  require position < candidates.size,
+    before.size <= 1 << max_wishes,
+    are_sound(before, candidates, position)
   require every front in after { is_by_weight(front) }
-  require every set, front in after { comes_from(front, before, set, position, items[position]) }
-  claim are_sound(after, items, position + 1)
+  require every set, front in after {
+    comes_from(front, before, set, position, candidates[position])
+  }
+
+  claim are_sound(after, candidates, position + 1)
 
   prove every set, front in before {
-    every filling in front { is_filling(filling, items, position + 1, set) }
+    every filling in front { is_filling(filling, candidates, position + 1, set) }
   }
 
   prove every set, front in before {
     every filling in front {
       every wish in 0..max_wishes {
         every longer: Filling {
-          if items[position].fills[wish]
+          if candidates[position].fills[wish]
               and not is_in(set, wish)
-              and extends(longer, filling, wish, position, items[position]) {
-            is_filling(longer, items, position + 1, set + bit(wish))
+              and extends(longer, filling, wish, position, candidates[position]) {
+            is_filling(longer, candidates, position + 1, set + bit(wish))
           }
         }
       }
     }
   } by {
-    an_extension_is_real(longer, filling, items, position, set, wish)
+    an_extension_is_real(longer, filling, candidates, position, set, wish)
   }
 }
 
 // ## No choice is missed
 
-spec fn is_covered(picks: [Pick], fronts: [Front], items: [Candidate]) -> Bool {
+spec fn is_covered(picks: [Pick], fronts: [Front], candidates: [Candidate]) -> Bool {
   fronts.get(set_of(picks)) is some(front)
-    and covers(front, grams_in(items, picks), cents_in(items, picks))
+    and covers(front, grams_in(candidates, picks), cents_in(candidates, picks))
 }
 
 spec fn are_complete(
   fronts: [Front],
-  items: [Candidate],
+  candidates: [Candidate],
   count: Int,
   wish_count: Int,
   max_grams: Int,
 ) -> Bool {
   opaque
   every picks: List<Pick> {
-    if is_choice(picks, items, count, wish_count) and grams_in(items, picks) <= max_grams {
-      is_covered(picks, fronts, items)
+    if is_choice(picks, candidates, count, wish_count)
+        and grams_in(candidates, picks) <= max_grams {
+      is_covered(picks, fronts, candidates)
     }
   }
 }
 
 proof fn the_empty_filling_starts(
   fronts: [Front],
-  items: [Candidate],
+  candidates: [Candidate],
   wish_count: Int,
   max_grams: Int,
 ) {
   require fronts.size > 0, fronts[0].size == 1, fronts[0][0].grams == 0, fronts[0][0].cents == 0
   require every set in 1..fronts.size { fronts[set].size == 0 }
-  claim are_sound(fronts, items, 0) and are_complete(fronts, items, 0, wish_count, max_grams)
+  claim are_sound(fronts, candidates, 0)
+    and are_complete(fronts, candidates, 0, wish_count, max_grams)
 
   prove every picks: List<Pick> {
-    if is_choice(picks, items, 0, wish_count) { picks.size == 0 }
+    if is_choice(picks, candidates, 0, wish_count) { picks.size == 0 }
   }
 }
 
-proof fn an_item_keeps_them_complete(
+proof fn a_candidate_keeps_them_complete(
   before: [Front],
   after: [Front],
-  items: [Candidate],
+  candidates: [Candidate],
   position: Int,
   wish_count: Int,
   max_grams: Int,
 ) {
-  require 0 <= position < items.size,
+  require 0 <= position < candidates.size,
     1 <= wish_count <= max_wishes,
     before.size == after.size == 1 << wish_count
-  require are_complete(before, items, position, wish_count, max_grams)
+  require are_complete(before, candidates, position, wish_count, max_grams)
   require every set, front in after { covers_all(front, before[set]) }
   require every set in 0..after.size {
     every wish in 0..wish_count {
-      has_tried(after, before[set], set, wish, items[position], max_grams)
+      has_tried(after, before[set], set, wish, candidates[position], max_grams)
     }
   }
 
-  claim are_complete(after, items, position + 1, wish_count, max_grams)
+  claim are_complete(after, candidates, position + 1, wish_count, max_grams)
 
   prove every picks: List<Pick> {
-    if is_choice(picks, items, position + 1, wish_count) and grams_in(items, picks) <= max_grams {
-      is_covered(picks, after, items)
+    if is_choice(picks, candidates, position + 1, wish_count)
+        and grams_in(candidates, picks) <= max_grams {
+      is_covered(picks, after, candidates)
     }
   } by {
-    if picks.find_where(pick => position_of(items, pick.item) == position) is some(at) {
-      leaving_out_the_last_item(picks, at, items, position, wish_count)
+    if picks.find_where(pick => position_of(candidates, pick.item) == position) is some(at) {
+      leaving_out_the_last_candidate(picks, at, candidates, position, wish_count)
     } else {
-      // A choice without the new item was covered already.
-      prove is_covered(picks, before, items)
+      // A choice without the new candidate was covered already.
+      prove is_covered(picks, before, candidates)
     }
   }
 }
 
-proof fn leaving_out_the_last_item(
+proof fn leaving_out_the_last_candidate(
   picks: [Pick],
   at: Int,
-  items: [Candidate],
+  candidates: [Candidate],
   position: Int,
   wish_count: Int,
 ) {
-  require 0 <= position < items.size, 1 <= wish_count <= max_wishes, 0 <= at < picks.size
-  require is_choice(picks, items, position + 1, wish_count),
-    position_of(items, picks[at].item) == position
+  require 0 <= position < candidates.size, 1 <= wish_count <= max_wishes, 0 <= at < picks.size
+  require is_choice(picks, candidates, position + 1, wish_count),
+    position_of(candidates, picks[at].item) == position
 
   spec rest = picks.without(at)
-  claim is_choice(rest, items, position, wish_count)
+  claim is_choice(rest, candidates, position, wish_count)
   claim set_of(picks) == set_of(rest) + bit(picks[at].wish)
     and not is_in(set_of(rest), picks[at].wish)
-  claim grams_in(items, picks) == grams_in(items, rest) + items[position].grams
-  claim cents_in(items, picks) == cents_in(items, rest) + items[position].cents
+  claim grams_in(candidates, picks) == grams_in(candidates, rest) + candidates[position].grams
+  claim cents_in(candidates, picks) == cents_in(candidates, rest) + candidates[position].cents
 
   picks_make_a_set(rest, wish_count)
 }

@@ -32,11 +32,11 @@ pub type Stint = (Code, Int)
 pub type Ending = sold | broken | released | expired
 
 // What may end any of a shop's holds.
-pub type Event = sale(items: List<ItemId>) | unlisting(item: ItemId) | time(now: Moment)
+pub type Event = sale(ids: List<ItemId>) | unlisting(id: ItemId) | time(now: Moment)
 
-// Whether this seller's item is one of the hold's garments.
-pub spec fn Hold.keeps(self, seller: Text, item: ItemId) -> Bool {
-  @offer.seller == seller and any line in @offer.lines { line.item == item }
+// Whether this seller's id is that of one of the hold's garments.
+pub spec fn Hold.keeps(self, seller: Text, id: ItemId) -> Bool {
+  @offer.seller == seller and any line in @offer.lines { line.id == id }
 }
 
 pub fn Hold.is_overdue(self, now: Moment) -> Bool { @ends_at <= now }
@@ -49,17 +49,16 @@ pub fn Hold.continues(self, earlier: Hold) -> Bool {
 // Returns how this event in its shop ends the hold, or none if the hold goes on.
 pub fn Hold.ending_after(self, event: Event) -> Ending? {
   claim match event {
-    :sale(items) => result == @ending_by_count(@offer.lines.count(line => items.has(line.item)))
-    :unlisting(item) => result
-      == if @keeps(@offer.seller, item) { some(Ending.broken) } else { none }
+    :sale(ids) => result == @ending_by_count(@offer.lines.count(line => ids.has(line.id)))
+    :unlisting(id) => result == if @keeps(@offer.seller, id) { some(Ending.broken) } else { none }
     :time(now) => result == if now < @ends_at { none } else { some(Ending.expired) }
   }
 
   lines = @offer.lines
   match event {
-    :sale(items) if not lines.any(line => items.has(line.item)) => none
-    :sale(items) => if lines.all(line => items.has(line.item)) { :sold } else { :broken }
-    :unlisting(item) => if lines.any(line => line.item == item) { :broken } else { none }
+    :sale(ids) if not lines.any(line => ids.has(line.id)) => none
+    :sale(ids) => if lines.all(line => ids.has(line.id)) { :sold } else { :broken }
+    :unlisting(id) => if lines.any(line => line.id == id) { :broken } else { none }
     :time(now) => if @is_overdue(now) { :expired } else { none }
   }
 }

@@ -18,7 +18,7 @@ import ./wishes { WishList }
 // A seller's name, from the SELLERS setting.
 pub type Seller = Text
 
-// This is kept for good, so that a late or repeated LIST can't bring a sold item back.
+// This is kept for good, so that a late or repeated LIST can't bring a sold garment back.
 pub data Sale {}
 
 // `revision` is the market's revision at the last change to the shop's terms, listings or holds.
@@ -45,7 +45,7 @@ pub ListingIndexes is store.Indexes<ListingKey, Listing> {
 
 pub data HoldIndexes {
   seller: store.Index<Seller>,
-  item: store.Index<ListingKey>,
+  garment: store.Index<ListingKey>,
   end: store.Index<Moment>,
 }
 
@@ -56,20 +56,20 @@ pub HoldIndexes is store.Indexes<Code, Hold> {
     }
 
     claim every key: ListingKey {
-      @item.has(key) == ((old @item).has(key) or hold.keeps(key.0, key.1))
+      @garment.has(key) == ((old @garment).has(key) or hold.keeps(key.0, key.1))
     }
 
     @seller.add(hold.offer.seller)
     @end.add(hold.ends_at)
     for done, line in hold.offer.lines {
       invariant every key: ListingKey {
-        @item.has(key)
-          == ((old @item).has(key)
+        @garment.has(key)
+          == ((old @garment).has(key)
             or (key.0 == hold.offer.seller
-              and any i in 0..done { hold.offer.lines[i].item == key.1 }))
+              and any i in 0..done { hold.offer.lines[i].id == key.1 }))
       }
 
-      @item.add_unique((hold.offer.seller, line.item))
+      @garment.add_unique((hold.offer.seller, line.id))
     }
   }
 }

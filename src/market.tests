@@ -66,18 +66,18 @@ test "a listing is found once by each of its current tags, and only in its own s
 type Name = a | ab | b
 
 type Step =
-  | list(seller: Name, item: Name, grams: Grams, tag: Name, other_tag: Name)
-  | unlist(seller: Name, item: Name)
-  | sell(seller: Name, item: Name)
+  | list(seller: Name, id: Name, grams: Grams, tag: Name, other_tag: Name)
+  | unlist(seller: Name, id: Name)
+  | sell(seller: Name, id: Name)
 
 fn Market.take_step(edit self, step: Step) {
   match step {
-    :list(seller, item, grams, tag, other_tag) => {
+    :list(seller, id, grams, tag, other_tag) => {
       listing = Listing { ..hat(), grams, tags: [tag.name, other_tag.name] }
-      @list(seller.name, item.name, listing) catch :sold {}
+      @list(seller.name, id.name, listing) catch :sold {}
     }
-    :unlist(seller, item) => _ = @unlist(seller.name, item.name)
-    :sell(seller, item) => _ = @mark_sold(seller.name, [item.name])
+    :unlist(seller, id) => _ = @unlist(seller.name, id.name)
+    :sell(seller, id) => _ = @mark_sold(seller.name, [id.name])
   }
 }
 
@@ -197,7 +197,7 @@ test "a hold that's brought back isn't shortened, even if the clock has been set
 
 test "an expired hold is forgotten once it's too late to bring it back, and not before" {
   var market = hat_shop()
-  for item in ["0", "1", "2"] { accept(edit market, "code-{item}", offer_of(market, [item])) }
+  for id in ["0", "1", "2"] { accept(edit market, "code-{id}", offer_of(market, [id])) }
   _ = market.extend("ann", "code-0", 61, Moment.epoch())
   last_chance = Moment.epoch() + 6m
   market.expire_holds("ann", last_chance)

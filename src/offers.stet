@@ -6,10 +6,14 @@ import ./market { Market, Seller }
 import ./terms { Bill }
 import ./wishes { WishList }
 
-// A proposal to fill the wish at this position in the list with this item.
-pub data Pick { wish: Size, item: ItemId }
+// A proposal to fill the wish at this position in the list with this garment.
+pub data Pick { wish: Size, id: ItemId }
 
-pub data Line { wish: Size, item: ItemId, listing: Listing }
+// One garment of an offer. A notice writes all of it as one word, which is called an item.
+pub data Line { wish: Size, id: ItemId, listing: Listing }
+
+// Holds that are already saved have the id under this name.
+pub Line is store.Row { id as "item" }
 
 pub type Offer {
   pub readonly seller: Seller,
@@ -20,7 +24,7 @@ pub type Offer {
   // allow(slow-guard): an offer has at most six lines
   claim every j in 0..@lines.size {
     every i in 0..j {
-      @lines[i].item != @lines[j].item and @lines[i].wish != @lines[j].wish
+      @lines[i].id != @lines[j].id and @lines[i].wish != @lines[j].wish
     }
   }
 
@@ -42,16 +46,16 @@ pub fn quote(market: Market, seller: Seller, wanted: WishList, picks: [Pick]) ->
   var lines = List<Line>()
   for done, pick in picks {
     invariant lines.size == done
-      and every i, line in lines { line.wish == picks[i].wish and line.item == picks[i].item }
+      and every i, line in lines { line.wish == picks[i].wish and line.id == picks[i].id }
     invariant lines.sum(line => line.listing.price.units) == cents_of(market, seller, picks[..done])
     invariant lines.sum(line => line.listing.grams) == grams_of(market, seller, picks[..done])
 
-    listing = try market.listings.get((seller, pick.item))
-    if market.sales.has((seller, pick.item)) { return none }
-    if market.is_held((seller, pick.item)) { return none }
+    listing = try market.listings.get((seller, pick.id))
+    if market.sales.has((seller, pick.id)) { return none }
+    if market.is_held((seller, pick.id)) { return none }
     if not (try wanted.wishes.get(pick.wish)).is_filled_by(listing) { return none }
-    if lines.any(line => line.item == pick.item or line.wish == pick.wish) { return none }
-    lines.push(Line { wish: pick.wish, item: pick.item, listing })
+    if lines.any(line => line.id == pick.id or line.wish == pick.wish) { return none }
+    lines.push(Line { wish: pick.wish, id: pick.id, listing })
   }
 
   subtotal = lines.sum(line => line.listing.price)
@@ -65,7 +69,7 @@ pub fn quote(market: Market, seller: Seller, wanted: WishList, picks: [Pick]) ->
 pub fn Offer.still_stands(self, market: Market, wanted: WishList) -> Bool {
   claim result == is_true(self, market, wanted)
 
-  picks = @lines.map(line => Pick { wish: line.wish, item: line.item })
+  picks = @lines.map(line => Pick { wish: line.wish, id: line.id })
   spec cents = @lines.sum(line => line.listing.price.units)
   spec grams = @lines.sum(line => line.listing.grams)
   proof terms.one_bill_is_exact(market.terms_of(@seller), @lines.size, cents, grams)
@@ -81,12 +85,12 @@ pub spec fn is_true(offer: Offer, market: Market, wanted: WishList) -> Bool {
   is_available(offer, market) and is_wanted(offer, wanted) and is_billed_exactly(offer, market)
 }
 
-// No item is held or known to be sold, and each is listed just as the offer shows it.
+// No garment is held or known to be sold, and each is listed just as the offer shows it.
 spec fn is_available(offer: Offer, market: Market) -> Bool {
   every line in offer.lines {
-    market.sales.row((offer.seller, line.item)) is none
-      and not market.has_hold_on((offer.seller, line.item))
-      and market.listings.row((offer.seller, line.item)) == some(line.listing)
+    market.sales.row((offer.seller, line.id)) is none
+      and not market.has_hold_on((offer.seller, line.id))
+      and market.listings.row((offer.seller, line.id)) == some(line.listing)
   }
 }
 
@@ -110,7 +114,7 @@ spec fn is_billed_exactly(offer: Offer, market: Market) -> Bool {
 
 pub spec fn Offer.is_of(self, picks: [Pick]) -> Bool {
   @lines.size == picks.size
-    and every i, line in @lines { line.wish == picks[i].wish and line.item == picks[i].item }
+    and every i, line in @lines { line.wish == picks[i].wish and line.id == picks[i].id }
 }
 
 // Whether the shopper would take these picks, and the seller has them and can ship them.
@@ -125,15 +129,15 @@ pub spec fn may_offer(market: Market, seller: Seller, wanted: WishList, picks: [
 pub spec fn has_no_repeats(picks: [Pick]) -> Bool {
   every j in 0..picks.size {
     every i in 0..j {
-      picks[i].item != picks[j].item and picks[i].wish != picks[j].wish
+      picks[i].id != picks[j].id and picks[i].wish != picks[j].wish
     }
   }
 }
 
 pub spec fn is_on_sale_for(market: Market, seller: Seller, wanted: WishList, pick: Pick) -> Bool {
-  market.sales.row((seller, pick.item)) is none
-    and not market.has_hold_on((seller, pick.item))
-    and market.listings.row((seller, pick.item)) is some(listing)
+  market.sales.row((seller, pick.id)) is none
+    and not market.has_hold_on((seller, pick.id))
+    and market.listings.row((seller, pick.id)) is some(listing)
     and pick.wish < wanted.wishes.size
     and wishes.fills(listing, wanted.wishes[pick.wish])
 }
@@ -144,9 +148,9 @@ pub spec fn total_of(market: Market, seller: Seller, picks: [Pick]) -> Int {
 }
 
 pub spec fn cents_of(market: Market, seller: Seller, picks: [Pick]) -> Int {
-  picks.sum(pick => market.listings.row((seller, pick.item))?.price.units else 0)
+  picks.sum(pick => market.listings.row((seller, pick.id))?.price.units else 0)
 }
 
 pub spec fn grams_of(market: Market, seller: Seller, picks: [Pick]) -> Int {
-  picks.sum(pick => market.listings.row((seller, pick.item))?.grams else 0)
+  picks.sum(pick => market.listings.row((seller, pick.id))?.grams else 0)
 }

@@ -38,7 +38,7 @@ test "a wrong proposal is refused, however large the budget" {
     in_order(["blue", "coat"]),
     in_order(["blue", "missing"]),
     in_order(["blue", "red", "coat"]),
-    [Pick { wish: 0, item: "blue" }, Pick { wish: 0, item: "red" }],
+    [Pick { wish: 0, id: "blue" }, Pick { wish: 0, id: "red" }],
   )
   expect quote(sample_market(), "ann", sample_wishes(1_000), picks) is none
 }

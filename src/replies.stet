@@ -13,8 +13,8 @@ pub fn rejection(reason: Rejection) -> Text { "ERR {reason.name} {reason.explana
 
 pub fn stock(listings: [(ItemId, Listing)]) -> Text {
   var reply = "OK {listings.size}\n"
-  for (item, listing) in listings {
-    reply.add("{item} {listing.price} {listing.grams} {listing.size} {listing.tags.join("+")}\n")
+  for (id, listing) in listings {
+    reply.add("{id} {listing.price} {listing.grams} {listing.size} {listing.tags.join("+")}\n")
   }
 
   reply
@@ -98,7 +98,7 @@ pub fn describe_item(line: Line) -> Text {
 
   listing = line.listing
   tags = listing.tags.join("+")
-  "{line.wish + 1}:{line.item}:{listing.price}:{listing.grams}:{listing.size}:{tags}"
+  "{line.wish + 1}:{line.id}:{listing.price}:{listing.grams}:{listing.size}:{tags}"
 }
 
 // ## A notice, as README.md describes it
@@ -132,7 +132,7 @@ pub spec fn item_word(line: Line) -> [u8] { item_fields(line).join(":") }
 spec fn item_fields(line: Line) -> [[u8]] {
   [
     decimal(line.wish + 1),
-    line.item.bytes,
+    line.id.bytes,
     amount(line.listing.price),
     decimal(line.listing.grams),
     line.listing.size.bytes,

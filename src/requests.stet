@@ -19,9 +19,9 @@ pub data HoldRequest { seller: Text, total: Price, contact: Contact, names: List
 pub type SellerRequest = stock | terms | holds | change(Change)
 
 pub type Change =
-  | list(item: ItemId, listing: Listing)
-  | unlist(item: ItemId)
-  | sold(items: List<ItemId>)
+  | list(id: ItemId, listing: Listing)
+  | unlist(id: ItemId)
+  | sold(ids: List<ItemId>)
   | discounts(tiers: Tiers)
   | shipping(bands: Bands)
   | hold_time(seconds: HoldSeconds)
@@ -71,9 +71,9 @@ pub fn parse_seller(line: Str) -> SellerRequest {
   // A SOLD line is read as a sale of each id in it, or else it's rejected whole.
   spec said = line.bytes.word_list()
   claim if succeeds and said.size > 0 and said[0] == "SOLD" {
-    result is :change(:sold(items))
-      and items.size == said.size - 1
-      and every i, item in items { item == said[i + 1] }
+    result is :change(:sold(ids))
+      and ids.size == said.size - 1
+      and every i, id in ids { id == said[i + 1] }
   }
 
   words = line.words().list()
@@ -81,7 +81,7 @@ pub fn parse_seller(line: Str) -> SellerRequest {
     ["STOCK"] => :stock
     ["TERMS"] => :terms
     ["HOLDS"] => :holds
-    ["LIST", item, price, grams, size, tags] => {
+    ["LIST", id, price, grams, size, tags] => {
       listing = Listing {
         price: parse_price(price),
         grams: parse_grams(grams),
@@ -89,10 +89,10 @@ pub fn parse_seller(line: Str) -> SellerRequest {
         tags: parse_tags(tags),
       }
 
-      :change(:list(parse_item(item), listing))
+      :change(:list(parse_id(id), listing))
     }
-    ["UNLIST", item] => :change(:unlist(parse_item(item)))
-    ["SOLD", _, ..] => :change(:sold(words[1..].map(item => parse_item(item))))
+    ["UNLIST", id] => :change(:unlist(parse_id(id)))
+    ["SOLD", _, ..] => :change(:sold(words[1..].map(id => parse_id(id))))
     ["DISCOUNTS", ..] => {
       tiers = words[1..].map(word => parse_tier(word) else fail Rejection.discounts)
       :change(:discounts(Tiers.of(tiers) else fail Rejection.discounts))
@@ -139,11 +139,11 @@ fn parse_extension(word: Str) -> ExtensionSeconds {
   ExtensionSeconds.of(parse_hold_time(word)) else fail Rejection.holdtime
 }
 
-fn parse_item(word: Str) -> ItemId { ItemId.of(word) else fail Rejection.item }
+fn parse_id(word: Str) -> ItemId { ItemId.of(word) else fail Rejection.item }
 
 // A whole item is only ever compared with an offer's, so one that's malformed is just stale.
 fn parse_garment_name(word: Str) -> GarmentName {
-  if word.has(':') { word } else { parse_item(word) }
+  if word.has(':') { word } else { parse_id(word) }
 }
 
 fn parse_label(word: Str) -> Label { Label.of(word.lower_ascii()) else fail Rejection.label }

@@ -24,7 +24,7 @@ pub fn one_or_two_hats(budget: Price = 99) -> WishList {
 
 // Picks the first id for the first wish, and so on.
 pub fn in_order(ids: [ItemId]) -> List<Pick> {
-  List.filled_by(ids.size, wish => Pick { wish, item: ids[wish] })
+  List.filled_by(ids.size, wish => Pick { wish, id: ids[wish] })
 }
 
 pub fn offer_of(market: Market, ids: [ItemId]) -> Offer? {

@@ -47,7 +47,7 @@ pub spec fn is_best(found: List<Pick>?, market: Market, seller: Seller, wanted: 
 
 // A listing, with whether it's worth trying for each wish.
 pub data Candidate {
-  item: ItemId,
+  id: ItemId,
   grams: Grams,
   cents: Int,
   fills: [Bool; max_wishes] = [false; max_wishes],
@@ -88,7 +88,7 @@ pub fn has_leads(market: Market, seller: Seller, wanted: WishList) -> Bool {
 
 // Returns the listings that the best bundle may need.
 pub fn find_candidates(market: Market, seller: Seller, wanted: WishList) -> List<Candidate> {
-  claim has_unique_items(result)
+  claim has_unique_ids(result)
   claim if market.is_indexed(seller) {
     are_enough(result, wanted.wishes.size, market, seller, wanted)
   }
@@ -140,7 +140,7 @@ fn shortlist(rows: [TagRow], wished: Wish, market: Market, wish_count: Int) -> L
       continue
     }
 
-    candidate = Candidate { item: row.key().1, grams, cents }
+    candidate = Candidate { id: row.key().1, grams, cents }
     kept.push(candidate)
     lowest_cents.insert(rank, cents)
 
@@ -157,31 +157,31 @@ fn shortlist(rows: [TagRow], wished: Wish, market: Market, wish_count: Int) -> L
 // Marks each of these as worth trying for the wish, and adds those that are new.
 fn add_for_wish(edit found: Map<ItemId, Candidate>, kept: [Candidate], wish: Int) {
   proved require 0 <= wish < max_wishes
-  proved require every item, candidate in found { candidate.item == item }
-  claim every item, candidate in found { candidate.item == item }
+  proved require every id, candidate in found { candidate.id == id }
+  claim every id, candidate in found { candidate.id == id }
   claim is_merged(found.values(), (old found).values(), kept, wish)
 
   for done, candidate in kept {
-    invariant every item, each in found { each.item == item }
-    invariant every item, was in old found {
-      found.get(item) is some(now) and is_marked(now, was, wish)
+    invariant every id, each in found { each.id == id }
+    invariant every id, was in old found {
+      found.get(id) is some(now) and is_marked(now, was, wish)
     }
 
-    invariant every i in 0..done { found.get(kept[i].item) is some(now) and now.fills[wish] }
-    invariant every item, now in found {
-      (old found).get(item) == now
-        or ((any i in 0..done { kept[i].item == item })
-          and ((old found).has(item) or any i in 0..done { is_marked(now, kept[i], wish) }))
+    invariant every i in 0..done { found.get(kept[i].id) is some(now) and now.fills[wish] }
+    invariant every id, now in found {
+      (old found).get(id) == now
+        or ((any i in 0..done { kept[i].id == id })
+          and ((old found).has(id) or any i in 0..done { is_marked(now, kept[i], wish) }))
     }
 
-    found.get_or_insert(candidate.item, candidate).fills[wish] = true
+    found.get_or_insert(candidate.id, candidate).fills[wish] = true
   }
 }
 
 // Returns the bundle with the lowest total that fills enough wishes within the budget. If several
 // cost the same, it's one that fills the most wishes.
 pub fn cheapest(candidates: [Candidate], shop_terms: Terms, wanted: WishList) -> List<Pick>? {
-  claim if has_unique_items(candidates) { is_best_of(result, candidates, shop_terms, wanted) }
+  claim if has_unique_ids(candidates) { is_best_of(result, candidates, shop_terms, wanted) }
 
   max_grams = (try shop_terms.bands.last()).max_grams
   fronts = fronts_by_set(candidates, wanted.wishes.size, max_grams)
@@ -210,8 +210,8 @@ pub fn cheapest(candidates: [Candidate], shop_terms: Terms, wanted: WishList) ->
         else panic("a front has only parcels that can be shipped")
       if bill.total < best_total
           or (bill.total == best_total and filled.size > (best?.size else 0)) {
-        picks = filled.map(wish => Pick { wish, item: candidates[Int(filling.chosen[wish])].item })
-        proof if has_unique_items(candidates) {
+        picks = filled.map(wish => Pick { wish, id: candidates[Int(filling.chosen[wish])].id })
+        proof if has_unique_ids(candidates) {
           a_filling_is_a_choice(picks, filling, candidates, set, wanted.wishes.size)
         }
 
@@ -383,9 +383,9 @@ spec fn is_best_of(
   }
 }
 
-spec fn has_unique_items(candidates: [Candidate]) -> Bool {
+spec fn has_unique_ids(candidates: [Candidate]) -> Bool {
   every j in 0..candidates.size {
-    every i in 0..j { candidates[i].item != candidates[j].item }
+    every i in 0..j { candidates[i].id != candidates[j].id }
   }
 }
 
@@ -409,27 +409,27 @@ spec fn total_in(candidates: [Candidate], shop_terms: Terms, picks: [Pick]) -> I
 // wish.
 spec fn is_choice(picks: [Pick], candidates: [Candidate], count: Int, wish_count: Int) -> Bool {
   has_no_repeats(picks) and every pick in picks {
-    at = position_of(candidates, pick.item)
+    at = position_of(candidates, pick.id)
     pick.wish < min(wish_count, max_wishes)
       and at < min(count, candidates.size)
       and candidates[at].fills[pick.wish]
   }
 }
 
-spec fn position_of(candidates: [Candidate], item: ItemId) -> Int {
+spec fn position_of(candidates: [Candidate], id: ItemId) -> Int {
   opaque
 
   claim 0 <= result <= candidates.size
-  claim if result < candidates.size { candidates[result].item == item }
-  claim every i in 0..result { candidates[i].item != item }
+  claim if result < candidates.size { candidates[result].id == id }
+  claim every i in 0..result { candidates[i].id != id }
 
-  candidates.find_where(candidate => candidate.item == item) else candidates.size
+  candidates.find_where(candidate => candidate.id == id) else candidates.size
 }
 
 spec fn grams_in(candidates: [Candidate], picks: [Pick]) -> Int {
-  picks.sum(pick => candidates.get(position_of(candidates, pick.item))?.grams else 0)
+  picks.sum(pick => candidates.get(position_of(candidates, pick.id))?.grams else 0)
 }
 
 spec fn cents_in(candidates: [Candidate], picks: [Pick]) -> Int {
-  picks.sum(pick => candidates.get(position_of(candidates, pick.item))?.cents else 0)
+  picks.sum(pick => candidates.get(position_of(candidates, pick.id))?.cents else 0)
 }

@@ -51,7 +51,7 @@ fn best_ids(shop: model.Shop, tags: [Text], enough: Int) -> Text {
   wish_list = tags.map(tag => model.Wish { tags: [tag], sizes: [] })
   offer = best_offer(shop, model.Shopper { wishes: wish_list, enough, budget_cents: 10_000 })
     else return "nothing"
-  offer.lines.map(line => line.item).join(" ")
+  offer.lines.map(line => line.id).join(" ")
 }
 
 test "a dearer garment wins if it keeps the parcel light" {

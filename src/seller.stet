@@ -90,7 +90,7 @@ fn apply(edit market: Market, seller: Seller, change: Change, now: Moment) -> Ou
   // A listing is only refused if its id is sold or held or the shop is full, a release if the
   // seller has no such hold, and an extension as the market says. Nothing else is refused.
   claim fails == match change {
-    :list(item, _) => cannot_list(old market, seller, item)
+    :list(id, _) => cannot_list(old market, seller, id)
     :release(code) => not (old market).is_releasable(seller, code, now)
     :extend(code, _) => (old market).extension_refusal(seller, code, now) is not none
     else => false
@@ -102,7 +102,7 @@ fn apply(edit market: Market, seller: Seller, change: Change, now: Moment) -> Ou
       and market.is_extended(old market, code, now + Duration.from_seconds(seconds), end)
   }
 
-  // An item that the change doesn't name is left alone, and so is every other seller's shop.
+  // A garment that the change doesn't name is left alone, and so is every other seller's shop.
   claim every key: ListingKey {
     (key.0 == seller and names(change, key.1)) or market.has_same_item(old market, key)
   }
@@ -121,9 +121,9 @@ fn apply(edit market: Market, seller: Seller, change: Change, now: Moment) -> Ou
   claim if succeeds { market.is_same_or_revised(old market, seller) }
 
   match change {
-    :list(item, listing) => market.list(seller, item, listing)
-    :unlist(item) => return :count(if market.unlist(seller, item) { 1 } else { 0 })
-    :sold(items) => return :count(market.mark_sold(seller, items))
+    :list(id, listing) => market.list(seller, id, listing)
+    :unlist(id) => return :count(if market.unlist(seller, id) { 1 } else { 0 })
+    :sold(ids) => return :count(market.mark_sold(seller, ids))
     :discounts(tiers) => market.set_discounts(seller, tiers)
     :shipping(bands) => market.set_shipping(seller, bands)
     :hold_time(seconds) => market.set_hold_time(seller, seconds)
@@ -138,12 +138,11 @@ fn apply(edit market: Market, seller: Seller, change: Change, now: Moment) -> Ou
 spec fn is_done(change: Change, seller: Seller, before: Market, after: Market) -> Bool {
   (was, now) = (before.terms_of(seller), after.terms_of(seller))
   match change {
-    :list(item, listing) => after.listings.row((seller, item)) == some(listing) and now == was
-    :unlist(item) => after.listings.row((seller, item)) is none
-      and after.sales.row((seller, item)) == before.sales.row((seller, item))
+    :list(id, listing) => after.listings.row((seller, id)) == some(listing) and now == was
+    :unlist(id) => after.listings.row((seller, id)) is none
+      and after.sales.row((seller, id)) == before.sales.row((seller, id))
       and now == was
-    :sold(items) => now == was
-      and every item in items { after.sales.row((seller, item)) is not none }
+    :sold(ids) => now == was and every id in ids { after.sales.row((seller, id)) is not none }
     :discounts(tiers) => now == Terms { ..was, tiers }
     :shipping(bands) => now == Terms { ..was, bands }
     :hold_time(seconds) => now == Terms { ..was, hold_seconds: seconds }
@@ -161,9 +160,9 @@ spec fn is_hold_right(
   after: Market,
 ) -> Bool {
   match change {
-    :sold(items) => after.ends_hold_just_if_due(before, code, seller, :sale(items))
-    :unlist(item) if before.listings.row((seller, item)) is not none =>
-      after.ends_hold_just_if_due(before, code, seller, :unlisting(item))
+    :sold(ids) => after.ends_hold_just_if_due(before, code, seller, :sale(ids))
+    :unlist(id) if before.listings.row((seller, id)) is not none =>
+      after.ends_hold_just_if_due(before, code, seller, :unlisting(id))
     :release(named) if named == code => if before.holds.row(code) is some(hold) {
       after.endings.row((code, hold.revivals)) == some(Ending.released)
     } else {
@@ -174,17 +173,16 @@ spec fn is_hold_right(
   }
 }
 
-spec fn cannot_list(market: Market, seller: Seller, item: ItemId) -> Bool {
-  market.sales.row((seller, item)) is not none
-    or market.has_hold_on((seller, item))
-    or (market.listings.row((seller, item)) is none
-      and market.listings.count_under(seller) >= 1_000)
+spec fn cannot_list(market: Market, seller: Seller, id: ItemId) -> Bool {
+  market.sales.row((seller, id)) is not none
+    or market.has_hold_on((seller, id))
+    or (market.listings.row((seller, id)) is none and market.listings.count_under(seller) >= 1_000)
 }
 
-spec fn names(change: Change, item: ItemId) -> Bool {
+spec fn names(change: Change, id: ItemId) -> Bool {
   match change {
-    :list(named, _) | :unlist(named) => item == named
-    :sold(items) => items.has(item)
+    :list(named, _) | :unlist(named) => id == named
+    :sold(ids) => ids.has(id)
     :discounts(_) | :shipping(_) | :hold_time(_) | :release(_) | :extend(_, _) => false
   }
 }

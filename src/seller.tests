@@ -51,8 +51,8 @@ test "after any restart, each kind of change is still there, and a sold id is st
 
     start([])
     sign_in("after", "ann")
-    for item in ["a", "never-listed"] {
-      expect reason(send("after", "LIST {item} 5 90 os hat")) == "sold"
+    for id in ["a", "never-listed"] {
+      expect reason(send("after", "LIST {id} 5 90 os hat")) == "sold"
     }
 
     expect send("after", "STOCK") == "OK 1\nc 5.00 90 os hat"
@@ -98,8 +98,8 @@ test "an unlisted item may come back, but a sold one can't, even if it was never
     expect send("ann", "STOCK") == "OK 0"
 
     expect send("ann", "LIST a 5 90 os hat") == "OK"
-    for item in ["b", "c"] {
-      expect reason(send("ann", "LIST {item} 5 90 os hat")) == "sold"
+    for id in ["b", "c"] {
+      expect reason(send("ann", "LIST {id} 5 90 os hat")) == "sold"
     }
   })
 }
@@ -139,8 +139,8 @@ fn sell_two_through_faults(replay: Str = "") {
     was_dropped = stock == "OK 2\na 5.00 90 os hat\nb 5.00 90 os hat"
     expect stock == "OK 0" or (was_dropped and reply != "OK 2")
     if reason(reply) == "unsaved" { expect was_dropped }
-    for item in ["a", "b"] {
-      relisted = send("after", "LIST {item} 5 90 os hat")
+    for id in ["a", "b"] {
+      relisted = send("after", "LIST {id} 5 90 os hat")
       expect if was_dropped { relisted == "OK" } else { reason(relisted) == "sold" }
     }
   })

@@ -32,17 +32,17 @@ pub fn named_offer(subscription: Subscription, asked: HoldRequest) -> Offer? {
 }
 
 fn is_name_of(name: Str, line: Line) -> Bool {
-  name == line.item or name == replies.describe_item(line)
+  name == line.id or name == replies.describe_item(line)
 }
 
 // Whether these name the offer's garments in any order, each by its id or as a notice writes it.
 pub spec fn are_garments_of(offer: Offer, names: [GarmentName]) -> Bool {
   offer.lines.size == names.size
     and every line in offer.lines {
-      any name in names { name == line.item or name == replies.item_word(line) }
+      any name in names { name == line.id or name == replies.item_word(line) }
     }
     and every name in names {
-      any line in offer.lines { name == line.item or name == replies.item_word(line) }
+      any line in offer.lines { name == line.id or name == replies.item_word(line) }
     }
 }
 

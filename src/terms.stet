@@ -8,7 +8,7 @@ pub type ItemCount = Int where 1 <= it <= 100
 pub type Percent = Int where 0 <= it <= 100
 pub type HoldSeconds = Int where 0 <= it <= 86_400
 
-// What comes off a bundle that has at least this many items.
+// What comes off a bundle that has at least this many garments.
 pub data Tier { min_items: ItemCount, percent: Percent }
 
 // What it costs to ship a parcel of up to this weight.
@@ -62,7 +62,7 @@ pub spec fn Terms.total(self, item_count: Int, cents: Int, grams: Int) -> Int {
   cents - (cents * percent + 50).floor_div(100) + shipping
 }
 
-// Whether this is the right bill for that many items, whose prices add up to `cents`.
+// Whether this is the right bill for that many garments, whose prices add up to `cents`.
 pub spec fn is_exact(bill: Bill, terms: Terms, item_count: Int, cents: Int, grams: Int) -> Bool {
   bill.subtotal.units == cents
     and is_discount(bill.discount.units, terms.tiers, item_count, cents)

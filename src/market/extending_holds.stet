@@ -20,7 +20,7 @@ pub fn Market.extend(
     @holds.row(code) is some(hold)
       and hold.offer.seller == seller
       and ((old @holds).row(code) is not none or every line in hold.offer.lines {
-        @sales.row((seller, line.item)) is none and not (old self).has_hold_on((seller, line.item))
+        @sales.row((seller, line.id)) is none and not (old self).has_hold_on((seller, line.id))
       })
   }
 
@@ -45,10 +45,10 @@ pub spec fn Market.extension_refusal(self, seller: Seller, code: Code, now: Mome
   may_come_back = hold.offer.seller == seller
     and now - hold.ends_at <= 300s
     and every line in hold.offer.lines {
-      @listings.row((seller, line.item)) is some(listing)
+      @listings.row((seller, line.id)) is some(listing)
         and garments.are_alike(listing, line.listing)
-        and @sales.row((seller, line.item)) is none
-        and not @has_hold_on((seller, line.item))
+        and @sales.row((seller, line.id)) is none
+        and not @has_hold_on((seller, line.id))
     }
 
   if not may_come_back { return :nohold }
@@ -84,7 +84,7 @@ fn Market.revive(edit self, seller: Seller, code: Code, now: Moment) {
   hold = @revivable_hold(code, now) else fail Rejection.nohold
   if hold.offer.seller != seller { fail Rejection.nohold }
   if not @lists_garments_of(hold) { fail Rejection.nohold }
-  if hold.offer.lines.any(line => @is_sold_or_held((seller, line.item))) { fail Rejection.nohold }
+  if hold.offer.lines.any(line => @is_sold_or_held((seller, line.id))) { fail Rejection.nohold }
   if @holds.count_by(it => it.seller, seller) >= max_holds_per_seller { fail Rejection.busy }
   @expired.remove(code)
   @mark_changed(seller)

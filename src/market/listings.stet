@@ -24,9 +24,9 @@ pub spec fn Market.are_tagged(self, rows: [TagRow], seller: Seller, tag: Label) 
     row.key().0 == seller and @listings.row((seller, row.key().1)) == some(row.value())
   })
     and are_lightest_first(rows)
-    and every item: ItemId {
-      if @listings.row((seller, item)) is some(listing) and listing.tags.has(tag) {
-        any row in rows { row.key().1 == item }
+    and every id: ItemId {
+      if @listings.row((seller, id)) is some(listing) and listing.tags.has(tag) {
+        any row in rows { row.key().1 == id }
       }
     }
 }
@@ -47,63 +47,64 @@ pub spec fn Market.is_indexed(self, seller: Seller) -> Bool {
   }
 }
 
-// Whether the search can rely on this shop. The rules above keep a sold item from being listed.
+// Whether the search can rely on this shop. The store's rules keep a sold garment from being
+// listed.
 pub spec fn Market.is_searchable(self, seller: Seller) -> Bool {
-  @is_indexed(seller) and every item: ItemId {
-    @sales.row((seller, item)) is none or @listings.row((seller, item)) is none
+  @is_indexed(seller) and every id: ItemId {
+    @sales.row((seller, id)) is none or @listings.row((seller, id)) is none
   }
 }
 
-// Puts an item up for sale, or replaces its listing.
-pub fn Market.list(edit self, seller: Seller, item: ItemId, listing: Listing) {
-  if @sales.has((seller, item)) { fail Rejection.sold }
-  if @is_held((seller, item)) { fail Rejection.held }
-  is_new = not @listings.has((seller, item))
+// Puts a garment up for sale, or replaces its listing.
+pub fn Market.list(edit self, seller: Seller, id: ItemId, listing: Listing) {
+  if @sales.has((seller, id)) { fail Rejection.sold }
+  if @is_held((seller, id)) { fail Rejection.held }
+  is_new = not @listings.has((seller, id))
   if is_new and @listings.count_under(seller) >= max_listings_per_seller { fail Rejection.full }
-  @listings.put((seller, item), listing)
+  @listings.put((seller, id), listing)
   @mark_changed(seller)
 }
 
-// Takes an item off sale, though it may be listed again. Returns whether it was listed.
-pub fn Market.unlist(edit self, seller: Seller, item: ItemId) -> Bool {
-  if not @listings.has((seller, item)) { return false }
-  @end_holds(seller, :unlisting(item))
-  @listings.remove((seller, item))
+// Takes a garment off sale, though it may be listed again. Returns whether it was listed.
+pub fn Market.unlist(edit self, seller: Seller, id: ItemId) -> Bool {
+  if not @listings.has((seller, id)) { return false }
+  @end_holds(seller, :unlisting(id))
+  @listings.remove((seller, id))
   @mark_changed(seller)
   true
 }
 
-// Records that these items are sold, and returns how many of them were listed. One that wasn't is
-// recorded too, since its LIST may still be on the way.
-pub fn Market.mark_sold(edit self, seller: Seller, items: [ItemId]) -> Size {
+// Records that these garments are sold, and returns how many of them were listed. One that wasn't
+// is recorded too, since its LIST may still be on the way.
+pub fn Market.mark_sold(edit self, seller: Seller, ids: [ItemId]) -> Size {
   claim every key: ListingKey {
-    if key.0 == seller and items.has(key.1) {
+    if key.0 == seller and ids.has(key.1) {
       @sales.row(key) is not none and @listings.row(key) is none
     } else {
       @has_same_item(old self, key)
     }
   }
 
-  @end_holds(seller, :sale(items))
+  @end_holds(seller, :sale(ids))
   listed_before = @listings.size()
-  for done, item in items {
+  for done, id in ids {
     invariant every key: ListingKey {
-      if key.0 == seller and items[..done].has(key.1) {
+      if key.0 == seller and ids[..done].has(key.1) {
         @sales.row(key) is not none and @listings.row(key) is none
       } else {
         @has_same_item(old self, key)
       }
     }
 
-    @listings.remove((seller, item))
-    @sales.put((seller, item), Sale {})
+    @listings.remove((seller, id))
+    @sales.put((seller, id), Sale {})
   }
 
   @mark_changed(seller)
   listed_before - @listings.size()
 }
 
-// Whether this item is listed, or sold, just as it was in `earlier`.
+// Whether this garment is listed, or sold, just as it was in `earlier`.
 pub spec fn Market.has_same_item(self, earlier: Market, key: ListingKey) -> Bool {
   @listings.row(key) == earlier.listings.row(key) and @sales.row(key) == earlier.sales.row(key)
 }

@@ -4,7 +4,7 @@ part of market
 pub fn Market.is_held(self, key: ListingKey) -> Bool {
   claim result == @has_hold_on(key)
 
-  @holds.count_by(it => it.item, key) > 0
+  @holds.count_by(it => it.garment, key) > 0
 }
 
 pub spec fn Market.has_hold_on(self, key: ListingKey) -> Bool {
@@ -91,6 +91,6 @@ pub fn Market.hold(
 // Whether each of the hold's garments is listed with the size and tags that its shopper accepted.
 fn Market.lists_garments_of(self, hold: Hold) -> Bool {
   hold.offer.lines.all(line => {
-    @listings.get((hold.offer.seller, line.item)) is some(listing) and listing.is_like(line.listing)
+    @listings.get((hold.offer.seller, line.id)) is some(listing) and listing.is_like(line.listing)
   })
 }

@@ -41,7 +41,7 @@ pub Market is saved_state.Stored {
       tx.keeps_rule("a new hold's garments are as listed", holds_begin_as_listed)
     proved require kept_holds_begin_as_listed
 
-    // The unique index of held items also checks this as the broker runs.
+    // The unique index of held garments also checks this as the broker runs.
     if not tx.skips_proof {
       proved require if before.holds_are_apart() { after.holds_are_apart() }
     }
@@ -53,7 +53,7 @@ pub spec fn Market.holds_are_apart(self) -> Bool {
   every code: Code {
     every other: Code {
       if code != other and @holds.row(code) is some(hold) and @holds.row(other) is some(rival) {
-        every line in hold.offer.lines { not rival.keeps(hold.offer.seller, line.item) }
+        every line in hold.offer.lines { not rival.keeps(hold.offer.seller, line.id) }
       }
     }
   }

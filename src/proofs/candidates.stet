@@ -12,7 +12,7 @@ spec fn is_shortlist(
   wish_count: Int,
 ) -> Bool {
   0 <= count <= rows.size
-    and has_unique_items(kept)
+    and has_unique_ids(kept)
     and (every candidate in kept {
       any i in 0..count {
         is_from(candidate, rows[i]) and is_usable(rows[i], wished, market)
@@ -31,7 +31,7 @@ spec fn is_usable(row: TagRow, wished: Wish, market: Market) -> Bool {
 }
 
 spec fn is_from(candidate: Candidate, row: TagRow) -> Bool {
-  candidate.item == row.key().1
+  candidate.id == row.key().1
     and candidate.grams == row.value().grams
     and candidate.cents == row.value().price.units
     and every wish in 0..max_wishes { not candidate.fills[wish] }
@@ -62,11 +62,11 @@ proof fn leaving_a_row_out(
   prove every other in kept { other.grams <= grams }
 }
 
-// With more of them than there are items taken, one of them is free.
+// With more of them than there are garments taken, one of them is free.
 proof fn one_is_free(kept: [Candidate], grams: Int, cents: Int, taken: [ItemId]) {
-  require has_unique_items(kept), count_as_good(kept, grams, cents) > taken.size
+  require has_unique_ids(kept), count_as_good(kept, grams, cents) > taken.size
   claim any other in kept {
-    other.grams <= grams and other.cents <= cents and not taken.has(other.item)
+    other.grams <= grams and other.cents <= cents and not taken.has(other.id)
   }
 
   if kept.last() is some(last) {
@@ -74,38 +74,38 @@ proof fn one_is_free(kept: [Candidate], grams: Int, cents: Int, taken: [ItemId])
     if last.grams > grams or last.cents > cents {
       one_is_free(earlier, grams, cents, taken)
     } else {
-      if taken.find(last.item) is some(at) { one_is_free(earlier, grams, cents, taken.without(at)) }
+      if taken.find(last.id) is some(at) { one_is_free(earlier, grams, cents, taken.without(at)) }
     }
   }
 }
 
 // Whether it's listed with this weight and price, and isn't held.
 spec fn is_listed(candidate: Candidate, market: Market, seller: Seller) -> Bool {
-  market.listings.row((seller, candidate.item)) is some(listing)
+  market.listings.row((seller, candidate.id)) is some(listing)
     and candidate.grams == listing.grams
     and candidate.cents == listing.price.units
-    and not market.has_hold_on((seller, candidate.item))
+    and not market.has_hold_on((seller, candidate.id))
 }
 
-spec fn suits(item: ItemId, wished: Wish, market: Market, seller: Seller) -> Bool {
+spec fn suits(id: ItemId, wished: Wish, market: Market, seller: Seller) -> Bool {
   opaque
-  market.listings.row((seller, item)) is some(listing)
+  market.listings.row((seller, id)) is some(listing)
     and wishes.fills(listing, wished)
-    and not market.has_hold_on((seller, item))
+    and not market.has_hold_on((seller, id))
 }
 
-// Whether the candidate is as light and as cheap as the item, and isn't taken.
+// Whether the candidate is as light and as cheap as the garment, and isn't taken.
 spec fn stands_in(
   candidate: Candidate,
-  item: ItemId,
+  id: ItemId,
   taken: [ItemId],
   market: Market,
   seller: Seller,
 ) -> Bool {
-  market.listings.row((seller, item)) is some(listing)
+  market.listings.row((seller, id)) is some(listing)
     and candidate.grams <= listing.grams
     and candidate.cents <= listing.price.units
-    and not taken.has(candidate.item)
+    and not taken.has(candidate.id)
 }
 
 spec fn is_enough(
@@ -117,13 +117,13 @@ spec fn is_enough(
 ) -> Bool {
   (every candidate in kept {
     is_listed(candidate, market, seller)
-      and suits(candidate.item, wished, market, seller)
+      and suits(candidate.id, wished, market, seller)
       and every wish in 0..max_wishes { not candidate.fills[wish] }
   })
-    and every item: ItemId {
+    and every id: ItemId {
       every taken: List<ItemId> {
-        if suits(item, wished, market, seller) and taken.size < wish_count and not taken.has(item) {
-          any candidate in kept { stands_in(candidate, item, taken, market, seller) }
+        if suits(id, wished, market, seller) and taken.size < wish_count and not taken.has(id) {
+          any candidate in kept { stands_in(candidate, id, taken, market, seller) }
         }
       }
     }
@@ -142,14 +142,14 @@ proof fn a_shortlist_is_enough(
   require is_shortlist(kept, rows, rows.size, wished, market, wish_count)
   claim is_enough(kept, wished, market, seller, wish_count)
 
-  prove every item: ItemId {
+  prove every id: ItemId {
     every taken: List<ItemId> {
-      if suits(item, wished, market, seller) and taken.size < wish_count and not taken.has(item) {
-        any candidate in kept { stands_in(candidate, item, taken, market, seller) }
+      if suits(id, wished, market, seller) and taken.size < wish_count and not taken.has(id) {
+        any candidate in kept { stands_in(candidate, id, taken, market, seller) }
       }
     }
   } by {
-    if market.listings.row((seller, item)) is some(listing) {
+    if market.listings.row((seller, id)) is some(listing) {
       if count_as_good(kept, listing.grams, listing.price.units) >= wish_count {
         one_is_free(kept, listing.grams, listing.price.units, taken)
       }
@@ -161,7 +161,7 @@ proof fn a_shortlist_is_enough(
 
 // Whether `now` is `was`, perhaps marked as worth trying for this wish too.
 spec fn is_marked(now: Candidate, was: Candidate, wish: Int) -> Bool {
-  now.item == was.item
+  now.id == was.id
     and now.grams == was.grams
     and now.cents == was.cents
     and every w in 0..max_wishes { now.fills[w] == was.fills[w] or (w == wish and now.fills[w]) }
@@ -173,18 +173,18 @@ spec fn is_merged(after: [Candidate], before: [Candidate], kept: [Candidate], wi
       any now in after { is_marked(now, was, wish) }
     })
     and (every added in kept {
-      any now in after { now.item == added.item and now.fills[wish] }
+      any now in after { now.id == added.id and now.fills[wish] }
     })
     and every now in after {
       before.has(now)
-        or ((any added in kept { added.item == now.item })
+        or ((any added in kept { added.id == now.id })
           and ((any was in before { is_marked(now, was, wish) })
             or any added in kept { is_marked(now, added, wish) }))
     }
 }
 
 // Whether the candidates are right, and whatever suits one of the first `count` wishes has a
-// stand-in among them, whichever items the other wishes have taken.
+// stand-in among them, whichever garments the other wishes have taken.
 spec fn are_enough(
   candidates: [Candidate],
   count: Int,
@@ -198,7 +198,7 @@ spec fn are_enough(
 
 spec fn is_right(candidate: Candidate, market: Market, seller: Seller, wanted: WishList) -> Bool {
   is_listed(candidate, market, seller) and every wish, wished in wanted.wishes {
-    not candidate.fills[wish] or suits(candidate.item, wished, market, seller)
+    not candidate.fills[wish] or suits(candidate.id, wished, market, seller)
   }
 }
 
@@ -209,13 +209,13 @@ spec fn has_stand_ins(
   seller: Seller,
   wanted: WishList,
 ) -> Bool {
-  0 <= wish < wanted.wishes.size and every item: ItemId {
+  0 <= wish < wanted.wishes.size and every id: ItemId {
     every taken: List<ItemId> {
-      if suits(item, wanted.wishes[wish], market, seller)
+      if suits(id, wanted.wishes[wish], market, seller)
           and taken.size < wanted.wishes.size
-          and not taken.has(item) {
+          and not taken.has(id) {
         any candidate in candidates {
-          candidate.fills[wish] and stands_in(candidate, item, taken, market, seller)
+          candidate.fills[wish] and stands_in(candidate, id, taken, market, seller)
         }
       }
     }

@@ -10,7 +10,7 @@ spec fn is_best_so_far(
 ) -> Bool {
   picks = best else return total == wanted.budget.units
   total <= wanted.budget.units
-    and (not has_unique_items(candidates)
+    and (not has_unique_ids(candidates)
       or (is_affordable(picks, candidates, shop_terms, wanted)
         and total == total_in(candidates, shop_terms, picks)))
 }
@@ -43,12 +43,12 @@ proof fn a_filling_is_a_choice(
   wish_count: Int,
 ) {
   require 1 <= wish_count <= max_wishes, 0 <= set < 1 << wish_count
-  require has_unique_items(candidates), is_filling(filling, candidates, candidates.size, set)
+  require has_unique_ids(candidates), is_filling(filling, candidates, candidates.size, set)
   require picks.size == wishes_in(set).size,
     every i, pick in picks {
       pick.wish == wishes_in(set)[i]
         and pick.wish < max_wishes
-        and pick.item == candidates.get(Int(filling.chosen[pick.wish]))?.item
+        and pick.id == candidates.get(Int(filling.chosen[pick.wish]))?.id
     }
 
   claim is_choice(picks, candidates, candidates.size, wish_count)
@@ -59,7 +59,7 @@ proof fn a_filling_is_a_choice(
   the_wishes_in_a_set(set, wish_count)
   prove every pick in picks { is_in(set, pick.wish) }
   prove every pick in picks {
-    position_of(candidates, pick.item) == filling.chosen[pick.wish]
+    position_of(candidates, pick.id) == filling.chosen[pick.wish]
   }
 
   prove every j in 0..picks.size {

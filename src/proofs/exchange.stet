@@ -1,10 +1,10 @@
-// Why the best bundle of candidates is the best in the shop. In any other, each item in turn can be
-// exchanged for a candidate, and the total never goes up.
+// Why the best bundle of candidates is the best in the shop. In any other, each garment in turn can
+// be exchanged for a candidate, and the total never goes up.
 part of search
 
 spec fn is_candidate(pick: Pick, candidates: [Candidate]) -> Bool {
   pick.wish < max_wishes
-    and any candidate in candidates { candidate.item == pick.item and candidate.fills[pick.wish] }
+    and any candidate in candidates { candidate.id == pick.id and candidate.fills[pick.wish] }
 }
 
 spec fn stands_for_the_shop(
@@ -13,9 +13,9 @@ spec fn stands_for_the_shop(
   seller: Seller,
   wanted: WishList,
 ) -> Bool {
-  has_unique_items(candidates)
+  has_unique_ids(candidates)
     and are_enough(candidates, wanted.wishes.size, market, seller, wanted)
-    and every candidate in candidates { market.sales.row((seller, candidate.item)) is none }
+    and every candidate in candidates { market.sales.row((seller, candidate.id)) is none }
 }
 
 // A bundle of candidates is judged alike by the search and by the check on offers.
@@ -41,11 +41,11 @@ proof fn candidates_are_priced_as_listed(
   }
 }
 
-// The items of all the picks but one.
-spec fn other_items(picks: [Pick], at: Int) -> [ItemId] {
+// The ids of all the picks but one.
+spec fn other_ids(picks: [Pick], at: Int) -> [ItemId] {
   require 0 <= at < picks.size
 
-  picks.without(at).map(pick => pick.item)
+  picks.without(at).map(pick => pick.id)
 }
 
 proof fn one_exchange(
@@ -59,18 +59,18 @@ proof fn one_exchange(
   require 0 <= at < picks.size, may_offer(market, seller, wanted, picks)
   require is_right(candidate, market, seller, wanted),
     candidate.fills[picks[at].wish],
-    market.sales.row((seller, candidate.item)) is none
-  require stands_in(candidate, picks[at].item, other_items(picks, at), market, seller)
+    market.sales.row((seller, candidate.id)) is none
+  require stands_in(candidate, picks[at].id, other_ids(picks, at), market, seller)
 
-  spec better = picks.with_item_at(at, Pick { wish: picks[at].wish, item: candidate.item })
+  spec better = picks.with_item_at(at, Pick { wish: picks[at].wish, id: candidate.id })
   claim may_offer(market, seller, wanted, better)
   claim total_of(market, seller, better) <= total_of(market, seller, picks)
 
   prove every i in 0..picks.size {
-    i == at or other_items(picks, at)[if i < at { i } else { i - 1 }] == picks[i].item
+    i == at or other_ids(picks, at)[if i < at { i } else { i - 1 }] == picks[i].id
   }
 
-  // The candidate is as light and as cheap as the item that it replaces, so the whole bundle is.
+  // The candidate is as light and as cheap as the garment that it replaces, so the whole bundle is.
   terms.less_never_costs_more(
     market.terms_of(seller),
     picks.size,
@@ -110,14 +110,14 @@ proof fn exchanging_the_rest(
   }
 
   pick = rival[done]
-  taken = other_items(rival, done)
-  prove suits(pick.item, wanted.wishes[pick.wish], market, seller) and not taken.has(pick.item)
+  taken = other_ids(rival, done)
+  prove suits(pick.id, wanted.wishes[pick.wish], market, seller) and not taken.has(pick.id)
 
   if candidates.first_where(
-    each => each.fills[pick.wish] and stands_in(each, pick.item, taken, market, seller)
+    each => each.fills[pick.wish] and stands_in(each, pick.id, taken, market, seller)
   ) is some(candidate) {
     one_exchange(rival, done, candidate, market, seller, wanted)
-    better = rival.with_item_at(done, Pick { wish: pick.wish, item: candidate.item })
+    better = rival.with_item_at(done, Pick { wish: pick.wish, id: candidate.id })
     exchanging_the_rest(better, done + 1, found, candidates, market, seller, wanted)
   }
 }

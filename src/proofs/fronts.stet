@@ -288,7 +288,7 @@ proof fn a_candidate_keeps_them_complete(
       is_covered(picks, after, candidates)
     }
   } by {
-    if picks.find_where(pick => position_of(candidates, pick.item) == position) is some(at) {
+    if picks.find_where(pick => position_of(candidates, pick.id) == position) is some(at) {
       leaving_out_the_last_candidate(picks, at, candidates, position, wish_count)
     } else {
       // A choice without the new candidate was covered already.
@@ -306,7 +306,7 @@ proof fn leaving_out_the_last_candidate(
 ) {
   require 0 <= position < candidates.size, 1 <= wish_count <= max_wishes, 0 <= at < picks.size
   require is_choice(picks, candidates, position + 1, wish_count),
-    position_of(candidates, picks[at].item) == position
+    position_of(candidates, picks[at].id) == position
 
   spec rest = picks.without(at)
   claim is_choice(rest, candidates, position, wish_count)

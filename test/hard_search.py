@@ -33,7 +33,7 @@ with running(["ann", "bo", "cy", "di", "eve"]):
         for shop in [bo, di]:
             shop.send("SOLD b0")
 
-        # The first offer that the shopper holds still stands, so a sweep has to look past it.
+        # The shopper's first offer still stands, so a sweep has to look past it.
         with timed("meanwhile, the shopper hears of the sales in two other shops"):
             sold_at = time.monotonic()
             assert {shopper.read(), shopper.read()} == {"WITHDRAW bo", "WITHDRAW di"}

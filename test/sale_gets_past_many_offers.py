@@ -1,5 +1,5 @@
 #!/usr/bin/env python3
-"""Strangers hold offers from every shop of a small broker, which take more memory than it has."""
+"""Strangers' offers would take more memory than the broker has, and a sale still gets through."""
 import contextlib
 import random
 

@@ -1,5 +1,5 @@
 #!/usr/bin/env python3
-"""500 shoppers with the longest wish lists follow a full shop, where everything suits every wish."""
+"""Each notice reaches 500 shoppers with the longest wish lists, in a full shop that suits them all."""
 import random
 import time
 

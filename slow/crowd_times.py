@@ -7,8 +7,9 @@ import time
 
 sys.path.insert(0, str(pathlib.Path(__file__).resolve().parent.parent / "test"))
 
-from support.broker import Client, items_in, running, seller, timed
+from support.broker import Client, ids_in, running, seller, timed
 from support.crowds import ask_all, connected, upload
+from support.sales import read_repair
 
 random.seed(1)
 TAGS = ["shirt", "jeans", "coat", "dress", "scarf", "hat"]
@@ -59,7 +60,7 @@ def next_shop_is_on_time(ann, crowd, holder_wants):
 
 
 def sale_reaches_all(ann, crowd, offer, seconds):
-    sold = items_in(offer)[0]
+    sold = ids_in(offer)[0]
     cheapest_left = sorted(
         min(cents for n, cents in enumerate(CENTS) if n % 6 == tag and f"g{n}" not in ["g0", sold])
         for tag in range(6))
@@ -69,10 +70,8 @@ def sale_reaches_all(ann, crowd, offer, seconds):
         sold_at = time.monotonic()
         ann.send(f"SOLD {sold}")
         for shopper in crowd:
-            notice, kind = shopper.read(), "REPAIR"
-            if notice == "WITHDRAW ann":
-                notice, kind = shopper.read(), "OFFER"
-            assert notice.startswith(f"{kind} {bundle}") and sold not in items_in(notice), notice
+            repair = read_repair(shopper, "ann", sold_at)
+            assert repair.startswith(f"REPAIR {bundle}") and sold not in ids_in(repair), repair
         assert time.monotonic() - sold_at < seconds, "the shoppers waited too long"
 
 
@@ -90,7 +89,7 @@ with running(["ann"]), connected(5000) as crowd:
     uploads_unnoticed(ann, crowd, "WANT 35 2 shirt+flannel:m,l jeans:32 scarf")
     ann.send("UNLIST g5", "LIST red 12 300 m shirt+flannel")
     (offer,) = {shopper.read() for shopper in crowd}
-    assert offer.startswith("OFFER ann ") and items_in(offer) == ["red", f"g{cheapest_with('scarf')}"]
+    assert offer.startswith("OFFER ann ") and ids_in(offer) == ["red", f"g{cheapest_with('scarf')}"]
     ann.send("SOLD red")
     assert {shopper.read() for shopper in crowd} == {"WITHDRAW ann"}
 

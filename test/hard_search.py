@@ -3,7 +3,7 @@
 import random
 import time
 
-from support.broker import Client, hold_line, items_in, running, seller, timed
+from support.broker import Client, hold_line, ids_in, running, seller, timed
 
 random.seed(1)
 WANT = "WANT 1000000 6 " + " ".join(["shirt"] * 6)
@@ -12,10 +12,9 @@ with running(["ann", "bo", "cy", "di", "eve"]):
     ann, bo, cy, di, eve = map(seller, ["ann", "bo", "cy", "di", "eve"])
     for shop in [cy, bo, di, eve]:
         shop.send("SHIPPING 20000:5", *(f"LIST b{n} 1 100 m shirt" for n in range(6)))
-    hard_items = [f"a{n}" for n in range(999)]
-    for item in hard_items:
+    for n in range(999):
         grams = random.randint(1, 7000)
-        ann.send(f"LIST {item} {(20000 - grams) / 100:.2f} {grams} m shirt")
+        ann.send(f"LIST a{n} {(20000 - grams) / 100:.2f} {grams} m shirt")
     ann.send("LIST free 0 7000 m shirt")  # The best bundle is bound to have this.
 
     shopper = Client()
@@ -51,7 +50,7 @@ with running(["ann", "bo", "cy", "di", "eve"]):
 
         offer = shopper.read()
         assert offer.startswith("OFFER ann total=1005.00 "), offer
-        assert "free" not in items_in(offer), offer
+        assert "free" not in ids_in(offer), offer
         assert shopper.read().startswith("OFFER eve ")
 
     # The broker has to stop cleanly in the middle of this search.

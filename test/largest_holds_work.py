@@ -4,14 +4,20 @@ import contextlib
 import time
 
 from support.broker import Client, hold_line, running, seller, timed
+from support.limits import MAX_SOLD_IDS, longest_tags
 
 SELLERS = [f"{n:032}" for n in range(50)]
-TAGS = "+".join(f"{n:032}" for n in range(9))
 CONTACT = "c" * 100
 
 
 def garment(group, n):
     return f"{group:032}{n:032}"
+
+
+def listings(group_count):
+    """Each group is a bundle of six garments, which have a tag of their own."""
+    return [f"LIST {garment(group, n)} 99 90 m {longest_tags(f'group-{group}')}"
+            for group in range(group_count) for n in range(6)]
 
 
 def hold_everywhere(group):
@@ -27,8 +33,7 @@ with running(SELLERS):
     shops = [seller(name) for name in SELLERS]
     for shop in shops:
         shop.send("SHIPPING 20000:5", "HOLDTIME 86400")
-        shop.send(*(f"LIST {garment(group, n)} 99 90 m group-{group}+{TAGS}"
-                    for group in range(21) for n in range(6)))
+        shop.send(*listings(21))  # The last group is never held, and fills up the longest SOLD.
 
     with timed("20 shoppers each hold six garments in 50 shops"):
         holders = [hold_everywhere(group) for group in range(20)]
@@ -45,9 +50,10 @@ with running(SELLERS):
             assert all(code in codes for code, (_, codes) in zip(listed, holders)), listed
 
     with timed("the longest SOLD ends all of a shop's holds, in each shop"):
-        sale = "SOLD " + " ".join(garment(group, n) for group in range(21) for n in range(6))[:-65]
+        ids = [garment(group, n) for group in range(21) for n in range(6)]
+        sale = "SOLD " + " ".join(ids[:MAX_SOLD_IDS])
         for shop in shops:
-            assert shop.send(sale) == "OK 125"
+            assert shop.send(sale) == f"OK {MAX_SOLD_IDS}"
             assert all(shop.read().endswith(" sold") for _ in holders)
         for shopper, codes in holders:
             assert {shopper.read() for _ in codes} == {f"ENDED {code} sold" for code in codes}
@@ -55,8 +61,7 @@ with running(SELLERS):
 with running(["ann"]), timed("20 of the largest holds expire and are brought back, three times"):
     ann = seller("ann")
     ann.send("SHIPPING 20000:5", "HOLDTIME 1")
-    ann.send(*(f"LIST {garment(group, n)} 99 90 m group-{group}+{TAGS}"
-               for group in range(20) for n in range(6)))
+    ann.send(*listings(20))
     bills = {}
     for group in range(20):
         with contextlib.closing(Client()) as shopper:

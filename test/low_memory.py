@@ -1,10 +1,12 @@
 #!/usr/bin/env python3
-"""A broker that has no room for listings still takes items off sale. A scene has no memory limit."""
-from support.broker import Client, hold_line, items_in, running, seller, timed
+"""A broker that has no room for listings still takes garments off sale. A scene has no memory limit."""
+from support.broker import Client, hold_line, ids_in, running, seller, timed
+from support.limits import MAX_SOLD_IDS, longest_tags
 
-TAGS = "+".join(f"{n:032}" for n in range(10))
 HOARDERS = [f"hoarder-{n}" for n in range(50)]
-HATS = [f"{n:064}" for n in range(128)]
+
+# Two go one at a time, then as many as fit in one SOLD, and the last is left.
+HATS = [f"{n:064}" for n in range(2 + MAX_SOLD_IDS + 1)]
 
 
 def hoard():
@@ -12,7 +14,7 @@ def hoard():
     for name in HOARDERS:
         hoarder = seller(name)
         for n in range(1000):
-            yield hoarder.ask(f"LIST {n:064} 5 90 m {TAGS}")
+            yield hoarder.ask(f"LIST {n:064} 5 90 m {longest_tags()}")
     raise AssertionError("the broker never ran short of memory")
 
 
@@ -26,7 +28,7 @@ def hold_all(shop, name, bundles, seconds=600):
     shop.send("SHIPPING 900:5", f"HOLDTIME {seconds}")
     codes = []
     for bundle in bundles:
-        shop.send(*(f"LIST {item} 5 90 m {name}+{TAGS[33:]}" for item in bundle))
+        shop.send(*(f"LIST {garment} 5 90 m {longest_tags(name)}" for garment in bundle))
         holder = Client()
         holder.send("WANT 99 6" + f" {name}" * 6)
         codes.append(holder.send(hold_line(holder.read(), "c" * 100)).split()[1])
@@ -39,7 +41,7 @@ with running(["ann", "bo", "cy", *HOARDERS], STET_MEMORY="32M"):
     ann.send("SHIPPING 500:5", *(f"LIST {hat} {n} 90 os hat" for n, hat in enumerate(HATS)))
     shopper = Client()
     shopper.send("WANT 1000 1 hat")
-    assert items_in(shopper.read()) == HATS[:1]
+    assert ids_in(shopper.read()) == HATS[:1]
 
     # Bo's shop has as many holds as it may, and each is as large as can be. So does Cy's.
     bo, cy = seller("bo"), seller("cy")
@@ -47,7 +49,7 @@ with running(["ann", "bo", "cy", *HOARDERS], STET_MEMORY="32M"):
     bo_codes, cy_codes = hold_all(bo, "bo", coats), hold_all(cy, "cy", coats)
 
     hoarding = hoard()
-    with timed("memory fills up, and an item that isn't listed sells, which only adds data"):
+    with timed("memory fills up, and a garment that isn't listed sells, which only adds data"):
         fill_memory(hoarding)
         assert ann.send("SOLD late") == "OK 0"
 
@@ -56,12 +58,12 @@ with running(["ann", "bo", "cy", *HOARDERS], STET_MEMORY="32M"):
             fill_memory(hoarding)  # The last change may have made some room.
             assert ann.send(f"{command} {gone}") == "OK 1"
             repair = shopper.read()
-            assert repair.startswith("REPAIR ann ") and items_in(repair) == [next_best], repair
+            assert repair.startswith("REPAIR ann ") and ids_in(repair) == [next_best], repair
 
     with timed("the longest SOLD is confirmed, and the shopper gets a repair"):
         fill_memory(hoarding)
-        assert ann.send("SOLD " + " ".join(HATS[2:127])) == "OK 125"
-        assert items_in(shopper.read()) == HATS[127:]
+        assert ann.send("SOLD " + " ".join(HATS[2:-1])) == f"OK {MAX_SOLD_IDS}"
+        assert ids_in(shopper.read()) == HATS[-1:]
 
     with timed("one SOLD breaks 20 holds"):
         fill_memory(hoarding)
@@ -80,7 +82,7 @@ with running(["ann", "bo", "cy", *HOARDERS], STET_MEMORY="32M"):
         fill_memory(hoarding)
         newcomer = Client()
         newcomer.send("WANT 1000 1 hat")
-        assert items_in(newcomer.read()) == HATS[127:]
+        assert ids_in(newcomer.read()) == HATS[-1:]
 
 with running(["ann", *HOARDERS], STET_MEMORY="32M"):
     with timed("20 holds expire, though the broker has to keep them for EXTEND"):

@@ -3,55 +3,46 @@
 import random
 import time
 
-from support.broker import Client, items_in, running, seller, timed
+from support.broker import Client, ids_in, running, seller, timed
+from support.limits import MAX_SOLD_IDS, longest_tags
+from support.sales import read_repair
 
 random.seed(1)
-TAGS = "+".join(f"{n:032}" for n in range(10))
+TAGS = longest_tags()
 SIZES = [f"{n:032}" for n in range(10)]
 WISH = f"{TAGS}:{','.join(SIZES)}"
-ITEMS = [f"{n:064}" for n in range(1000)]
-
-
-def read_replacement(shopper, sold_at):
-    """Returns the new bundle. After a second of searching, the old one is withdrawn first."""
-    notice, kind = shopper.read(), "REPAIR"
-    if notice == "WITHDRAW ann":
-        assert time.monotonic() - sold_at >= 1, "the offer was withdrawn, though a repair was due"
-        notice, kind = shopper.read(), "OFFER"
-    assert notice.startswith(f"{kind} ann "), notice
-    return notice.replace(kind, "REPAIR", 1)
-
+IDS = [f"{n:064}" for n in range(1000)]
 
 with running(["ann"]):
     ann = seller("ann")
     with timed("1,000 listings are published"):
         ann.send("DISCOUNTS " + " ".join(f"{n}:{n}" for n in range(1, 51)))
         ann.send("SHIPPING " + " ".join(f"{400 * n}:{2 * n}" for n in range(1, 51)))
-        for item in ITEMS:
+        for garment in IDS:
             price, grams = random.randint(300, 6000) / 100, random.randint(50, 1500)
-            ann.send(f"LIST {item} {price:.2f} {grams} {SIZES[-1]} {TAGS}")
+            ann.send(f"LIST {garment} {price:.2f} {grams} {SIZES[-1]} {TAGS}")
 
     with timed("STOCK lists them"):
         assert ann.send("STOCK") == "OK 1000"
-        assert [ann.read().split()[0] for _ in ITEMS] == ITEMS
+        assert [ann.read().split()[0] for _ in IDS] == IDS
 
     with timed("500 shoppers subscribe, and each gets an offer"):
         shoppers = [Client() for _ in range(500)]
         for shopper in shoppers:
             shopper.send("WANT 1000000 6 " + " ".join([WISH] * 6))
         (offer,) = {shopper.read() for shopper in shoppers}
-        assert offer.startswith("OFFER ann ") and len(set(items_in(offer))) == 6, offer
+        assert offer.startswith("OFFER ann ") and len(set(ids_in(offer))) == 6, offer
 
-    with timed("an item sells, and each gets a repair"):
-        sold = items_in(offer)[0]
+    with timed("a garment sells, and each gets a repair"):
+        sold = ids_in(offer)[0]
         sold_at = time.monotonic()
         ann.send(f"SOLD {sold}")
-        (repair,) = {read_replacement(shopper, sold_at) for shopper in shoppers}
-        assert sold not in items_in(repair), repair
+        (repair,) = {read_repair(shopper, "ann", sold_at) for shopper in shoppers}
+        assert sold not in ids_in(repair), repair
 
     with timed("the longest SOLD is confirmed"):
-        others = [item for item in ITEMS if item != sold and item not in items_in(repair)]
-        assert ann.send("SOLD " + " ".join(others[:125])) == "OK 125"
+        others = [other for other in IDS if other != sold and other not in ids_in(repair)]
+        assert ann.send("SOLD " + " ".join(others[:MAX_SOLD_IDS])) == f"OK {MAX_SOLD_IDS}"
 
     with timed("20 more listings are published, one at a time"):
         for n in range(20):

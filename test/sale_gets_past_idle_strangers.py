@@ -4,7 +4,8 @@ import contextlib
 import random
 import time
 
-from support.broker import Client, items_in, running, seller, timed
+from support.broker import Client
+from support.sales import a_sale_gets_through
 
 random.seed(1)
 
@@ -15,27 +16,10 @@ OPENINGS = {
     "SYNC": "SYNC\n",
     "a rejected WANT": "WANT\n",
     "a WANT that finds nothing": "WANT 1 1 coat\n",
-    "a WANT that gets offers": "WANT 99 1 hat\n",
+    "a WANT that gets offers": "WANT 99 1 shirt\n",
     "a wrong token": "SELLER guess\n",
     "a line that isn't a command": "HELLO\n",
 }
-
-
-@contextlib.contextmanager
-def a_sale_gets_through(what, **limits):
-    """Yields a list for the crowd. Then Ann signs in and sells, and an earlier shopper is told."""
-    with running(["ann"], **limits), timed(what):
-        seller("ann").send("SHIPPING 500:5", "LIST red 1 90 os hat", "LIST blue 2 90 os hat")
-        shopper = Client()
-        shopper.send("WANT 99 1 hat")
-        assert items_in(shopper.read()) == ["red"]
-
-        crowd = []
-        yield crowd
-        assert seller("ann").send("SOLD red") == "OK 1"
-        assert items_in(shopper.read()) == ["blue"]
-        for client in crowd:
-            client.close()
 
 
 def join(crowd, opening):

@@ -1,13 +1,14 @@
 #!/usr/bin/env python3
 """Strangers' offers would take more memory than the broker has, and a sale still gets through."""
-import contextlib
 import random
 
-from support.broker import Client, items_in, running, seller, timed
+from support.broker import Client
+from support.limits import longest_tags
+from support.sales import a_sale_gets_through
 
 random.seed(1)
 SELLERS = [f"seller-{n}" for n in range(60)]
-TAGS = "shirt+" + "+".join(f"{n:032}" for n in range(9))
+SHOPS = dict(sellers=SELLERS, bundle_size=6, tags=longest_tags("shirt"), STET_MEMORY="32M")
 
 
 def is_served(client, offer_count):
@@ -34,31 +35,14 @@ def newcomers(count):
     return [Client(timeout=30) for _ in range(count)]
 
 
-@contextlib.contextmanager
-def a_sale_gets_through(what):
-    """Yields a list for the crowd. Then a seller sells, and an earlier shopper is told."""
-    with running(SELLERS, STET_MEMORY="32M"), timed(what):
-        for name in SELLERS:
-            seller(name).send("SHIPPING 900:5", *(f"LIST s{n} {n} 90 m {TAGS}" for n in range(7)))
-        shopper = Client()
-        assert subscribe([shopper], 6)
-
-        crowd = []
-        yield crowd
-        assert seller(SELLERS[0]).send("SOLD s0") == "OK 1"
-        assert sorted(items_in(shopper.read())) == [f"s{n}" for n in range(1, 7)]
-        for client in crowd:
-            client.close()
-
-
-with a_sale_gets_through("large subscriptions, and then smaller ones in what's left") as crowd:
+with a_sale_gets_through("large subscriptions, then smaller ones in what's left", **SHOPS) as crowd:
     for wish_count, tries in [(6, 100), (1, 300), (0, 400)]:
         for _ in range(tries):
             crowd += subscribe(newcomers(1), wish_count)
         assert len(crowd) >= 30, "shoppers were turned away with two thirds of the memory free"
 
 for _ in range(8):
-    with a_sale_gets_through("groups come, go and change their wishes at random") as crowd:
+    with a_sale_gets_through("groups come, go and change their wishes at random", **SHOPS) as crowd:
         for _ in range(20):
             step = random.choice(["come", "come", "change", "go"])
             if step == "come":

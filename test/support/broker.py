@@ -78,12 +78,12 @@ def seller(name):
     return client
 
 
-def items_in(notice):
+def ids_in(notice):
     return [word.split(":")[1] for word in notice.split()[6:]]
 
 
 def hold_line(notice, contact, whole_items=False):
     """Returns the line that holds the offer in this notice."""
     _, name, total, *_ = words = notice.split()
-    items = words[6:] if whole_items else items_in(notice)
-    return f"HOLD {name} {total.removeprefix('total=')} {contact} {' '.join(items)}"
+    garments = words[6:] if whole_items else ids_in(notice)
+    return f"HOLD {name} {total.removeprefix('total=')} {contact} {' '.join(garments)}"

@@ -8,8 +8,8 @@ For a shopper:
 
 1. **Bundles.** No garment fills two of my wishes in the same bundle. I'm never offered one that's
    over my budget, that fills too few of my wishes, or that has something I didn't ask for.
-2. **Bills.** The total that I'm quoted is the prices, less the discount, plus shipping, exact to the
-   cent. A hold keeps the bill that I accepted, even if it's extended or brought back.
+2. **Bills.** The total that I'm quoted is the prices, less the discount, plus shipping, exact to
+   the cent. A hold keeps the bill that I accepted, even if it's extended or brought back.
 3. **What's on offer.** A garment is on offer just while it's listed, isn't held and isn't known to
    be sold. So one whose hold has ended is on offer again, but a sold one never comes back.
 4. **Notices.** If a seller has a bundle on offer for me, I hear of their cheapest, except that I
@@ -55,7 +55,8 @@ For a seller:
   no longer report its sale.
 
 ### Holds
-- A HOLD that names a garment twice, in either form, or a seller that doesn't exist, gets `ERR stale`.
+- A HOLD that names a garment twice, in either form, or a seller that doesn't exist, gets
+  `ERR stale`.
 - A hold's time, or an EXTEND's, counts from just before it's saved, by the machine's clock, so
   setting that clock moves its end. A clock that's briefly ahead can end a hold for good.
 - An expired hold's five minutes count from when its time ran out, however late ENDED was sent.
@@ -74,8 +75,8 @@ For a seller:
 - Shoppers may have seven eighths of the connections that the machine has room for. The next one is
   told `BYE full`, so that sellers can still get in. One client may take all of them.
 - A change that gets no reply may still be saved, even after a STOCK on a new connection has shown
-  the shop without it. If it's a HOLD, only the seller can then learn its code, and the same goes for
-  a HOLD that gets `ERR unsure`.
+  the shop without it. If it's a HOLD, only the seller can then learn its code, and the same goes
+  for a HOLD that gets `ERR unsure`.
 
 ### Memory and the disk
 - A new shopper is told `BYE full` once memory is half full. From 60%, so is one who gains an offer

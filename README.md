@@ -1,12 +1,14 @@
 # Worth the Shipping Together
 
-A secondhand clothing broker. Shoppers subscribe over TCP with a wish list and a budget, and sellers
-publish listings, bundle discounts and shipping prices. When one seller's listings add up to an
-affordable bundle, the broker sends the cheapest one, and repairs or withdraws it as things sell.
-If the seller allows it, a shopper can hold a bundle while they pay, and the seller can give them
-more time.
+This is a broker for secondhand clothes. A used shirt is rarely worth its shipping alone, but three
+things from one seller may be. So shoppers give the broker a wish list and a budget, and sellers
+give it their listings, bundle discounts and shipping prices. When one seller's listings add up to a
+bundle that a shopper can afford, the broker sends them the cheapest one, and repairs or withdraws
+it as things sell. If the seller allows it, the shopper can hold the bundle while they pay. The
+broker takes no money, and everyone talks to it in lines of text over TCP.
 
 ## Running it
+These commands build the broker, and start it with one seller, whose name is ann:
 
     stet build
     SELLERS=ann:0123456789abcdef tmp/main --listen 127.0.0.1:7400 --data data
@@ -15,32 +17,75 @@ more time.
 There's no TLS, so put a TLS proxy in front of it on a network that you don't trust. Shops are saved
 in the data folder. A subscription lasts as long as its connection.
 
-`STET_MEMORY`, as in `STET_MEMORY=2G`, limits the broker to less than the machine's memory. Allow
-twice what the shops and the shoppers need together, or new shoppers are told `BYE full`. A shopper
-needs 64 KB, and up to 5 KB for each seller whose offer they have. An expired hold needs up to
-5 KB for five minutes. Strangers who keep letting a shop's holds expire can take 30 MB that way if
-its HOLDTIME is 1, and 0.5 MB if it's 60.
+## An example, from a wish list to a sale
+Start the broker as above, with an empty data folder. Open two connections with any line client,
+such as `nc 127.0.0.1 7400`, and type the lines that each side sends.
 
-Connect with any line client, such as `nc 127.0.0.1 7400`. This shopper would pay up to 35.00 for
-any two of three wishes:
+The shopper would pay up to 35.00 for any two of three things: a flannel shirt in size m or l, jeans
+in size 32, and a scarf.
 
-    WANT 35 2 shirt+flannel:m,l jeans:32 scarf
+    shopper sends  WANT 35 2 shirt+flannel:m,l jeans:32 scarf
+    shopper reads  OK
 
-On another connection, a seller opens her shop:
+Ann signs in and opens her shop. She ships up to 500 g for 4.50 and up to 2 kg for 7.00, takes 10%
+off two garments and 15% off three, and allows holds of ten minutes. Each LIST gives a garment's id,
+price, weight in grams, size and tags. Her second garment makes a bundle.
 
-    SELLER 0123456789abcdef
-    SHIPPING 500:4.50 2000:7
-    DISCOUNTS 2:10 3:15
-    LIST red 12 300 m shirt+flannel
-    LIST levis 18.95 700 32 jeans
+    Ann sends      SELLER 0123456789abcdef
+    Ann reads      OK ann
+    Ann sends      SHIPPING 500:4.50 2000:7
+    Ann reads      OK
+    Ann sends      DISCOUNTS 2:10 3:15
+    Ann reads      OK
+    Ann sends      HOLDTIME 600
+    Ann reads      OK
+    Ann sends      LIST red 12 300 m shirt+flannel
+    Ann reads      OK
+    Ann sends      LIST levis 18.95 700 32 jeans
+    Ann reads      OK
+    shopper reads  OFFER ann total=34.85 subtotal=30.95 discount=3.10 shipping=7.00 1:red:12.00:300:m:shirt+flannel 2:levis:18.95:700:32:jeans
 
-The shopper is sent the first line below. The others follow as she sends `LIST wool 8 150 os scarf`,
-`SOLD red` and `SOLD wool`.
+A scarf makes a cheaper bundle. Then the shirt sells to someone else, and the broker repairs the
+offer.
 
-    OFFER ann total=34.85 subtotal=30.95 discount=3.10 shipping=7.00 1:red:12.00:300:m:shirt+flannel 2:levis:18.95:700:32:jeans
-    OFFER ann total=22.50 subtotal=20.00 discount=2.00 shipping=4.50 1:red:12.00:300:m:shirt+flannel 3:wool:8.00:150:os:scarf
-    REPAIR ann total=31.25 subtotal=26.95 discount=2.70 shipping=7.00 2:levis:18.95:700:32:jeans 3:wool:8.00:150:os:scarf
-    WITHDRAW ann
+    Ann sends      LIST wool 8 150 os scarf
+    Ann reads      OK
+    shopper reads  OFFER ann total=22.50 subtotal=20.00 discount=2.00 shipping=4.50 1:red:12.00:300:m:shirt+flannel 3:wool:8.00:150:os:scarf
+    Ann sends      SOLD red
+    Ann reads      OK 1
+    shopper reads  REPAIR ann total=31.25 subtotal=26.95 discount=2.70 shipping=7.00 2:levis:18.95:700:32:jeans 3:wool:8.00:150:os:scarf
+
+The shopper holds that bundle, and says how Ann can reach them. CODE stands for the hold's code,
+which is different each time. Ann is shown the seconds that are left, which may be fewer by then.
+
+    shopper sends  HOLD ann 31.25 a@example.org 2:levis:18.95:700:32:jeans 3:wool:8.00:150:os:scarf
+    shopper reads  OK CODE 600
+    Ann sends      HOLDS
+    Ann reads      OK 1
+    Ann reads      HELD CODE 600 a@example.org total=31.25 subtotal=26.95 discount=2.70 shipping=7.00 2:levis:18.95:700:32:jeans 3:wool:8.00:150:os:scarf
+
+Once the shopper has paid her, Ann reports the sale, which ends the hold.
+
+    Ann sends      SOLD levis wool
+    Ann reads      OK 2
+    Ann reads      ENDED CODE sold
+    shopper reads  ENDED CODE sold
+
+## What's proved, in short
+The compiler proves these four things for every input, supposing that the libraries work:
+- An offer is true when it's sent. No garment in it fills two wishes, is held or is known to be
+  sold, and its total is exact to the cent and within the budget.
+- The search finds a shop's cheapest bundle, so long as the index of tags is right.
+- No garment is in two holds. While a hold lasts, its bill never changes and its end never moves
+  earlier.
+- A seller's change leaves other sellers' shops alone, and is only confirmed once the store says
+  that it's saved.
+
+That index is only tested. So is everything about timing, such as that a notice comes promptly and a
+hold expires on time, and so are surviving a crash, reading most requests, and coping with crowds.
+[What's proved, in detail](#whats-proved-in-detail) and [What's only tested](#whats-only-tested)
+have the full lists. NOTES.md has the rules that must always hold, and the smaller ones that this
+page leaves out.
 
 ## The protocol
 A request is one line of up to 8,192 bytes. Its reply is `OK …` or `ERR word explanation`
@@ -82,6 +127,9 @@ rejected token. When the broker ends one for a reason of its own, it says `BYE r
 | `HELD code seconds contact bill item…` | There's a new hold, or one has been brought back. One that ends before it can be shown is skipped. |
 | `ENDED code reason` | A hold that this connection was shown has ended. |
 
+One bundle is better than another if its total is lower, or is the same and it fills more wishes. An
+offer that still stands is only replaced by a better one.
+
 An amount is at most 1,000,000.00, and a parcel at most 20,000 g. A garment or a wish has up to 10
 tags, and a wish up to 10 sizes. Ids, tags and sizes are made of `a-z 0-9 - _ . /`. Capitals in tags
 and sizes count as lower case.
@@ -91,10 +139,7 @@ A HOLD is refused by the first of these that applies: `ERR stale` if that isn't 
 or it no longer stands, `ERR noholds` if the seller allows none, and `ERR busy` if the shop already
 has 20 holds.
 
-**Give each garment as its whole item,** just as the offer showed it:
-
-    HOLD ann 22.50 a@example.org 1:red:12.00:300:m:shirt+flannel 3:wool:8.00:150:os:scarf
-
+**Give each garment as its whole item,** just as the offer showed it, as the example above does.
 A word with a colon has to be one of the present offer's items, letter for letter, or the reply is
 `ERR stale`. A bare id, such as `red`, can't guard against a seller who lists that id again with
 another size, weight or tags at the same total. If the HOLD crosses with that REPAIR, it holds a
@@ -142,7 +187,7 @@ so if they keep at it, send `HOLDTIME 0` and then release theirs. Offers and sal
 Data from before there were holds, or before EXTEND, opens as it is. Once this broker has saved a
 hold, those older ones refuse the data.
 
-## What's proved
+## What's proved, in detail
 The proofs are about calls that return, so they don't rule out a panic. They take the libraries'
 word for how the store's tables, the token check and a connection work.
 
@@ -161,8 +206,8 @@ through each bundle that meets them, and nothing else.
 
 **The cheapest bundle.** If a shop has a bundle that may be offered, the search finds one. No other
 has a lower total, or the same total and more wishes filled. That's of the shop as it was when the
-search began, and supposes two things: that no sold item is listed, which each change is proved to
-keep so, and that the store's index of tags agrees with the listings, which is only tested.
+search began, and supposes two things: that no sold garment is listed, which each change is proved
+to keep so, and that the store's index of tags agrees with the listings, which is only tested.
 
 **Notices.** A shop may change during a search, so the bundle that's found is checked again.
 - If it may still be offered, the shopper is left with it, or with a true offer that's no dearer.
@@ -174,9 +219,9 @@ keep so, and that the store's index of tags agrees with the listings, which is o
 
 **Holds.** The rules about time are proved for whatever time they're given as the present. That
 they're given the right time, so that no hold expires early, is only tested.
-- No change to the store puts a garment in two holds, gives a hold an earlier end time, or alters its
-  garments, bill or contact. None makes or brings back a hold unless each garment is listed with the
-  size and tags that the hold shows. That's also checked as each change is saved.
+- No change to the store puts a garment in two holds, gives a hold an earlier end time, or alters
+  its garments, bill or contact. None makes or brings back a hold unless each garment is listed with
+  the size and tags that the hold shows. That's also checked as each change is saved.
 - What's held is the shopper's offer, bill and all, with the total and the garments that they named.
   Each whole item that they gave is one of its items, letter for letter. It's only confirmed once
   the store says that it's saved, and it's set to end after the shop's hold time.
@@ -187,9 +232,9 @@ they're given the right time, so that no hold expires early, is only tested.
 - EXTEND leaves a hold ending at the later of its old end and the time asked for, and changes no
   other hold. It only works for the hold's own seller, and a shop refuses it just as said above.
   Turning that end into the reply's seconds is only tested.
-- Only a hold that expires is set aside for EXTEND. It comes back with the garments, bill and contact
-  that were set aside, and never with a sold or held garment. That it's kept unchanged for its five
-  minutes is only tested.
+- Only a hold that expires is set aside for EXTEND. It comes back with the garments, bill and
+  contact that were set aside, and never with a sold or held garment. That it's kept unchanged for
+  its five minutes is only tested.
 - A shop takes a RELEASE just for its own hold that's running or expired in the last five minutes.
   It's only confirmed once the store says that it's saved, and it leaves nothing that EXTEND could
   bring back. That no crash or later change undoes it is only tested.
@@ -199,52 +244,62 @@ they're given the right time, so that no hold expires early, is only tested.
 
 **Shops.**
 - A seller's change is only made in the name that the token check gave on that connection. It leaves
-  other sellers' shops alone, and the listing of any item that it doesn't name. Making, extending,
-  releasing or expiring a hold changes no listing, sale or terms.
+  other sellers' shops alone, and the listing of any garment that it doesn't name. Making,
+  extending, releasing or expiring a hold changes no listing, sale or terms.
 - A change is only confirmed once it's made and the store says that it's saved. For SOLD, each id in
   the line is then recorded as sold.
 - A shop refuses none of its seller's changes but a LIST of a sold or held id, one that it has no
   room for, or a RELEASE or an EXTEND as above. That the broker passes each valid request on to the
   shop is only tested. SOLD and UNLIST always ask for the room that the store keeps in reserve.
-- No change to the store forgets a sale, leaves a sold item listed, or alters a shop's listings,
+- No change to the store forgets a sale, leaves a sold garment listed, or alters a shop's listings,
   terms or holds without marking it as changed. That's also checked as each one is saved.
 
 ## What's only tested
-- That a change wakes each shopper to catch up, and that their offers are checked every second during
-  a slow search. The whole broker is compared with a model that tries every bundle, with several
-  clients at once.
-- That holds expire on time, that a holder is sent ENDED and then gets that seller's offers again,
-  and all that a seller is sent after HOLDS. The model is also compared with shoppers who hold,
-  and a seller who extends.
-- That an expired hold is forgotten after its five minutes, and that one that comes back is last in
-  HOLDS and sends its first holder no second ENDED.
-- That a contact only reaches its seller, and that no contact or code is logged.
-- That the index of tags agrees with the listings, and that the search works after a restart.
-- Reading requests, other than the garments in a SOLD or a HOLD, and writing replies, including when
-  `ERR unsaved` or `ERR unsure` is due.
-- That only the right token signs a seller in, and that no token is logged, saved or sent back.
-- That a confirmed change survives a crash or a power failure, and a sold id is still refused.
-- That a broker that's short of memory takes SOLD, UNLIST and RELEASE, and expires holds. With a
-  full disk, that isn't tested.
-- That a crowd of clients with no token doesn't keep a seller out, by taking every connection or
-  all of the memory. It still can if the shops have already filled the memory.
-- That slow searches of one shop, or a crowd at it, don't hold up sellers, the end of a hold, or
-  shoppers who want nothing from it.
-- That a silent client, or a shopper who stops reading, is disconnected.
+Tests check each of these, but no proof does. Some of them compare the whole broker with a model
+that tries every bundle, while several shoppers listen and hold, and sellers change their shops and
+extend holds.
+- A change wakes each shopper to catch up, and their offers are checked every second during a slow
+  search.
+- Holds expire on time. A holder is sent ENDED and then gets that seller's offers again, and a
+  seller who has sent HOLDS is sent the lines described above.
+- An expired hold is forgotten after its five minutes. One that comes back is last in HOLDS, and
+  sends its first holder no second ENDED.
+- A contact only reaches its seller, and no contact or code is logged.
+- The index of tags agrees with the listings, and the search works after a restart.
+- Requests are read, and replies written, as the protocol says, with `ERR unsaved` or `ERR unsure`
+  when it's due. Of the requests, only the garments in a SOLD or a HOLD are proved to be read right.
+- Only the right token signs a seller in, and no token is logged, saved or sent back.
+- A confirmed change survives a crash or a power failure, and a sold id is still refused afterwards.
+- A broker that's short of memory takes SOLD, UNLIST and RELEASE, and expires holds. With a full
+  disk, that isn't tested.
+- A crowd of clients with no token doesn't keep a seller out, by taking every connection or all of
+  the memory. It still can if the shops have already filled the memory.
+- Slow searches of one shop, or a crowd at it, don't hold up sellers, the end of a hold, or shoppers
+  who want nothing from it.
+- A silent client, or a shopper who stops reading, is disconnected.
+
+## Memory
+`STET_MEMORY`, as in `STET_MEMORY=2G`, limits the broker to less than the machine's memory. Allow
+twice what the shops and the shoppers need together, or new shoppers are told `BYE full`. A shopper
+needs 64 KB, and up to 5 KB for each seller whose offer they have. An expired hold needs up to
+5 KB for five minutes. Strangers who keep letting a shop's holds expire can take 30 MB that way if
+its HOLDTIME is 1, and 0.5 MB if it's 60.
 
 ## Speed
 On four cores, a sale in a full shop reaches 500 shoppers with the longest wish lists in about a
 second. The search is exact, so a shop that's priced to defeat it, with 1,000 garments that each
 suit all six wishes and get cheaper by the gram, takes about 20 s and 40 MB for each such shopper.
-That shopper's new offers wait meanwhile, but their withdrawals don't. Sellers and other shoppers are
-still served, except that shoppers at one address queue behind each other to search the same shop.
+That shopper's new offers wait meanwhile, but their withdrawals don't. Sellers and other shoppers
+are still served, except that shoppers at one address queue behind each other to search the same
+shop.
 
 Making, extending or ending a hold is a change to the shop, so each of its shoppers searches it
 again.
 
 **Crowds.** Shoppers take turns on the core that serves the connections, and sellers and expiry need
 no turn. Each shop has its own line, and shoppers who have a hold don't wait behind those who don't.
-On four cores, with a full shop:
+These times are for a full shop, on one machine with four cores. They vary by machine, and on
+another with four cores, the last row was about 3 s and 7 s.
 
 | | Beside 5,000 shoppers | Beside 12,000 |
 |-|-|-|
@@ -268,3 +323,19 @@ These are the limits:
 slow/crowd_times.py checks such times. It needs the machine to itself, so `stet test` leaves it out:
 
     stet build && (cd tmp && PROGRAM=./main PORT=7400 ../slow/crowd_times.py)
+
+## Finding your way in the code
+`stet test --scripts` runs the tests, and `stet prove` proves the claims. These are the places to
+start reading.
+
+| To see | Read, in src/ |
+|-|-|
+| How a connection is served | talk.stet, and then seller.stet or shopper.stet |
+| The protocol's lines | requests.stet and replies.stet |
+| What's stored, and each change to it | market.stet and market/ |
+| How a bundle is found, checked and sent | search.stet, offers.stet, subscription.stet and shopper/ |
+| A hold's life | hold_rules.stet, shopper_holds.stet, hold_upkeep.stet and the tests in hold_scenes/ |
+| How crowds share the machine | turns.stet, search_scheduling.stet and room.stet |
+
+The scripts in test/ run the built broker with the largest inputs, with crowds and with little
+memory.

@@ -1,10 +1,35 @@
 import server/scenarios { checkpoint, count_writes_containing, send_sigterm, start, write_bytes }
-import ./hold_scenes/setups { with_one_shopper }
+import ./hold_scenes/setups { code_in, with_one_shopper }
 import ./scenes {
   expect_not_a_command, publish, reason, receive, send, sign_in, token_of, with_broker,
 }
 
 with scenarios
+
+test "README.md's example runs as it's shown, from a wish list to a sale" {
+  with_broker(() => {
+    (red, levis, wool) =
+      ("1:red:12.00:300:m:shirt+flannel", "2:levis:18.95:700:32:jeans", "3:wool:8.00:150:os:scarf")
+    expect send("cy", "WANT 35 2 shirt+flannel:m,l jeans:32 scarf") == "OK"
+    sign_in("ann", "ann")
+    publish("ann", ["SHIPPING 500:4.50 2000:7", "DISCOUNTS 2:10 3:15", "HOLDTIME 600"])
+    publish("ann", ["LIST red 12 300 m shirt+flannel", "LIST levis 18.95 700 32 jeans"])
+    expect receive("cy")
+      == "OFFER ann total=34.85 subtotal=30.95 discount=3.10 shipping=7.00 {red} {levis}"
+
+    publish("ann", ["LIST wool 8 150 os scarf"])
+    expect receive("cy")
+      == "OFFER ann total=22.50 subtotal=20.00 discount=2.00 shipping=4.50 {red} {wool}"
+    expect send("ann", "SOLD red") == "OK 1"
+    repaired = "total=31.25 subtotal=26.95 discount=2.70 shipping=7.00 {levis} {wool}"
+    expect receive("cy") == "REPAIR ann {repaired}"
+
+    code = code_in(send("cy", "HOLD ann 31.25 a@example.org {levis} {wool}"))
+    expect send("ann", "HOLDS") == "OK 1\nHELD {code} 600 a@example.org {repaired}"
+    expect send("ann", "SOLD levis wool") == "OK 2\nENDED {code} sold"
+    expect receive("cy") == "ENDED {code} sold"
+  })
+}
 
 test "a client that isn't signed in is sent away, and its later lines aren't run" {
   with_broker(() => {

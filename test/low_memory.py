@@ -1,5 +1,5 @@
 #!/usr/bin/env python3
-"""A broker that has no room for listings still takes garments off sale. A scene has no memory limit."""
+"""A broker with no room for listings still takes garments off sale. A scene has no memory limit."""
 from support.broker import Client, hold_line, ids_in, running, seller, timed
 from support.limits import MAX_SOLD_IDS, longest_tags
 

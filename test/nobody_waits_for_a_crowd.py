@@ -43,8 +43,8 @@ class Scene:
         self.neighbor.send("WANT 9 1 sock")
 
 
-# Each stir sets the crowd to work, yields while the bystanders are timed, and then reads any replies
-# that it's still owed.
+# Each stir sets the crowd to work, yields while the bystanders are timed, and then reads any
+# replies that it's still owed.
 
 @contextlib.contextmanager
 def new_wish_lists(scene):
@@ -75,7 +75,7 @@ def a_hold(scene):
 
 
 def waits_beside(stir, scene):
-    """Returns how long each bystander waited, and how long the crowd took, from just after the stir."""
+    """Returns how long each bystander waited after the stir, and how long the crowd took."""
     sock = f"sock-{random.getrandbits(32)}"
     scene.bo.send(f"LIST {sock} 1 1 m sock")
     assert scene.neighbor.read().startswith("OFFER bo ")
@@ -107,7 +107,8 @@ def main():
             with timed(f"the crowd gets over {stir.__name__.replace('_', ' ')}"):
                 waits, crowd_time = waits_beside(stir, scene)
             for who, wait in waits.items():
-                assert wait < max(1, crowd_time / 4), f"{who} waited {wait:.1f} of {crowd_time:.1f} s"
+                limit = max(1, crowd_time / 4)
+                assert wait < limit, f"{who} waited {wait:.1f} s of {crowd_time:.1f} s"
 
         with timed("Ann lists 99 more, which keeps the crowd searching"):
             upload(scene.ann, map(listing, range(900, 999)), seconds=10)

@@ -1,5 +1,5 @@
 #!/usr/bin/env python3
-"""Each notice reaches 500 shoppers with the longest wish lists, in a full shop that suits them all."""
+"""Each notice reaches 500 shoppers with the longest wish lists, which all of a full shop suits."""
 import random
 import time
 

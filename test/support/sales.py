@@ -7,9 +7,9 @@ from support.broker import Client, ids_in, running, seller, timed
 
 @contextlib.contextmanager
 def a_sale_gets_through(what, sellers=("ann",), bundle_size=1, tags="shirt", **limits):
-    """Yields a list for the crowd. Then a seller signs in and sells, and an earlier shopper is told.
+    """Yields a list for the crowd. Then a seller signs in and sells, and a shopper is told.
 
-    Each shop has a bundle of shirts for that shopper, and one dearer shirt to repair it with.
+    That shopper comes first. Each shop has a bundle of shirts for them, and a dearer one to spare.
     """
     shirts = [f"s{n}" for n in range(bundle_size + 1)]
     listings = [f"LIST {shirt} {price} 90 m {tags}" for price, shirt in enumerate(shirts)]
@@ -33,7 +33,7 @@ def a_sale_gets_through(what, sellers=("ann",), bundle_size=1, tags="shirt", **l
 def read_repair(shopper, name, sold_at):
     """Returns the REPAIR that follows a sale in this seller's shop.
 
-    After a second of searching, it comes as a WITHDRAW and an OFFER, which are returned as a REPAIR.
+    After a second of searching, it comes as a WITHDRAW and an OFFER, which are read as a REPAIR.
     """
     notice, kind = shopper.read(), "REPAIR"
     if notice == f"WITHDRAW {name}":
